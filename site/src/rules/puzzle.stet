@@ -1,0 +1,147 @@
+// Clues, and how a puzzle is dealt.
+import random { Rng }
+import ./book { Book, are_facing }
+import ./foldings { all_books }
+import ./paper { Format, Panel, Way }
+
+pub type Clue = number(Panel, Int, Way) | upside_down(Panel) | facing(Panel, Panel)
+
+pub type Puzzle { pub readonly answer: Book, pub readonly clues: List<Clue> }
+  claim fits(@answer, @clues)
+
+pub fn Puzzle.format(self) -> Format { @answer.format }
+
+pub fn Clue.panels(self) -> List<Panel> {
+  match self {
+    :number(panel, _, _) | :upside_down(panel) => [panel]
+    :facing(a, b) => [a, b]
+  }
+}
+
+pub fn Clue.is_true_of(self, book: Book) -> Bool {
+  format = book.format
+  match self {
+    :number(panel, page, way) =>
+      format.has(panel.leaf) and book.page_on(panel) == page and book.way_of(panel.leaf) == way
+    :upside_down(panel) => format.has(panel.leaf) and book.way_of(panel.leaf) == :upside_down
+    :facing(a, b) =>
+      format.has(a.leaf) and format.has(b.leaf) and are_facing(book.page_on(a), book.page_on(b))
+  }
+}
+
+pub fn fits(book: Book, clues: [Clue]) -> Bool { clues.all(clue => clue.is_true_of(book)) }
+
+// How many page numbers and facing pairs a puzzle starts with. It gets more numbers if it needs
+// them.
+table opening_counts(format: Format) -> (Int, Int) {
+  :quarto or :sexto => (1, 1)
+  :octavo           => (2, 1)
+  :duodecimo        => (2, 2)
+  :sextodecimo      => (2, 3)
+}
+
+// The same format and number always give the same puzzle.
+pub fn deal(format: Format, number: Int) -> Puzzle {
+  // No other book that the sheet can be folded into fits the clues.
+  claim every book in all_books(format) {
+    if fits(book, result.clues) { book == result.answer }
+  }
+
+  var rng = random.stream(number, Int(format))
+  books = all_books(format)
+  answer = rng.choice(books) else panic("every sheet makes some book")
+  opening = opening_clues(answer, edit rng)
+  Puzzle { answer, clues: with_one_answer(answer, books, opening, edit rng) }
+}
+
+// Adds a page number for each rival that the clues so far would let through.
+fn with_one_answer(
+  answer: Book,
+  books: [Book],
+  take clues: List<Clue>,
+  edit rng: Rng,
+) -> List<Clue> {
+  require fits(answer, clues)
+  claim fits(answer, result)
+  claim every book in books {
+    if fits(book, result) { book == answer }
+  }
+
+  var kept = clues
+  for at, rival in books {
+    invariant fits(answer, kept)
+    invariant every book in books[..at] {
+      if fits(book, kept) { book == answer }
+    }
+
+    if rival == answer or not fits(rival, kept) { continue }
+    var panels = answer.format.panels()
+    rng.shuffle(edit panels)
+    clue = panels.map(panel => number_on(answer, panel)).first_where(it => not it.is_true_of(rival))
+      else panic("two books differ on some panel")
+    kept.push(clue)
+  }
+
+  kept
+}
+
+fn number_on(book: Book, panel: Panel) -> Clue {
+  :number(panel, book.page_on(panel), book.way_of(panel.leaf))
+}
+
+// A book is a nest of folios, each of which is two stitched leaves, and one number gives away a
+// folio's four pages. A facing pair ties a folio to the next one in. So that no clue repeats
+// another, each number goes in a different run of tied folios.
+fn opening_clues(answer: Book, edit rng: Rng) -> List<Clue> {
+  (number_count, pair_count) = opening_counts(answer.format)
+  last = answer.format.page_count()
+  folios = List.filled_by(last / 4, folio => folio)
+  tied = rng.sample(folios[..folios.size - 1], pair_count)
+
+  var clues = List<Clue>()
+  for folio in tied {
+    left = if rng.chance(0.5) { 2 * folio + 2 } else { last - 2 * folio - 2 }
+    clues.push(:facing(answer.panel_of(left), answer.panel_of(left + 1)))
+  }
+
+  for folio in rng.sample(folios.filter(folio => not tied.has(folio)), number_count) {
+    pages = [2 * folio + 1, 2 * folio + 2, last - 2 * folio - 1, last - 2 * folio]
+    panel = bare_panel(pages.map(page => answer.panel_of(page)), clues, edit rng)
+    clues.push(number_on(answer, panel))
+  }
+
+  inverted = answer.format.panels().filter(panel => answer.way_of(panel.leaf) == :upside_down)
+  for _ in 0..answer.format.rows / 2 {
+    clues.push(:upside_down(bare_panel(inverted, clues, edit rng)))
+  }
+
+  clues
+}
+
+// One of these panels that has no clue on it yet.
+fn bare_panel(panels: [Panel], clues: [Clue], edit rng: Rng) -> Panel {
+  bare = panels.filter(panel => clues.all(clue => not clue.panels().has(panel)))
+  rng.choice(bare) else panic("there are more panels than clues")
+}
+
+// The facing pairs, in the order that their seals are given out.
+pub fn Puzzle.facing_pairs(self) -> List<(Panel, Panel)> {
+  @clues.filter_map(clue => if clue is :facing(a, b) { some((a, b)) } else { none })
+}
+
+pub fn Puzzle.printed_page(self, panel: Panel) -> Int? {
+  for clue in @clues {
+    if clue is :number(place, page, _) and place == panel { return page }
+  }
+
+  none
+}
+
+pub fn Puzzle.printed_way(self, panel: Panel) -> Way? {
+  for clue in @clues {
+    if clue is :number(place, _, way) and place == panel { return way }
+    if clue == :upside_down(panel) { return :upside_down }
+  }
+
+  none
+}
