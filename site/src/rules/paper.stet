@@ -71,10 +71,26 @@ pub fn Format.column_of(self, panel: Panel) -> Int {
 
 // One side's panels, in the order that they're read.
 pub fn Format.panels_on(self, side: Side) -> List<Panel> {
-  @leaves().map(seen => @panel_at(side, seen.column, seen.row))
+  claim every panel: Panel {
+    result.has(panel) == (panel.side == side and @has(panel.leaf))
+  }
+
+  leaves = @leaves()
+  panels = leaves.map(seen => @panel_at(side, seen.column, seen.row))
+  prove every panel: Panel {
+    if panel.side == side and @has(panel.leaf) { panels.has(panel) }
+  } by {
+    prove leaves.has(Leaf { column: @column_of(panel), row: panel.leaf.row })
+  }
+
+  panels
 }
 
-pub fn Format.panels(self) -> List<Panel> { @panels_on(:front) + @panels_on(:back) }
+pub fn Format.panels(self) -> List<Panel> {
+  claim every panel: Panel { result.has(panel) == @has(panel.leaf) }
+
+  @panels_on(:front) + @panels_on(:back)
+}
 
 // The leaves are lettered, so that the two sides of one are "front C" and "back C".
 pub fn Format.letter_of(self, leaf: Leaf) -> Text {

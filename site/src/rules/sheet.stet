@@ -1,0 +1,123 @@
+// The sheet that the player writes on.
+import ./book { Book, page_behind }
+import ./paper { Format, Panel, Way }
+import ./puzzle { Puzzle }
+
+// It holds both what's printed and what the player has written.
+pub type Sheet { pub readonly puzzle: Puzzle, pages: Map<Panel, Int>, ways: Map<Panel, Way> }
+  // No page is ever on two panels, and there's none that the book hasn't got.
+  claim every a, page in @pages {
+    every b, other in @pages { a == b or page != other }
+  }
+  claim every _, page in @pages { 1 <= page <= @puzzle.format().page_count() }
+
+pub fn Sheet.new(puzzle: Puzzle) -> Sheet {
+  claim result.puzzle == puzzle
+
+  var sheet = Sheet { puzzle, pages: Map(), ways: Map() }
+  for panel in puzzle.format().panels() {
+    if puzzle.printed_page(panel) is some(page) { sheet.put(panel, page) }
+    if puzzle.printed_way(panel) is some(way) { sheet.ways[panel] = way }
+  }
+
+  sheet
+}
+
+pub fn Sheet.format(self) -> Format { @puzzle.format() }
+pub fn Sheet.page_on(self, panel: Panel) -> Int? { @pages.get(panel) }
+pub fn Sheet.way_of(self, panel: Panel) -> Way? { @ways.get(panel) }
+pub fn Sheet.blank_count(self) -> Int { @format().page_count() - @pages.size }
+
+pub fn Sheet.panel_of(self, page: Int) -> Panel? {
+  @format().panels().first_where(panel => @page_on(panel) == page)
+}
+
+pub fn Sheet.is_printed(self, panel: Panel) -> Bool { @puzzle.printed_page(panel) is not none }
+
+// Whether this is a page of the book that the player is free to place.
+pub fn Sheet.is_loose(self, page: Int) -> Bool {
+  1 <= page <= @format().page_count()
+    and not @pages.any((panel, other) => other == page and @is_printed(panel))
+}
+
+// Whether every panel has the page that this book needs there, and the right way up.
+pub fn Sheet.shows(self, book: Book) -> Bool {
+  book.format == @format() and book.format.panels().all(panel => @agrees_with(book, panel))
+}
+
+pub fn Sheet.agrees_with(self, book: Book, panel: Panel) -> Bool {
+  @page_on(panel) == book.page_on(panel) and @way_of(panel) == book.way_of(panel.leaf)
+}
+
+// Writes a page on a panel, and takes it off wherever it was. It's written the same way up as the
+// rest of its row, to save the player from turning each one.
+pub fn Sheet.write(edit self, panel: Panel, page: Int) -> ignorable Bool {
+  spec is_free = (old @format()).has(panel.leaf) and not old @is_printed(panel)
+  claim result == (is_free and old @is_loose(page))
+  claim if result { @page_on(panel) == page } else { identical(self, old self) }
+  claim keeps_print(old self, self)
+
+  if not @format().has(panel.leaf) or @is_printed(panel) or not @is_loose(page) { return false }
+  @put(panel, page)
+  if @way_of(panel) is none { @ways[panel] = @way_of_row(panel.leaf.row) else :upright }
+  true
+}
+
+pub fn Sheet.set_way(edit self, panel: Panel, way: Way) -> ignorable Bool {
+  claim keeps_print(old self, self)
+
+  if not @format().has(panel.leaf) or @puzzle.printed_way(panel) is not none { return false }
+  @ways[panel] = way
+  true
+}
+
+pub fn Sheet.turn(edit self, panel: Panel) -> ignorable Bool {
+  claim keeps_print(old self, self)
+
+  @set_way(panel, (@way_of(panel) else :upright).turned())
+}
+
+pub fn Sheet.erase(edit self, panel: Panel) -> ignorable Bool {
+  claim keeps_print(old self, self)
+
+  if @is_printed(panel) { return false }
+  _ = @pages.swap_remove(panel)
+  if @puzzle.printed_way(panel) is none { _ = @ways.swap_remove(panel) }
+  true
+}
+
+// Makes the other side of a panel's leaf agree with it, as far as the print allows.
+pub fn Sheet.soak_through(edit self, panel: Panel) {
+  claim keeps_print(old self, self)
+
+  if @page_on(panel) is some(page) {
+    @write(panel.behind(), page_behind(page))
+  } else {
+    @erase(panel.behind())
+  }
+
+  if @way_of(panel) is some(way) { @set_way(panel.behind(), way) }
+}
+
+// Nothing that the player does can change a printed number or a printed mark.
+spec fn keeps_print(before: Sheet, after: Sheet) -> Bool {
+  after.puzzle == before.puzzle and every panel: Panel {
+    (not before.is_printed(panel) or after.page_on(panel) == before.page_on(panel))
+      and (before.puzzle.printed_way(panel) is none
+        or before.way_of(panel) is none
+        or after.way_of(panel) == before.way_of(panel))
+  }
+}
+
+fn Sheet.put(edit self, panel: Panel, page: Int) {
+  require 1 <= page <= @format().page_count()
+
+  @pages.retain((_, other) => other != page)
+  @pages[panel] = page
+}
+
+fn Sheet.way_of_row(self, row: Int) -> Way? {
+  in_row = @format().panels().filter(panel => panel.leaf.row == row)
+  printed = in_row.filter_map(panel => @puzzle.printed_way(panel))
+  (printed + in_row.filter_map(panel => @way_of(panel))).first()
+}

@@ -1,0 +1,44 @@
+// Decides whether the player's folds and numbers make the book.
+import ./book { Book, books_from, every_page_appears_once }
+import ./packet { Move, Packet, folded }
+import ./paper { Panel }
+import ./puzzle { fits }
+import ./sheet { Sheet }
+
+// The book that's bound, if there is one. This goes by what a reader would find in the folded
+// sheet, and never looks at the puzzle's answer or at which folds were made.
+pub fn bound_book(sheet: Sheet, packet: Packet) -> Book? {
+  claim (result is not none) == any book in books_from(packet) { is_correct(sheet, book) }
+  claim if result is some(book) { books_from(packet).has(book) and is_correct(sheet, book) }
+
+  books_from(packet).first_where(book => is_correct(sheet, book))
+}
+
+fn is_correct(sheet: Sheet, book: Book) -> Bool {
+  sheet.shows(book) and fits(book, sheet.puzzle.clues)
+}
+
+// How a sound packet is best held: the way in which more of the player's pages come out right.
+pub fn best_reading(sheet: Sheet, packet: Packet) -> Book? {
+  books_from(packet).max_by(book => book.format.panels().count(it => sheet.agrees_with(book, it)))
+}
+
+// Whatever the folds were, if they make the puzzle's book and the sheet is filled in to match, it's
+// accepted.
+pub proof fn any_right_folds_are_accepted(sheet: Sheet, moves: List<Move>) {
+  spec packet = folded(sheet.format(), moves)
+
+  require books_from(packet).has(sheet.puzzle.answer), sheet.shows(sheet.puzzle.answer)
+
+  claim bound_book(sheet, packet) is not none
+}
+
+// Someone who turns to any page of an accepted book finds that number, the right way up.
+pub proof fn a_bound_book_reads_in_order(sheet: Sheet, packet: Packet, book: Book, page: Int) {
+  require bound_book(sheet, packet) == book, 1 <= page <= book.format.page_count()
+  claim sheet.page_on(book.panel_of(page)) == page
+  claim sheet.way_of(book.panel_of(page)) == book.rectos[(page - 1) / 2].way
+
+  every_page_appears_once(book, page, book.panel_of(page))
+  prove sheet.agrees_with(book, book.panel_of(page))
+}

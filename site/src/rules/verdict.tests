@@ -1,0 +1,63 @@
+import ./examples { filled_as, panel_named }
+import ./foldings { all_books }
+import ./paper { Format }
+import ./paper_model { Model, flat_model, layout_of }
+import ./puzzle { deal }
+
+fn Model.after(self, move: Move) -> Model {
+  :fold(edge, depth) = move else return @turned(true)
+  (low, high) = @extent(edge.is_side())
+  if edge is :left | :top {
+    @creased(edge.is_side(), low + 2 * depth, -1, 1)
+  } else {
+    @creased(edge.is_side(), high - 2 * depth, 1, 1)
+  }
+}
+
+// Goes on with every sequence of moves, on the table and in the model together, and returns how
+// many were accepted.
+fn count_accepted(sheet: Sheet, packet: Packet, model: Model) -> Int {
+  is_accepted = bound_book(sheet, packet) is not none
+  expect is_accepted == model.layouts().has(layout_of(sheet.puzzle.answer))
+  var moves = packet.folds()
+  if packet.allows(:turn_over) and packet.moves.last() != :turn_over { moves.push(:turn_over) }
+  Int(is_accepted) + moves.sum(move => count_accepted(sheet, packet.after(move), model.after(move)))
+}
+
+test "of all sequences of moves, just those that make the book in real paper are accepted" {
+  set_time_limit(120s)
+  format = each(Format.quarto, Format.sexto, Format.octavo, Format.duodecimo)
+  puzzle = deal(format, each(1, 2, 3))
+  expect count_accepted(filled_as(puzzle, puzzle.answer), Packet(format), flat_model(format)) > 1
+}
+
+const quarto_folds: List<Move> = [:turn_over, :fold(:top, 1), :fold(:left, 1)]
+
+test "one blank, one page on its head or two pages swapped is enough to be refused" {
+  puzzle = deal(:quarto, 1)
+  packet = folded(:quarto, quarto_folds)
+  var sheet = filled_as(puzzle, puzzle.answer)
+  expect bound_book(sheet, packet) == puzzle.answer
+  (a, d) = (panel_named(:quarto, "back A"), panel_named(:quarto, "back D"))
+  match each("blank", "turned", "swapped") {
+    "blank" => expect sheet.erase(d)
+    "turned" => expect sheet.turn(d)
+    else => expect sheet.write(a, 7) and sheet.write(d, 3)
+  }
+
+  expect bound_book(sheet, packet) is none
+}
+
+test "a book that reads in order is refused if its seals don't face each other" {
+  var refused = 0
+  for number in 1..=10 {
+    puzzle = deal(:sexto, number)
+    for book in all_books(:sexto).filter(other => other != puzzle.answer) {
+      sheet = filled_as(puzzle, book)
+      expect not is_correct(sheet, book)
+      refused += Int(sheet.shows(book))
+    }
+  }
+
+  expect refused > 0
+}
