@@ -1,0 +1,23 @@
+.paper { fill: var(--paper); stroke: var(--crease); stroke-width: 0.6 }
+.paper.back { fill: var(--paper-back) }
+.shade { fill: url(#creased) }
+.stitches { stroke: #bf6048; stroke-width: 2.6; stroke-dasharray: 8 7.7 }
+.letter { fill: #7d6843; font-size: 12px; text-anchor: middle }
+
+.ink {
+  color: var(--pen);
+  transform-origin: 45px 60px;
+  transition: rotate 0.3s;
+}
+
+.ink.upside-down { rotate: 180deg }
+.printed { color: var(--print) }
+.hat { fill: currentColor }
+.numeral { animation: soak-in 0.3s }
+.numeral path { stroke: currentColor; stroke-width: 2; stroke-linecap: round }
+.page { fill: currentColor; font-size: 42px; font-style: italic; text-anchor: middle }
+.printed .page { font-style: normal; font-weight: 700 }
+.wax { color: #fff6e0 }
+.wax circle { stroke-width: 3; stroke-dasharray: 0.1 5.9; stroke-linecap: round }
+
+@keyframes soak-in { from { opacity: 0 } }
