@@ -75,3 +75,42 @@
   [role="tab"][aria-selected="true"] { color: var(--gold) }
   small { font-size: 0.75rem; color: inherit }
 }
+
+.desk {
+  display: grid;
+  grid-template-columns: minmax(0, 1fr);
+  gap: 0.9rem;
+}
+
+.bench {
+  display: flex;
+  flex-direction: column;
+  min-width: 0;
+  padding: 0.6rem clamp(0.4rem, 1.5vw, 1rem) 0.9rem;
+  border: 1px solid var(--rim);
+  border-radius: 16px;
+  background: var(--desk);
+  box-shadow: 0 12px 40px #0006;
+
+  > header {
+    display: flex;
+    flex-wrap: wrap;
+    align-items: center;
+    gap: 0 0.3rem;
+    min-height: 2rem;
+  }
+
+  h2 { margin: 0 auto 0 0; font-size: 1.05rem; font-weight: 500; letter-spacing: 0; color: var(--gold) }
+  h2 small { margin-inline-start: 0.5rem; font-size: 0.85rem; color: var(--dusk) }
+}
+
+.workshop {
+  --background: var(--desk);
+  --card: #30233f;
+  --popover: #30233f;
+  --muted: #3a2b4c;
+  --accent: #3a2b4c;
+  --border: #ffffff2e;
+  --foreground: var(--candle);
+  --muted-foreground: var(--dusk);
+}

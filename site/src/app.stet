@@ -1,19 +1,35 @@
+import widgets/shortcuts
 import widgets/tabs
+import widgets/tooltips
+import ./commands { run }
 import ./game
 import ./rules/paper { Format }
 import ./views/board { Board }
 import ./views/face { Shading }
+import ./views/tray { Tray }
 
 view Page() {
-  <div class="workshop dark">
+  var listener = shortcuts.Listener()
+
+  <div
+    class="workshop dark"
+    on.keydown={
+      if @listener.press(event, commands.keys) is some(order) {
+        run(order)
+      } else if commands.order_for(event) is some(order) {
+        run(order)
+      }
+    }
+  >
     <header class="masthead">
       <h1>"The Spellbook’s Loose Sheet"</h1>
       <Shelf/>
     </header>
     <main>
-      <tabs.Panel id="shelf"><Board/></tabs.Panel>
+      <tabs.Panel id="shelf" class="desk"><SheetBench/></tabs.Panel>
     </main>
     <Shading/>
+    <tooltips.Tooltips/>
   </div>
 }
 
@@ -23,11 +39,26 @@ view Shelf() {
     aria-label="Size of sheet"
     items={Format.all}
     selected={game.format}
-    on.select={game.choose_format(value)}
+    on.select={run(:choose_format(value))}
   >
     view label(format) {
       <span>{format.title}</span>
       <small>"{format.page_count()} pages"</small>
     }
   </tabs.Tabs>
+}
+
+view SheetBench() {
+  <section class="bench">
+    <header>
+      <h2>
+        "{game.format.title} no. {game.number} "
+        <small id="to-go">"{game.sheet.blank_count().with_noun("page", "pages")} to place"</small>
+      </h2>
+      <button class="ghost small" on.click={run(:start_over)}>"Start over"</button>
+      <button class="ghost small" on.click={run(:deal_another)}>"Another sheet"</button>
+    </header>
+    <Board/>
+    <Tray/>
+  </section>
 }

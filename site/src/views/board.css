@@ -13,3 +13,13 @@
   text-anchor: middle;
   text-transform: uppercase;
 }
+
+.square { cursor: pointer; outline: none }
+.square:hover { filter: brightness(1.04) }
+.blotter { fill: #fffaf0 }
+.typing { fill: var(--pen); font-size: 42px; font-style: italic; text-anchor: middle }
+
+.frame { fill: none; stroke: var(--pen); pointer-events: none }
+.cursor { stroke-width: 3; fill: #24499c12 }
+.board:has(:focus-visible) .cursor { stroke-width: 4.5 }
+.behind { stroke-width: 1.2; stroke-dasharray: 3 4 }

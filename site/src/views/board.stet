@@ -1,5 +1,7 @@
 // Both sides of the sheet, next to each other.
+import ../commands { run }
 import ../game
+import ../pen
 import ../rules/paper { Format, Panel, Side }
 import ../rules/sheet { Sheet }
 import ./face { Face, panel_height, panel_width, seal_on }
@@ -39,6 +41,8 @@ pub view Board() {
       </text>
     }
     for panel in format.panels() key format.name_of(panel) { <Square panel={panel}/> }
+    <Frame class="frame behind" panel={pen.cursor.behind()}/>
+    <Frame class="frame cursor" panel={pen.cursor}/>
   </svg>
 }
 
@@ -49,11 +53,51 @@ view Square(panel: Panel) {
     class="square"
     id={id_of(game.format, panel)}
     transform="translate({x} {y})"
-    role="img"
+    role="button"
+    tabindex={if panel == pen.cursor { 0 } else { -1 }}
     aria-label={describe(game.sheet, panel)}
+    aria-current={if panel == pen.cursor { "true" } else { "false" }}
+    on.click={run(:choose_panel(panel))}
+    on.keydown={press(event)}
   >
     <Face sheet={game.sheet} panel={panel}/>
+    if panel == pen.cursor and pen.first_digit is some(digit) {
+      <rect class="blotter" x="8" y="38" width="74" height="52" rx="6"/>
+      <text class="typing" x="45" y="79">"{digit}_"</text>
+    }
   </g>
+}
+
+// A frame round a panel.
+view Frame(panel: Panel, ...rect) {
+  (x, y) = corner_of(game.format, panel)
+  <rect x={x + 2} y={y + 2} width={panel_width - 4} height={panel_height - 4} rx="5" .../>
+}
+
+fn press(key: KeyEvent) {
+  match key.key {
+    "ArrowLeft" => step(-1, 0)
+    "ArrowRight" => step(1, 0)
+    "ArrowUp" => step(0, -1)
+    "ArrowDown" => step(0, 1)
+    "Enter" => step(0, 0)
+    " " => run(:turn)
+    else => return
+  }
+
+  key.prevent_default()
+}
+
+// The arrows go straight across from the front to the back, and wrap round at the edges.
+fn step(across: Int, down: Int) {
+  format = game.format
+  from = format.column_of(pen.cursor) + if pen.cursor.side == :back { format.columns } else { 0 }
+  to = (from + across).floor_mod(2 * format.columns)
+  side: Side = if to < format.columns { :front } else { :back }
+  panel =
+    format.panel_at(side, to % format.columns, (pen.cursor.leaf.row + down).floor_mod(format.rows))
+  run(:choose_panel(panel))
+  Window.focus(id_of(format, panel))
 }
 
 fn id_of(format: Format, panel: Panel) -> HtmlName {

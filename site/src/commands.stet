@@ -1,0 +1,54 @@
+// Everything that the player can do. The buttons and the keys all come through `run`, so that a
+// half-typed number is always dealt with before anything else happens.
+import widgets/shortcuts { Command }
+import ./game
+import ./pen
+import ./rules/paper { Format, Panel }
+
+pub type Order =
+  | choose_format(Format)
+  | choose_panel(Panel)
+  | write(page: Int)
+  | digit(Int)
+  | turn
+  | erase
+  | set_soaking(Bool)
+  | undo
+  | redo
+  | start_over
+  | deal_another
+
+pub const keys: List<Command<Order>> = [
+  Command { id: :turn, label: "Turn the page round", keys: "t" },
+  Command { id: :erase, label: "Erase", keys: "backspace" },
+  Command { id: :undo, label: "Undo", keys: "mod+z" },
+  Command { id: :redo, label: "Redo", keys: "mod+shift+z" },
+]
+
+pub fn run(order: Order) {
+  pen.forget_refusal()
+  if order == :erase and pen.first_digit is not none { return pen.drop_typing() }
+  if order is not :digit(_) { pen.finish_typing() }
+  if order is :choose_format(_) | :start_over | :deal_another { pen.choose(none) }
+
+  match order {
+    :choose_format(format) => game.choose_format(format)
+    :choose_panel(panel) => pen.choose(panel)
+    :write(page) => pen.write(page)
+    :digit(digit) => pen.type_digit(digit)
+    :turn => pen.turn()
+    :erase => pen.erase()
+    :set_soaking(is_on) => game.set_soaking(is_on)
+    :undo => game.undo_step()
+    :redo => game.redo_step()
+    :start_over => game.start_over()
+    :deal_another => game.deal_another()
+  }
+}
+
+// The order for a key that isn't in the list of shortcuts.
+pub fn order_for(key: KeyEvent) -> Order? {
+  if key.ctrl or key.meta or key.alt { return none }
+  if key.key == "Delete" { return :erase }
+  :digit(try key.key.parse_digits(10))
+}

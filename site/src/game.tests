@@ -1,0 +1,41 @@
+import test_tabs { css, open_tab }
+import ./player { drawn_on, open_size, write_on }
+
+with test_tabs
+
+test "each size keeps its own work, through a reload" {
+  tab = open_tab("/")
+  write_on(tab, "front D", 8)
+  open_size(tab, "Sexto")
+  expect tab.is_disabled("Undo")
+  write_on(tab, "front A", 2)
+  tab.reload()
+  expect drawn_on(tab, "front A") == "2" and drawn_on(tab, "front D") == ""
+  open_size(tab, "Quarto")
+  expect drawn_on(tab, "front A") == "" and drawn_on(tab, "front D") == "8v"
+}
+
+test "starting over and taking another sheet can both be undone" {
+  tab = open_tab("/")
+  write_on(tab, "front D", 8)
+  (button, heading) = each(("Start over", "Quarto no. 1"), ("Another sheet", "Quarto no. 2"))
+  tab.click(button)
+  expect tab.texts(css(".bench h2")).has("{heading} 7 pages to place")
+  tab.click("Undo")
+  expect drawn_on(tab, "front D") == "8v" and drawn_on(tab, "front B") == "5"
+}
+
+test "two tabs work on one sheet, and neither can undo the other's work" {
+  (first, second) = (open_tab("/"), open_tab("/"))
+  write_on(first, "front A", 4)
+  write_on(second, "front D", 8)
+  expect drawn_on(first, "front D") == "8v" and drawn_on(second, "front A") == "4"
+  expect first.is_disabled("Undo")
+}
+
+test "a save that can't be read gives a clean sheet" {
+  tab = open_tab("/")
+  tab.store(:local, "loose-sheet", "torn")
+  tab.reload()
+  expect tab.texts(css(".board .page")) == ["5"]
+}

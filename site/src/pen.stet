@@ -1,0 +1,84 @@
+// Writing on the sheet: which panel is chosen, and what's being typed there.
+import ./game
+import ./rules/paper { Panel }
+import ./rules/sheet { Sheet }
+
+// Why the last thing that was tried on the sheet wasn't done.
+pub type Refusal =
+  | printed_page
+  | printed_way
+  | printed_elsewhere(page: Int)
+  | no_such_page(page: Int)
+
+var chosen: Panel? = none
+
+// A digit that may be the start of a longer number. It isn't written yet, since that would take
+// page 1 off its panel on the way to writing 12.
+pub var first_digit: Int? = none
+pub var refusal: Refusal? = none
+
+pub live cursor = match @chosen {
+  some(panel) if game.format.has(panel.leaf) => panel
+  else => first_open_panel(game.sheet)
+}
+
+fn first_open_panel(sheet: Sheet) -> Panel {
+  sheet.format().panels().first_where(panel => not sheet.is_printed(panel))
+    else panic("a puzzle hides most of its numbers")
+}
+
+pub fn choose(panel: Panel?) { @chosen = panel }
+pub fn forget_refusal() { @refusal = none }
+
+pub fn write(page: Int) {
+  var sheet = game.sheet
+  if sheet.write(@cursor, page) { return keep(sheet) }
+  @refusal = if sheet.is_printed(@cursor) {
+    :printed_page
+  } else if sheet.panel_of(page) is not none {
+    :printed_elsewhere(page)
+  } else {
+    :no_such_page(page)
+  }
+}
+
+pub fn turn() {
+  var sheet = game.sheet
+  if sheet.turn(@cursor) { keep(sheet) } else { @refusal = :printed_way }
+}
+
+pub fn erase() {
+  var sheet = game.sheet
+  if sheet.erase(@cursor) { keep(sheet) } else { @refusal = :printed_page }
+}
+
+fn keep(take sheet: Sheet) {
+  var next = sheet
+  if game.soaks_through { next.soak_through(@cursor) }
+  game.set_sheet(next)
+}
+
+pub fn type_digit(digit: Int) {
+  if @first_digit is some(tens) {
+    drop_typing()
+    write(10 * tens + digit)
+  } else if 1 <= digit <= game.format.page_count() / 10 and not game.sheet.is_printed(@cursor) {
+    @first_digit = digit
+    wait_for_second_digit()
+  } else {
+    write(digit)
+  }
+}
+
+action wait_for_second_digit() {
+  restart if running
+
+  await sleep(1s)
+  finish_typing()
+}
+
+pub fn finish_typing() {
+  if @first_digit.take() is some(digit) { write(digit) }
+}
+
+pub fn drop_typing() { @first_digit = none }

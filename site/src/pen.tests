@@ -1,0 +1,93 @@
+import test_tabs { css, open_tab, wait }
+import ./player { drawn_on, open_size, square, write_on }
+
+with test_tabs
+
+test "a number from the tray goes on the chosen panel, and moves if it's used again" {
+  tab = open_tab("/")
+  expect tab.texts(css("#to-go")) == ["7 pages to place"]
+  tab.click("Write 4")
+  expect drawn_on(tab, "front A") == "4"
+  write_on(tab, "back D", 4)
+  expect drawn_on(tab, "front A") == "" and drawn_on(tab, "back D") == "4v"
+  expect tab.texts(css("#to-go")) == ["6 pages to place"]
+  expect tab.texts(css(".number-tile.placed")) == ["4", "5"] and tab.is_disabled("Write 5")
+}
+
+test "a page can be turned and erased, and each step undone and redone" {
+  tab = open_tab("/")
+  expect tab.is_disabled("Undo")
+  tab.click("Write 4")
+  tab.click("Turn")
+  expect drawn_on(tab, "front A") == "4v"
+  tab.click("Erase")
+  tab.click("Erase")
+  expect drawn_on(tab, "front A") == ""
+  tab.click("Undo")
+  tab.press("ctrl+z")
+  expect drawn_on(tab, "front A") == "4"
+  tab.click("Redo")
+  expect drawn_on(tab, "front A") == "4v"
+}
+
+test "the keys move across both sides, and write, turn and erase" {
+  tab = open_tab("/")
+  tab.click(square("front B"))
+  for key in ["right", "6", "down", "7", "space"] { tab.press(key) }
+  expect drawn_on(tab, "back B") == "6" and drawn_on(tab, "back D") == "7"
+  expect tab.is_focused(square("back D"))
+  for key in ["t", "up", "delete"] { tab.press(key) }
+  expect drawn_on(tab, "back B") == "" and drawn_on(tab, "back D") == "7v"
+}
+
+test "typing 12 doesn't take page 1 off its panel" {
+  tab = open_tab("/")
+  open_size(tab, "Sexto")
+  write_on(tab, "back A", 1)
+  tab.click(square("front A"))
+  tab.press("1")
+  expect tab.texts(css(".typing")) == ["1_"]
+  tab.press("2")
+  wait(2s)
+  expect drawn_on(tab, "back A") == "1" and drawn_on(tab, "front A") == "12"
+}
+
+test "a lone first digit is written where it was typed, whatever comes next" {
+  tab = open_tab("/")
+  open_size(tab, "Sexto")
+  tab.click(square("front A"))
+  tab.press("1")
+  match each("wait", "enter", "move", "click", "leave") {
+    "wait" => wait(1100ms)
+    "enter" => tab.press("enter")
+    "move" => tab.press("down")
+    "click" => tab.click(square("back F"))
+    else => {
+      open_size(tab, "Octavo")
+      wait(2s)
+      expect not tab.texts(css(".board .numeral:not(.printed) .page")).has("1")
+      open_size(tab, "Sexto")
+    }
+  }
+
+  expect drawn_on(tab, "front A") == "1" and tab.count(css(".typing")) == 0
+}
+
+test "backspace takes back a first digit, and leaves the page that was there" {
+  tab = open_tab("/")
+  open_size(tab, "Sexto")
+  write_on(tab, "front A", 2)
+  tab.press("1")
+  tab.press("backspace")
+  wait(2s)
+  expect drawn_on(tab, "front A") == "2"
+}
+
+test "ink that soaks through fills the other side, as one step" {
+  tab = open_tab("/")
+  tab.click("Ink soaks through")
+  write_on(tab, "front D", 8)
+  expect drawn_on(tab, "back D") == "7v"
+  tab.click("Undo")
+  expect drawn_on(tab, "front D") == "" and drawn_on(tab, "back D") == ""
+}

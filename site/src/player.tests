@@ -1,0 +1,18 @@
+// What the page tests do at the sheet, and what they read back from it.
+import test_tabs { BrowserTab, css }
+
+// A panel, by a name such as "front A".
+pub fn square(name: Str) -> Text { css("#panel-{name.replace(" ", "-")}") }
+
+pub fn open_size(tab: BrowserTab, title: Str) { tab.click(css("[role=tab] span", text: title)) }
+
+pub fn write_on(tab: BrowserTab, name: Str, page: Int) {
+  tab.click(square(name))
+  tab.click("Write {page}")
+}
+
+// The numbers that are drawn on a panel, with "v" after one that's upside down.
+pub fn drawn_on(tab: BrowserTab, name: Str) -> Text {
+  id = "#panel-{name.replace(" ", "-")}"
+  tab.texts(css("{id} .page")).join(" ") + "v".repeat(tab.count(css("{id} .upside-down")))
+}
