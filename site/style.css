@@ -109,6 +109,7 @@
   --card: #30233f;
   --popover: #30233f;
   --muted: #3a2b4c;
+  --secondary: #3a2b4c;
   --accent: #3a2b4c;
   --border: #ffffff2e;
   --foreground: var(--candle);

@@ -6,6 +6,7 @@ import ./game
 import ./rules/paper { Format }
 import ./views/board { Board }
 import ./views/face { Shading }
+import ./views/spellbook { Spellbook }
 import ./views/tray { Tray }
 
 view Page() {
@@ -26,7 +27,10 @@ view Page() {
       <Shelf/>
     </header>
     <main>
-      <tabs.Panel id="shelf" class="desk"><SheetBench/></tabs.Panel>
+      <tabs.Panel id="shelf" class="desk">
+        <Spellbook/>
+        <SheetBench/>
+      </tabs.Panel>
     </main>
     <Shading/>
     <tooltips.Tooltips/>

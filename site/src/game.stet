@@ -5,6 +5,7 @@ import ./rules/paper { Format }
 import ./rules/puzzle { deal }
 import ./rules/sheet { Sheet }
 import ./rules/shelf { Shelf, Work, marked, marks_on }
+import ./rules/slips { slips_on }
 
 var history = undo.History<Work>.new()
 
@@ -17,6 +18,7 @@ pub live work = @saved.value.work()
 pub live number = @work.number
 live puzzle = deal(@format, @number)
 pub live sheet = marked(@puzzle, @work.marks)
+pub live slips = slips_on(@sheet)
 pub live can_undo = @history.can_undo()
 pub live can_redo = @history.can_redo()
 

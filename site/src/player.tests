@@ -16,3 +16,5 @@ pub fn drawn_on(tab: BrowserTab, name: Str) -> Text {
   id = "#panel-{name.replace(" ", "-")}"
   tab.texts(css("{id} .page")).join(" ") + "v".repeat(tab.count(css("{id} .upside-down")))
 }
+
+pub fn remark(tab: BrowserTab) -> Text { tab.texts(css("#remark")).join("") }

@@ -129,6 +129,11 @@ pub fn Puzzle.facing_pairs(self) -> List<(Panel, Panel)> {
   @clues.filter_map(clue => if clue is :facing(a, b) { some((a, b)) } else { none })
 }
 
+pub fn Puzzle.facing_partner(self, panel: Panel) -> Panel? {
+  (a, b) = try @facing_pairs().first_where(((a, b)) => a == panel or b == panel)
+  if a == panel { b } else { a }
+}
+
 pub fn Puzzle.printed_page(self, panel: Panel) -> Int? {
   for clue in @clues {
     if clue is :number(place, page, _) and place == panel { return page }

@@ -23,3 +23,4 @@
 .cursor { stroke-width: 3; fill: #24499c12 }
 .board:has(:focus-visible) .cursor { stroke-width: 4.5 }
 .behind { stroke-width: 1.2; stroke-dasharray: 3 4 }
+.slip { stroke: #d0342c; stroke-width: 2; stroke-dasharray: 7 3; fill: #e0342c2e }

@@ -41,6 +41,9 @@ pub view Board() {
       </text>
     }
     for panel in format.panels() key format.name_of(panel) { <Square panel={panel}/> }
+    for panel in format.panels().filter(has_slip) key format.name_of(panel) {
+      <Frame class="frame slip" panel={panel}/>
+    }
     <Frame class="frame behind" panel={pen.cursor.behind()}/>
     <Frame class="frame cursor" panel={pen.cursor}/>
   </svg>
@@ -100,6 +103,8 @@ fn step(across: Int, down: Int) {
   Window.focus(id_of(format, panel))
 }
 
+fn has_slip(panel: Panel) -> Bool { game.slips.any(slip => slip.panel == panel) }
+
 fn id_of(format: Format, panel: Panel) -> HtmlName {
   "panel-{panel.side.name}-{format.letter_of(panel.leaf)}"
 }
@@ -110,5 +115,6 @@ fn describe(sheet: Sheet, panel: Panel) -> Text {
   if sheet.is_printed(panel) { parts.push("printed") }
   if sheet.way_of(panel) == :upside_down { parts.push("upside down") }
   if seal_on(sheet, panel) is some(seal) { parts.push("{seal.name} seal") }
+  if has_slip(panel) { parts.push("breaks a rule") }
   "{sheet.format().name_of(panel)}: {parts.join(", ")}"
 }

@@ -1,0 +1,53 @@
+// The places where a sheet breaks a rule that holds in every book. None of this looks at the
+// answer, so a sheet with no slips may still be wrong.
+import ./book { are_facing, page_behind }
+import ./paper { Panel, Way }
+import ./sheet { Sheet }
+
+pub type Rule = heads | leaf | stitches | odd_on_right | seals
+
+// `other` is the panel that `panel` is at odds with.
+pub data Slip { rule: Rule, panel: Panel, other: Panel }
+
+// Only what the player wrote is ever blamed.
+pub fn slips_on(sheet: Sheet) -> List<Slip> {
+  sheet.format().panels().flat_map(panel => {
+    Rule.all.filter_map(rule => Slip { rule, panel, other: try at_odds_with(sheet, rule, panel) })
+  })
+}
+
+fn at_odds_with(sheet: Sheet, rule: Rule, panel: Panel) -> Panel? {
+  if sheet.is_printed(panel) { return none }
+  if rule == :heads { return contrary_hat(sheet, panel) }
+  page = try sheet.page_on(panel)
+  other = try match rule {
+    :leaf => some(panel.behind())
+    :seals => sheet.puzzle.facing_partner(panel)
+    else => some(panel.stitched_to())
+  }
+
+  is_kept = match rule {
+    :leaf => try sheet.page_on(other) == page_behind(page)
+    :stitches => try sheet.page_on(other) + page == sheet.format().page_count() + 1
+    :seals => are_facing(try sheet.page_on(other), page)
+    else => contrary_hat(sheet, panel) is not none or is_right_hand(sheet, panel) == (page % 2 == 1)
+  }
+
+  if is_kept { none } else { other }
+}
+
+// Whether a reader who holds this panel the right way up finds its stitches on the left.
+fn is_right_hand(sheet: Sheet, panel: Panel) -> Bool {
+  (sheet.format().column_of(panel) % 2 == 1) == (sheet.way_of(panel) == :upright)
+}
+
+// The nearest printed hat, if it shows that this panel is the wrong way up.
+fn contrary_hat(sheet: Sheet, panel: Panel) -> Panel? {
+  way = try sheet.way_of(panel)
+  hats = sheet.format().panels().filter(other => sheet.puzzle.printed_way(other) is not none)
+  nearest = try hats.min_by(other => (rows_apart(panel, other), other.side != panel.side))
+  is_alike = sheet.way_of(nearest) == way
+  if is_alike == (rows_apart(panel, nearest) % 2 == 0) { none } else { nearest }
+}
+
+fn rows_apart(a: Panel, b: Panel) -> Int { (a.leaf.row - b.leaf.row).abs() }

@@ -1,0 +1,31 @@
+import ./examples { filled_as, panel_named }
+import ./paper { Format }
+import ./puzzle { deal }
+
+// The first quarto has an upright 5 on front B, and seals on back B and back D.
+fn slips_after(writings: [(Str, Int)], turned: Str? = none) -> List<Text> {
+  var sheet = Sheet(deal(:quarto, 1))
+  for (name, page) in writings { sheet.write(panel_named(:quarto, name), page) }
+  if turned is some(name) { sheet.turn(panel_named(:quarto, name)) }
+  slips_on(sheet).map(slip => {
+    "{slip.rule.name}: {Format.quarto.name_of(slip.panel)}, {Format.quarto.name_of(slip.other)}"
+  })
+}
+
+expect slips_after([]) == []
+expect slips_after([("back B", 4)]) == ["leaf: back B, front B"]
+expect slips_after([("front A", 2)]) == ["stitches: front A, front B"]
+expect slips_after([("front C", 8)]) == ["odd_on_right: front C, front D"]
+
+expect slips_after([("back B", 6), ("back D", 1)])
+  == ["seals: back B, back D", "seals: back D, back B"]
+
+expect slips_after([("front A", 4)], turned: "front A") == ["heads: front A, front B"]
+
+test "no part of a right answer is called a slip" (format: Format, number: u32, blanks: List<u8>) {
+  set_time_limit(120s)
+  puzzle = deal(format, number)
+  var sheet = filled_as(puzzle, puzzle.answer)
+  for at in blanks { sheet.erase(format.panels()[at % format.page_count()]) }
+  expect slips_on(sheet) == []
+}

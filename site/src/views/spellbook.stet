@@ -1,0 +1,61 @@
+// The spellbook itself, which comments on the work.
+import ../game
+import ../pen
+import ../words { Mood, Remark }
+
+live remark = choose_remark()
+
+fn choose_remark() -> Remark {
+  if pen.refusal is some(refusal) { return words.about_refusal(game.sheet, refusal) }
+  slip = game.slips.first_where(it => it.panel == pen.cursor) else game.slips.first()
+  if slip is some(found) { return words.about_slip(game.sheet, found) }
+  words.about_progress(game.sheet, game.work.marks.is_empty())
+}
+
+pub view Spellbook() {
+  <div class="spellbook">
+    <Portrait mood={@remark.mood}/>
+    <div class="bubble">
+      <p id="remark" role="status">{@remark.text}</p>
+    </div>
+  </div>
+}
+
+table mouth(mood: Mood) -> Str {
+  :fretful   => "M33 59q3-4 6 0t6 0t6 0"
+  :alarmed   => "M37 60a5 6 0 1 0 10 0a5 6 0 1 0-10 0"
+  :hopeful   => "M35 57q7 6 14 0"
+  :delighted => "M32 54q10 17 20 0z"
+}
+
+view Portrait(mood: Mood) {
+  <svg class="portrait {mood.name}" viewBox="0 0 80 84" aria-hidden="true">
+    <g class="body">
+      <path class="ribbon" d="M50 72v12l4-3 4 3V72z"/>
+      <rect class="pages" x="14" y="9" width="58" height="68" rx="3"/>
+      <rect class="cover" x="8" y="5" width="60" height="68" rx="5"/>
+      <path class="spine" d="M13 5h3v68h-3a5 5 0 0 1-5-5V10a5 5 0 0 1 5-5"/>
+      <path class="gilt" d="M8 17h8M8 61h8M57 9h7v7M57 69h7v-7"/>
+      for x in [31, 53] {
+        if mood == :delighted {
+          <path class="gilt" d="M{x - 7} 39q7-11 14 0"/>
+        } else {
+          <ellipse class="eye" cx={x} cy="36" rx="9" ry="10"/>
+          <circle class="pupil" cx={x} cy="38" r={if mood == :alarmed { 2 } else { 4 }}/>
+        }
+      }
+      <path
+        class="gilt"
+        d={
+          if mood is :fretful | :alarmed {
+            "M24 23l11-5M60 23l-11-5"
+          } else {
+            "M25 22q6-4 12 0M47 22q6-4 12 0"
+          }
+        }
+      />
+      <path class="gilt mouth" d={mouth(mood)}/>
+      if mood is :fretful | :alarmed { <path class="sweat" d="M73 12q7 10 0 10t0-10"/> }
+    </g>
+  </svg>
+}

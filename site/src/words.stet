@@ -1,0 +1,68 @@
+// What the spellbook says.
+import ./pen { Refusal }
+import ./rules/paper { Panel }
+import ./rules/sheet { Sheet }
+import ./rules/slips { Slip }
+
+pub type Mood = fretful | alarmed | hopeful | delighted
+pub data Remark { mood: Mood, text: Text }
+
+pub fn about_refusal(sheet: Sheet, refusal: Refusal) -> Remark {
+  text = match refusal {
+    :printed_page => "Ow! That number is printed on me. It won’t come off."
+    :printed_way => "That hat is printed on me. It won’t turn."
+    :printed_elsewhere(page) => "Page {page} is already printed on me, and I only have one."
+    :no_such_page(page) => "I have no page {page}. Mine go from 1 to {sheet.format().page_count()}."
+  }
+
+  Remark { mood: :alarmed, text }
+}
+
+pub fn about_slip(sheet: Sheet, slip: Slip) -> Remark {
+  (here, there) = (called(sheet, slip.panel), called(sheet, slip.other))
+  text = match slip.rule {
+    :heads => "I feel dizzy. My rows stand head to head, so {name(sheet, slip.panel)} is the wrong way up. Turn it!"
+    :leaf => "Eek! {upper_first(here)} is back to back with {there}. A leaf holds 1 and 2, or 3 and 4, and so on."
+    :stitches => "Ouch! {upper_first(here)} is stitched to {there}. Stitched pages must add up to {sheet.format().page_count() + 1}."
+    :odd_on_right => "{upper_first(here)} can’t go there. With its hat on top, an odd page lies right of the stitches, and an even one left."
+    :seals => "Oh no. {upper_first(here)} shares a seal with {there}. They must face each other, as 2 and 3 do, or 4 and 5."
+  }
+
+  Remark { mood: :alarmed, text }
+}
+
+pub fn about_progress(sheet: Sheet, is_untouched: Bool) -> Remark {
+  blanks = sheet.blank_count()
+  if is_untouched {
+    Remark { mood: :fretful, text: opening(sheet) }
+  } else if blanks > 0 {
+    Remark {
+      mood: :fretful,
+      text: "Still {blanks.with_noun("page", "pages")} missing. When my rules run dry, try some folds and see which panels meet.",
+    }
+  } else {
+    Remark {
+      mood: :hopeful,
+      text: "Every page has a place! Now fold me, so that each even page meets the next odd one. The stitches go last.",
+    }
+  }
+}
+
+fn opening(sheet: Sheet) -> Text {
+  match sheet.format() {
+    :quarto => "Oh dear. I sneezed, came unfolded, and my page numbers hid. Choose a panel and write one back in? Start behind the printed one."
+    :sexto => "Three rows this time. Was I tucked in like a letter, or pleated like a fan? I can’t bear to look."
+    :octavo => "Sixteen pages, and two lines of stitches. Please be gentle. I crease easily."
+    :duodecimo => "Twenty-four pages! Somebody said “boo”, and I just came apart."
+    :sextodecimo => "All thirty-two, out in the open where anyone could read them. I may faint."
+  }
+}
+
+fn name(sheet: Sheet, panel: Panel) -> Text { sheet.format().name_of(panel) }
+
+// A panel is called by its page if it has one.
+fn called(sheet: Sheet, panel: Panel) -> Text {
+  if sheet.page_on(panel) is some(page) { "page {page}" } else { name(sheet, panel) }
+}
+
+fn upper_first(text: Str) -> Text { text[..1].upper_ascii() + text[1..] }
