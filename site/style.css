@@ -79,7 +79,11 @@
 .desk {
   display: grid;
   grid-template-columns: minmax(0, 1fr);
-  gap: 0.9rem;
+  gap: 0.7rem 0.9rem;
+}
+
+@media (min-width: 60.01rem) {
+  .desk { grid-template-columns: minmax(0, 1fr) clamp(21rem, 33%, 28rem) }
 }
 
 .bench {

@@ -7,6 +7,7 @@ import ./rules/paper { Format }
 import ./views/board { Board }
 import ./views/face { Shading }
 import ./views/spellbook { Spellbook }
+import ./views/table { FoldingBench }
 import ./views/tray { Tray }
 
 view Page() {
@@ -30,6 +31,7 @@ view Page() {
       <tabs.Panel id="shelf" class="desk">
         <Spellbook/>
         <SheetBench/>
+        <FoldingBench/>
       </tabs.Panel>
     </main>
     <Shading/>

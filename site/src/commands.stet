@@ -2,7 +2,9 @@
 // half-typed number is always dealt with before anything else happens.
 import widgets/shortcuts { Command }
 import ./game
+import ./motion
 import ./pen
+import ./rules/packet { Move }
 import ./rules/paper { Format, Panel }
 
 pub type Order =
@@ -13,6 +15,9 @@ pub type Order =
   | turn
   | erase
   | set_soaking(Bool)
+  | move(Move)
+  | unfold
+  | lay_flat
   | undo
   | redo
   | start_over
@@ -21,6 +26,8 @@ pub type Order =
 pub const keys: List<Command<Order>> = [
   Command { id: :turn, label: "Turn the page round", keys: "t" },
   Command { id: :erase, label: "Erase", keys: "backspace" },
+  Command { id: :move(:turn_over), label: "Turn the folded sheet over", keys: "f" },
+  Command { id: :unfold, label: "Unfold", keys: "u" },
   Command { id: :undo, label: "Undo", keys: "mod+z" },
   Command { id: :redo, label: "Redo", keys: "mod+shift+z" },
 ]
@@ -30,7 +37,12 @@ pub fn run(order: Order) {
   if order == :erase and pen.first_digit is not none { return pen.drop_typing() }
   if order is not :digit(_) { pen.finish_typing() }
   if order is :choose_format(_) | :start_over | :deal_another { pen.choose(none) }
+  before = game.packet
+  carry_out(order)
+  motion.follow(before, game.packet)
+}
 
+fn carry_out(order: Order) {
   match order {
     :choose_format(format) => game.choose_format(format)
     :choose_panel(panel) => pen.choose(panel)
@@ -39,6 +51,9 @@ pub fn run(order: Order) {
     :turn => pen.turn()
     :erase => pen.erase()
     :set_soaking(is_on) => game.set_soaking(is_on)
+    :move(move) => game.make_move(move)
+    :unfold => game.unfold()
+    :lay_flat => game.set_moves([])
     :undo => game.undo_step()
     :redo => game.redo_step()
     :start_over => game.start_over()

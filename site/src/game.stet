@@ -1,6 +1,7 @@
 // The work on the open sheet, which is saved as it's done and can be undone.
 import storage
 import extra/undo
+import ./rules/packet { Move, folded }
 import ./rules/paper { Format }
 import ./rules/puzzle { deal }
 import ./rules/sheet { Sheet }
@@ -18,6 +19,7 @@ pub live work = @saved.value.work()
 pub live number = @work.number
 live puzzle = deal(@format, @number)
 pub live sheet = marked(@puzzle, @work.marks)
+pub live packet = folded(@format, @work.moves)
 pub live slips = slips_on(@sheet)
 pub live can_undo = @history.can_undo()
 pub live can_redo = @history.can_redo()
@@ -31,6 +33,15 @@ pub fn choose_format(chosen: Format) {
 pub fn set_soaking(is_on: Bool) { @saved.change(it => it.soaks_through = is_on) }
 
 pub fn set_sheet(next: Sheet) { take_step(Work { ..@work, marks: marks_on(next) }) }
+
+pub fn make_move(move: Move) {
+  // Turning the packet over twice is the same as not turning it.
+  if move == :turn_over and @packet.moves.last() == :turn_over { return unfold() }
+  set_moves(@packet.after(move).moves)
+}
+
+pub fn unfold() { set_moves(@packet.moves[..max(@packet.moves.size - 1, 0)]) }
+pub fn set_moves(moves: [Move]) { take_step(Work { ..@work, moves }) }
 
 pub fn start_over() { take_step(Work { number: @number }) }
 pub fn deal_another() { take_step(Work { number: @number +% 1 }) }

@@ -1,5 +1,5 @@
 // What the page tests do at the sheet, and what they read back from it.
-import test_tabs { BrowserTab, css }
+import test_tabs { BrowserTab, css, wait }
 
 // A panel, by a name such as "front A".
 pub fn square(name: Str) -> Text { css("#panel-{name.replace(" ", "-")}") }
@@ -18,3 +18,14 @@ pub fn drawn_on(tab: BrowserTab, name: Str) -> Text {
 }
 
 pub fn remark(tab: BrowserTab) -> Text { tab.texts(css("#remark")).join("") }
+
+// Presses each of these buttons at the folding table, and waits for the paper to settle.
+pub fn fold(tab: BrowserTab, buttons: [Str]) {
+  for button in buttons {
+    tab.click(button)
+    wait(700ms)
+  }
+}
+
+// The letters of the leaves that are on top at the folding table.
+pub fn on_table(tab: BrowserTab) -> List<Text> { tab.texts(css(".still > .tile .letter")) }

@@ -1,5 +1,6 @@
 // What the spellbook says.
 import ./pen { Refusal }
+import ./rules/packet { Move }
 import ./rules/paper { Panel }
 import ./rules/sheet { Sheet }
 import ./rules/slips { Slip }
@@ -56,6 +57,18 @@ fn opening(sheet: Sheet) -> Text {
     :duodecimo => "Twenty-four pages! Somebody said “boo”, and I just came apart."
     :sextodecimo => "All thirty-two, out in the open where anyone could read them. I may faint."
   }
+}
+
+pub fn name_of_move(move: Move) -> Text {
+  :fold(edge, depth) = move else return "Turn over"
+  unit = if edge.is_side() { "column" } else { "row" }
+  direction = match edge {
+    :top => "down"
+    :bottom => "up"
+    else => "over"
+  }
+
+  "Fold the {edge.name} {if depth == 1 { unit } else { "{depth} {unit}s" }} {direction}"
 }
 
 fn name(sheet: Sheet, panel: Panel) -> Text { sheet.format().name_of(panel) }

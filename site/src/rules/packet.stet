@@ -109,6 +109,10 @@ pub fn Packet.top_of(self, cell: Cell) -> Layer {
   @layers.first_where(layer => layer.cell == cell) else panic("every cell has a layer")
 }
 
+pub fn Packet.bottom_of(self, cell: Cell) -> Layer {
+  @layers.last_where(layer => layer.cell == cell) else panic("every cell has a layer")
+}
+
 // The pairs of panels that a fold would press together, face to face.
 pub fn Packet.meetings(self, move: Move) -> List<(Panel, Panel)> {
   if move == :turn_over { return [] }

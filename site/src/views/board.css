@@ -1,7 +1,7 @@
 .board {
   display: block;
   width: 100%;
-  max-height: max(22rem, 100dvh - 19.5rem);
+  max-height: max(21rem, 100dvh - 21.8rem);
   overflow: visible;
   user-select: none;
 }

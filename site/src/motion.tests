@@ -1,0 +1,56 @@
+import test_tabs { css, open_tab, wait }
+import ./player { fold, on_table, open_size }
+
+with test_tabs
+
+test "the table shows the top of each pile, the way up that it lies" {
+  tab = open_tab("/")
+  expect on_table(tab) == ["A", "B", "C", "D"]
+  fold(tab, ["Turn over"])
+  expect on_table(tab) == ["B", "A", "D", "C"]
+  fold(tab, ["Fold the top row down"])
+  expect on_table(tab) == ["B", "A"] and tab.texts(css(".still .page")) == ["5"]
+  expect tab.attribute(css(".still .tile:first-child > g"), "transform") == "rotate(180 45 60)"
+  fold(tab, ["Unfold"])
+  expect on_table(tab) == ["B", "A", "D", "C"]
+  fold(tab, ["Lay flat"])
+  expect on_table(tab) == ["A", "B", "C", "D"] and tab.is_disabled("Unfold")
+}
+
+test "every crease has an arrow, and a middle one has two" {
+  tab = open_tab("/")
+  open_size(tab, "Duodecimo")
+  expect tab.count(css(".arrow")) == 6
+  fold(tab, ["Fold the left 2 columns over", "Fold the bottom row up"])
+  expect on_table(tab) == ["B", "A", "K", "L"] and tab.count(css(".arrow")) == 4
+}
+
+test "a fold that's interrupted leaves the table right" {
+  tab = open_tab("/")
+  tab.click("Fold the top row down")
+  wait(100ms)
+  expect tab.count(css(".moving")) == 1
+  match each("undo", "leave") {
+    "undo" => tab.click("Undo")
+    else => open_size(tab, "Sexto")
+  }
+
+  wait(1s)
+  expect on_table(tab)[..4] == ["A", "B", "C", "D"] and tab.count(css(".moving")) == 0
+}
+
+test "a flap that's lifted to peek drops when its arrow goes" {
+  tab = open_tab("/")
+  tab.hover("Fold the top row down")
+  expect tab.count(css(".flap")) == 1
+  tab.press("f")
+  wait(1s)
+  expect on_table(tab) == ["B", "A", "D", "C"]
+}
+
+test "with reduced motion, a fold is made at once" {
+  tab = open_tab("/")
+  tab.set_reduced_motion(true)
+  tab.click("Fold the left column over")
+  expect on_table(tab) == ["A", "C"]
+}

@@ -1,0 +1,90 @@
+.stage {
+  display: grid;
+  flex: 1;
+  place-items: center;
+  min-height: 21rem;
+  container-type: size;
+  outline: none;
+}
+
+/* A panel is 3em by 4em, so the font's size is the scale of the whole packet. */
+.packet {
+  position: relative;
+  width: calc(var(--columns) * 3em);
+  height: calc(var(--rows) * 4em);
+  font-size: min((100cqw - 5rem) / var(--columns) / 3, (100cqh - 5rem) / var(--rows) / 4, 2.6rem);
+  transition: font-size 0.35s;
+  user-select: none;
+}
+
+.still, .moving, .flap { position: absolute; inset: 0 }
+.still, .moving { perspective: 42em }
+.flap { transform-style: preserve-3d }
+
+/* The shadows are the edges of the layers underneath, so a thicker pile looks thicker. */
+.tile {
+  --depth: calc((var(--layers) - 1) * 0.017em + 0.02em);
+  position: absolute;
+  top: calc(var(--row) * 4em);
+  left: calc(var(--column) * 3em);
+  width: 3em;
+  height: 4em;
+  max-width: none;
+  backface-visibility: hidden;
+  box-shadow:
+    calc(var(--depth) * 0.33) calc(var(--depth) * 0.33) 0 #b89c69,
+    calc(var(--depth) * 0.66) calc(var(--depth) * 0.66) 0 #e6d4ac,
+    var(--depth) var(--depth) 0 #9c8050;
+}
+
+/* Each move sets the line that it turns about, which way, and how the packet slides to stay centered. */
+[data-move="left"], [data-move="right"] { --axis: 0, 1, 0; --hinge: calc(var(--crease-at) * 3em) 50% }
+[data-move="top"], [data-move="bottom"] { --axis: 1, 0, 0; --hinge: 50% calc(var(--crease-at) * 4em) }
+[data-move="over"] { --axis: 0, 1, 0; --hinge: 50% 50%; --sign: 1; --slide: 0 0 }
+[data-move="left"] { --sign: 1; --slide: calc(var(--crease-at) * -1.5em) 0 }
+[data-move="right"] { --sign: -1; --slide: calc((var(--columns) - var(--crease-at)) * 1.5em) 0 }
+[data-move="top"] { --sign: -1; --slide: 0 calc(var(--crease-at) * -2em) }
+[data-move="bottom"] { --sign: 1; --slide: 0 calc((var(--rows) - var(--crease-at)) * 2em) }
+
+.flap { transform-origin: var(--hinge) }
+.underside { transform: rotate3d(var(--axis), 180deg) }
+.still .flap { animation: lift 0.2s forwards; pointer-events: none }
+.moving { animation: slide 0.65s ease-in-out forwards }
+.moving .flap { animation: swing 0.65s ease-in-out forwards }
+.reversed, .reversed .flap { animation-direction: reverse }
+
+@keyframes lift {
+  from { transform: rotate3d(var(--axis), 0deg) }
+  to { transform: rotate3d(var(--axis), calc(var(--sign) * 28deg)) }
+}
+
+@keyframes swing {
+  from { transform: rotate3d(var(--axis), 0deg) }
+  to { transform: rotate3d(var(--axis), calc(var(--sign) * 180deg)) }
+}
+
+@keyframes slide { to { translate: var(--slide) } }
+
+.arrow {
+  position: absolute;
+  display: flex;
+  align-items: center;
+  justify-content: center;
+  width: 2rem;
+  height: 2rem;
+  margin: -1rem;
+  padding: 0;
+  min-height: 0;
+  border: 1px solid var(--gold);
+  border-radius: 50%;
+  background: var(--night);
+  color: var(--gold);
+  font-size: inherit;
+}
+
+.arrow :global(svg) { width: 1.15rem; height: 1.15rem }
+.arrow:hover { background: var(--gold); color: var(--night) }
+.arrow[data-move="left"] { top: -1.35rem; left: calc(var(--crease-at) * 3em) }
+.arrow[data-move="right"] { top: calc(100% + 1.45rem); left: calc(var(--crease-at) * 3em); rotate: 180deg }
+.arrow[data-move="top"] { top: calc(var(--crease-at) * 4em); left: calc(100% + 1.45rem); rotate: 90deg }
+.arrow[data-move="bottom"] { top: calc(var(--crease-at) * 4em); left: -1.35rem; rotate: -90deg }
