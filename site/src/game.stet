@@ -1,12 +1,14 @@
 // The work on the open sheet, which is saved as it's done and can be undone.
 import storage
 import extra/undo
+import ./rules/meetings { steps_to }
 import ./rules/packet { Move, folded }
 import ./rules/paper { Format }
 import ./rules/puzzle { deal }
 import ./rules/sheet { Sheet }
 import ./rules/shelf { Shelf, Work, marked, marks_on }
 import ./rules/slips { slips_on }
+import ./rules/verdict { best_reading, bound_book }
 
 var history = undo.History<Work>.new()
 
@@ -20,6 +22,9 @@ pub live number = @work.number
 live puzzle = deal(@format, @number)
 pub live sheet = marked(@puzzle, @work.marks)
 pub live packet = folded(@format, @work.moves)
+pub live steps = steps_to(@sheet, @packet)
+pub live reading = best_reading(@sheet, @packet)
+pub live book = bound_book(@sheet, @packet)
 pub live slips = slips_on(@sheet)
 pub live can_undo = @history.can_undo()
 pub live can_redo = @history.can_redo()

@@ -29,3 +29,13 @@ pub fn fold(tab: BrowserTab, buttons: [Str]) {
 
 // The letters of the leaves that are on top at the folding table.
 pub fn on_table(tab: BrowserTab) -> List<Text> { tab.texts(css(".still > .tile .letter")) }
+
+// This was worked out by hand from the 5 on front B, and the seals on back B and back D.
+pub fn fill_first_quarto(tab: BrowserTab) {
+  for (name, page) in [
+    ("front A", 4), ("back A", 3), ("back B", 6), ("back D", 7), ("front D", 8), ("front C", 1),
+    ("back C", 2),
+  ] {
+    write_on(tab, name, page)
+  }
+}

@@ -1,7 +1,10 @@
 // What the spellbook says.
 import ./pen { Refusal }
+import ./rules/book { Book, Flaw }
+import ./rules/meetings { Step }
 import ./rules/packet { Move }
 import ./rules/paper { Panel }
+import ./rules/puzzle { fits }
 import ./rules/sheet { Sheet }
 import ./rules/slips { Slip }
 
@@ -30,6 +33,67 @@ pub fn about_slip(sheet: Sheet, slip: Slip) -> Remark {
   }
 
   Remark { mood: :alarmed, text }
+}
+
+pub fn about_flaw(flaw: Flaw) -> Remark? {
+  text = match flaw {
+    :still_open => return none
+    :spine_at_head =>
+      "I’m a book, not a calendar! My last fold is my spine, so it has to run along the stitches."
+    :loose_leaves => "Some of my leaves aren’t caught in the spine. They’d fall out when I’m trimmed! Unfold me, please."
+  }
+
+  Remark { mood: :alarmed, text }
+}
+
+// About the first fold that presses together panels that don't belong together.
+pub fn about_folds(sheet: Sheet, steps: [Step]) -> Remark? {
+  for at, step in steps.filter(it => it.move != :turn_over) {
+    meeting = step.meetings.first_where(it => it.fit == :wrong) else continue
+    text = "Mmf! Fold {at + 1} presses {called(sheet, meeting.a)} against {called(sheet, meeting.b)}, and those can’t be facing pages."
+    return Remark { mood: :alarmed, text }
+  }
+
+  none
+}
+
+pub fn about_reading(sheet: Sheet, book: Book) -> Remark {
+  for page in 1..=book.format.page_count() {
+    if sheet.contradicts(book, book.panel_of(page)) {
+      return Remark {
+        mood: :alarmed,
+        text: "I’m shut, but I’m all in a muddle. {where_page_falls(sheet, book, page)}.",
+      }
+    }
+  }
+
+  if not fits(book, sheet.puzzle.clues) {
+    return Remark { mood: :alarmed, text: "I’m shut, but a pair of my seals isn’t face to face." }
+  }
+
+  Remark {
+    mood: :hopeful,
+    text: "Oh, that feels familiar! The folding table shows where each page falls. Write them in, and see.",
+  }
+}
+
+pub fn where_page_falls(sheet: Sheet, book: Book, page: Int) -> Text {
+  panel = book.panel_of(page)
+  found = match (sheet.page_on(panel), sheet.way_of(panel)) {
+    (some(other), _) if other != page => "says {other}"
+    (_, some(way)) if way != book.way_of(panel.leaf) => "is the wrong way up"
+    (none, _) => "is blank"
+    else => "is right"
+  }
+
+  "Page {page} falls on {name(sheet, panel)}, which {found}"
+}
+
+pub fn about_binding(book: Book) -> Remark {
+  Remark {
+    mood: :delighted,
+    text: "I’m me again! All {book.format.page_count()} pages, in order and the right way up. Have a read, or print me and fold me for real.",
+  }
 }
 
 pub fn about_progress(sheet: Sheet, is_untouched: Bool) -> Remark {

@@ -86,6 +86,11 @@ pub fn page_behind(page: Int) -> Int {
   if page % 2 == 1 { page + 1 } else { page - 1 }
 }
 
+// The page that a reader sees beside this one. For a cover, that's just outside the book.
+pub fn page_facing(page: Int) -> Int {
+  if page % 2 == 0 { page + 1 } else { page - 1 }
+}
+
 // Whether a reader sees these two pages side by side, as 2 and 3 are.
 pub fn are_facing(a: Int, b: Int) -> Bool { min(a, b) % 2 == 0 and max(a, b) - 1 == min(a, b) }
 

@@ -49,6 +49,12 @@ pub fn Sheet.agrees_with(self, book: Book, panel: Panel) -> Bool {
   @page_on(panel) == book.page_on(panel) and @way_of(panel) == book.way_of(panel.leaf)
 }
 
+// Whether a panel's page or its hat is at odds with a book. What's still blank isn't.
+pub fn Sheet.contradicts(self, book: Book, panel: Panel) -> Bool {
+  (@page_on(panel) is some(page) and page != book.page_on(panel))
+    or (@way_of(panel) is some(way) and way != book.way_of(panel.leaf))
+}
+
 // Writes a page on a panel, and takes it off wherever it was. It's written the same way up as the
 // rest of its row, to save the player from turning each one.
 pub fn Sheet.write(edit self, panel: Panel, page: Int) -> ignorable Bool {

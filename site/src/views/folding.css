@@ -2,7 +2,7 @@
   display: grid;
   flex: 1;
   place-items: center;
-  min-height: 21rem;
+  min-height: 17rem;
   container-type: size;
   outline: none;
 }

@@ -1,15 +1,22 @@
 // The spellbook itself, which comments on the work.
 import ../game
 import ../pen
+import ../rules/book { flaw_in }
 import ../words { Mood, Remark }
 
 live remark = choose_remark()
 
+// It speaks of whatever is most pressing.
 fn choose_remark() -> Remark {
-  if pen.refusal is some(refusal) { return words.about_refusal(game.sheet, refusal) }
+  sheet = game.sheet
+  if game.book is some(book) { return words.about_binding(book) }
+  if pen.refusal is some(refusal) { return words.about_refusal(sheet, refusal) }
   slip = game.slips.first_where(it => it.panel == pen.cursor) else game.slips.first()
-  if slip is some(found) { return words.about_slip(game.sheet, found) }
-  words.about_progress(game.sheet, game.work.marks.is_empty())
+  if slip is some(found) { return words.about_slip(sheet, found) }
+  if flaw_in(game.packet) is some(flaw) and words.about_flaw(flaw) is some(said) { return said }
+  if words.about_folds(sheet, game.steps) is some(said) { return said }
+  if game.reading is some(book) { return words.about_reading(sheet, book) }
+  words.about_progress(sheet, game.work.marks.is_empty())
 }
 
 pub view Spellbook() {

@@ -4,6 +4,7 @@ import ../commands { run }
 import ../game
 import ../rules/packet { Move }
 import ./folding { Folding }
+import ./ledger { Ledger }
 
 pub view FoldingBench() {
   var eyed: Move? = none
@@ -22,6 +23,7 @@ pub view FoldingBench() {
       </button>
     </header>
     <Folding eyed={edit @eyed}/>
+    <Ledger eyed={@eyed}/>
     <div class="row actions">
       <button disabled={game.packet.is_closed()} on.click={run(:move(:turn_over))}>
         <Icon name={icons.flip_vertical_2}/>"Turn over"

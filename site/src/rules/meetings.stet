@@ -1,0 +1,50 @@
+// What each fold presses together, and whether the player's own sheet says that it should.
+import ./book { page_facing }
+import ./packet { Move, Packet }
+import ./paper { Panel }
+import ./sheet { Sheet }
+
+pub type Fit = right | wrong | unknown
+
+// Two panels that a fold leaves face to face. No later fold can part them, so they'll be facing
+// pages in the book.
+pub data Meeting { a: Panel, b: Panel, fit: Fit }
+
+pub data Step { move: Move, meetings: List<Meeting> }
+
+pub fn step_from(sheet: Sheet, packet: Packet, move: Move) -> Step {
+  Step {
+    move,
+    meetings: packet.meetings(move).map(((a, b)) => Meeting { a, b, fit: fit_of(sheet, a, b) }),
+  }
+}
+
+// Each move that made this packet.
+pub fn steps_to(sheet: Sheet, packet: Packet) -> List<Step> {
+  var steps = List<Step>(), so_far = Packet(packet.format)
+  for move in packet.moves {
+    steps.push(step_from(sheet, so_far, move))
+    so_far = so_far.after(move)
+  }
+
+  steps
+}
+
+fn fit_of(sheet: Sheet, a: Panel, b: Panel) -> Fit {
+  says = wants(sheet, a, b) + wants(sheet, b, a)
+  if says.has(false) { :wrong } else if says.has(true) { :right } else { :unknown }
+}
+
+// What a panel's seal and its page each say about its facing another, if they say anything.
+fn wants(sheet: Sheet, panel: Panel, other: Panel) -> List<Bool> {
+  var says = List<Bool>()
+  if sheet.puzzle.facing_partner(panel) is some(partner) { says.push(partner == other) }
+  page = sheet.page_on(panel) else return says
+  wanted = page_facing(page)
+  is_cover = not (1 <= wanted <= sheet.format().page_count())
+  if is_cover or sheet.page_on(other) is not none or sheet.panel_of(wanted) is not none {
+    says.push(sheet.page_on(other) == wanted)
+  }
+
+  says
+}

@@ -1,0 +1,64 @@
+import test_tabs { css, open_tab }
+import ../player { fill_first_quarto, fold, remark, square, write_on }
+
+with test_tabs
+
+test "pointing at an arrow shows what would meet, and folding shows what has" {
+  tab = open_tab("/")
+  write_on(tab, "front A", 4)
+  tab.hover("Fold the left column over")
+  expect tab.is_visible("This fold would press together")
+  expect tab.texts(css(".meetings li")) == ["4 · 5 ✓", "front C · front D"]
+  fold(tab, ["Fold the top row down"])
+  expect tab.is_visible("Your last fold pressed together")
+  expect tab.texts(css(".meetings li")) == ["4 · front C ✗", "5 · front D ✗"]
+  expect remark(tab).starts_with("Mmf! Fold 1 presses page 4 against front C")
+}
+
+test "a closed book shows where each page falls, and a click goes to that panel" {
+  tab = open_tab("/")
+  write_on(tab, "back B", 6)
+  write_on(tab, "back C", 2)
+  tab.click("Turn")
+  fold(tab, ["Turn over", "Fold the top row down", "Fold the left column over"])
+  expect tab.texts(css(".reading small"))
+    == ["front C", "back C", "back A", "front A", "front B", "back B", "back D", "front D"]
+  expect tab.texts(css(".reading .right b")) == ["5", "6"]
+  expect tab.texts(css(".reading .wrong b")) == ["2"]
+  tab.click("Page 7 falls on back D, which is blank")
+  expect tab.attribute(square("back D"), "aria-current") == "true"
+}
+
+test "a packet that's closed the wrong way isn't read as a book" {
+  tab = open_tab("/")
+  fold(tab, ["Fold the left column over", "Fold the top row down"])
+  expect remark(tab).starts_with("I’m a book, not a calendar!") and tab.count(css(".reading")) == 0
+}
+
+test "folds that leave the seals apart are called out" {
+  tab = open_tab("/")
+  fold(tab, ["Fold the top row down", "Fold the left column over"])
+  expect remark(tab).starts_with("Mmf! Fold 2 presses back A against back B")
+}
+
+test "the book is bound once the last page is right, whether that's before or after the folds" {
+  tab = open_tab("/")
+  fold(tab, ["Turn over", "Fold the top row down", "Fold the left column over"])
+  expect remark(tab).starts_with("Oh, that feels familiar!")
+  fill_first_quarto(tab)
+  expect remark(tab).starts_with("I’m me again! All 8 pages")
+}
+
+test "other folds that make the same book are accepted too" {
+  tab = open_tab("/")
+  fill_first_quarto(tab)
+  expect remark(tab).starts_with("Every page has a place!")
+  last = each("Fold the left column over", "Fold the right column over")
+  if each(true, false) {
+    fold(tab, ["Turn over", "Fold the top row down", last])
+  } else {
+    fold(tab, ["Turn over", "Fold the bottom row up", "Turn over", last])
+  }
+
+  expect remark(tab).starts_with("I’m me again!")
+}
