@@ -2,6 +2,7 @@
 // half-typed number is always dealt with before anything else happens.
 import widgets/shortcuts { Command }
 import ./game
+import ./hinting
 import ./motion
 import ./pen
 import ./rules/packet { Move }
@@ -18,6 +19,8 @@ pub type Order =
   | move(Move)
   | unfold
   | lay_flat
+  | hint
+  | follow_hint
   | undo
   | redo
   | start_over
@@ -28,6 +31,7 @@ pub const keys: List<Command<Order>> = [
   Command { id: :erase, label: "Erase", keys: "backspace" },
   Command { id: :move(:turn_over), label: "Turn the folded sheet over", keys: "f" },
   Command { id: :unfold, label: "Unfold", keys: "u" },
+  Command { id: :hint, label: "Hint", keys: "h" },
   Command { id: :undo, label: "Undo", keys: "mod+z" },
   Command { id: :redo, label: "Redo", keys: "mod+shift+z" },
 ]
@@ -54,6 +58,8 @@ fn carry_out(order: Order) {
     :move(move) => game.make_move(move)
     :unfold => game.unfold()
     :lay_flat => game.set_moves([])
+    :hint => hinting.ask()
+    :follow_hint => hinting.follow()
     :undo => game.undo_step()
     :redo => game.redo_step()
     :start_over => game.start_over()

@@ -32,7 +32,7 @@ pub fn forget_refusal() { @refusal = none }
 
 pub fn write(page: Int) {
   var sheet = game.sheet
-  if sheet.write(@cursor, page) { return keep(sheet) }
+  if sheet.write(@cursor, page) { return keep(sheet, @cursor) }
   @refusal = if sheet.is_printed(@cursor) {
     :printed_page
   } else if sheet.panel_of(page) is not none {
@@ -44,17 +44,18 @@ pub fn write(page: Int) {
 
 pub fn turn() {
   var sheet = game.sheet
-  if sheet.turn(@cursor) { keep(sheet) } else { @refusal = :printed_way }
+  if sheet.turn(@cursor) { keep(sheet, @cursor) } else { @refusal = :printed_way }
 }
 
 pub fn erase() {
   var sheet = game.sheet
-  if sheet.erase(@cursor) { keep(sheet) } else { @refusal = :printed_page }
+  if sheet.erase(@cursor) { keep(sheet, @cursor) } else { @refusal = :printed_page }
 }
 
-fn keep(take sheet: Sheet) {
+// Saves a sheet on which one panel has changed.
+pub fn keep(take sheet: Sheet, changed: Panel) {
   var next = sheet
-  if game.soaks_through { next.soak_through(@cursor) }
+  if game.soaks_through { next.soak_through(changed) }
   game.set_sheet(next)
 }
 

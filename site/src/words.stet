@@ -1,6 +1,7 @@
 // What the spellbook says.
 import ./pen { Refusal }
 import ./rules/book { Book, Flaw }
+import ./rules/hints { Hint }
 import ./rules/meetings { Step }
 import ./rules/packet { Move }
 import ./rules/paper { Panel }
@@ -33,6 +34,33 @@ pub fn about_slip(sheet: Sheet, slip: Slip) -> Remark {
   }
 
   Remark { mood: :alarmed, text }
+}
+
+pub fn about_hint(sheet: Sheet, hint: Hint) -> Remark {
+  text = match hint {
+    :mistake(panel) => "Something on {name(sheet, panel)} isn’t how I remember it."
+    :page(link, known, blank) => {
+      (here, there) = (upper_first(name(sheet, blank)), called(sheet, known))
+      match link {
+        :back_to_back =>
+          "{here} meets {there} back to back. They’re one leaf, as 1 and 2 are, or 3 and 4."
+        :stitched => "{here} meets {there} at the stitches, so the two add up to {sheet.format().page_count() + 1}."
+        :face_to_face =>
+          "{here} must meet {there} face to face when I’m folded, as 2 meets 3, or 4 meets 5."
+      }
+    }
+    :fold(next, a, b) => {
+      pages = "{upper_first(called(sheet, a))} and {called(sheet, b)} must meet next"
+      if next == :turn_over {
+        "{pages}, and they’re underneath. Turn me over."
+      } else {
+        "{pages}. Which fold brings them together?"
+      }
+    }
+    :unfold => "No folds from here will make me. Unfold me a little, and try another way."
+  }
+
+  Remark { mood: :hopeful, text }
 }
 
 pub fn about_flaw(flaw: Flaw) -> Remark? {

@@ -1,6 +1,7 @@
 // Both sides of the sheet, next to each other.
 import ../commands { run }
 import ../game
+import ../hinting
 import ../pen
 import ../rules/paper { Format, Panel, Side }
 import ../rules/sheet { Sheet }
@@ -46,6 +47,10 @@ pub view Board() {
     }
     <Frame class="frame behind" panel={pen.cursor.behind()}/>
     <Frame class="frame cursor" panel={pen.cursor}/>
+    if hinting.hint is some(:mistake(panel)) { <Frame class="frame hinted" panel={panel}/> }
+    if hinting.hint is some(hint) and hint.pair() is some((from, to)) {
+      <Thread from={from} to={to}/>
+    }
   </svg>
 }
 
@@ -75,6 +80,29 @@ view Square(panel: Panel) {
 view Frame(panel: Panel, ...rect) {
   (x, y) = corner_of(game.format, panel)
   <rect x={x + 2} y={y + 2} width={panel_width - 4} height={panel_height - 4} rx="5" .../>
+}
+
+// A thread that sags between two panels that have to meet.
+view Thread(from: Panel, to: Panel) {
+  ((x1, y1), (x2, y2)) = (knot_on(from), knot_on(to))
+  (bend_x, bend_y) = if x1 == x2 {
+    (x1 + panel_width, (y1 + y2) / 2)
+  } else {
+    ((x1 + x2) / 2, max(y1, y2) + 26)
+  }
+
+  <g class="thread">
+    <Frame class="frame hinted" panel={from}/>
+    <Frame class="frame hinted" panel={to}/>
+    <path pathLength="1" d="M{x1} {y1}Q{bend_x} {bend_y} {x2} {y2}"/>
+    <circle class="from" cx={x1} cy={y1} r="5"/>
+    <circle class="to" cx={x2} cy={y2} r="5"/>
+  </g>
+}
+
+fn knot_on(panel: Panel) -> (Int, Int) {
+  (x, y) = corner_of(game.format, panel)
+  (x + panel_width / 2, y + panel_height - 11)
 }
 
 fn press(key: KeyEvent) {

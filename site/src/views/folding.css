@@ -37,6 +37,8 @@
     var(--depth) var(--depth) 0 #9c8050;
 }
 
+.glow { stroke: var(--magic); stroke-width: 3.5; fill: #2fe0c82e }
+
 /* Each move sets the line that it turns about, which way, and how the packet slides to stay centered. */
 [data-move="left"], [data-move="right"] { --axis: 0, 1, 0; --hinge: calc(var(--crease-at) * 3em) 50% }
 [data-move="top"], [data-move="bottom"] { --axis: 1, 0, 0; --hinge: 50% calc(var(--crease-at) * 4em) }

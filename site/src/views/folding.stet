@@ -2,6 +2,7 @@
 import icons { Icon }
 import ../commands { run }
 import ../game
+import ../hinting
 import ../motion
 import ../rules/packet { Cell, Layer, Move, Packet }
 import ../words
@@ -80,7 +81,9 @@ view Paper(packet: Packet, move: Move?, ...div) {
 }
 
 view Tile(packet: Packet, cell: Cell, layer: Layer, ...svg) {
+  is_wanted = hinting.hint is some(:fold(_, a, b)) and [a, b].has(layer.face)
   <svg
+    class.wanted={is_wanted}
     viewBox="0 0 {panel_width} {panel_height}"
     style.--column={cell.column}
     style.--row={cell.row}
@@ -88,6 +91,9 @@ view Tile(packet: Packet, cell: Cell, layer: Layer, ...svg) {
     ...
   >
     <g transform={rotation(layer.way)}><Face sheet={game.sheet} panel={layer.face}/></g>
+    if is_wanted {
+      <rect class="glow" x="2" y="2" width={panel_width - 4} height={panel_height - 4} rx="5"/>
+    }
   </svg>
 }
 

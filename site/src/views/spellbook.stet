@@ -1,5 +1,8 @@
 // The spellbook itself, which comments on the work.
+import icons { Icon }
+import ../commands { run }
 import ../game
+import ../hinting
 import ../pen
 import ../rules/book { flaw_in }
 import ../words { Mood, Remark }
@@ -11,6 +14,7 @@ fn choose_remark() -> Remark {
   sheet = game.sheet
   if game.book is some(book) { return words.about_binding(book) }
   if pen.refusal is some(refusal) { return words.about_refusal(sheet, refusal) }
+  if hinting.hint is some(hint) { return words.about_hint(sheet, hint) }
   slip = game.slips.first_where(it => it.panel == pen.cursor) else game.slips.first()
   if slip is some(found) { return words.about_slip(sheet, found) }
   if flaw_in(game.packet) is some(flaw) and words.about_flaw(flaw) is some(said) { return said }
@@ -24,8 +28,19 @@ pub view Spellbook() {
     <Portrait mood={@remark.mood}/>
     <div class="bubble">
       <p id="remark" role="status">{@remark.text}</p>
+      if game.book is none { <HintButton/> }
     </div>
   </div>
+}
+
+// It's one button, so that it keeps the focus from one hint to the next.
+view HintButton() {
+  is_showing = hinting.hint is not none
+
+  <button class="primary" on.click={run(if is_showing { :follow_hint } else { :hint })}>
+    <Icon name={if is_showing { icons.wand_sparkles } else { icons.lightbulb }}/>
+    if is_showing { "Show me" } else { "Hint" }
+  </button>
 }
 
 table mouth(mood: Mood) -> Str {

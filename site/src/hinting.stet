@@ -1,0 +1,33 @@
+// The hint that's showing.
+import ./game
+import ./pen
+import ./rules/hints { Hint, hint_for, put_right }
+import ./rules/paper { Format }
+import ./rules/shelf { Work }
+
+// A hint is kept with the work that it was about, so that it goes as soon as that changes.
+var asked: (Format, Work, Hint)? = none
+
+pub live hint: Hint? = match @asked {
+  some((format, work, given)) if format == game.format and work == game.work => some(given)
+  else => none
+}
+
+pub fn ask() {
+  given = hint_for(game.sheet, game.packet, pen.cursor) else return
+  @asked = (game.format, game.work, given)
+  if given is :mistake(panel) | :page(_, _, panel) { pen.choose(panel) }
+}
+
+// Does what the hint suggests.
+pub fn follow() {
+  match @hint else return {
+    :mistake(panel) | :page(_, _, panel) => {
+      var sheet = game.sheet
+      put_right(edit sheet, panel)
+      pen.keep(sheet, panel)
+    }
+    :fold(next, _, _) => game.make_move(next)
+    :unfold => game.unfold()
+  }
+}

@@ -1,0 +1,57 @@
+import test_tabs { css, open_tab }
+import ./player { drawn_on, fill_first_quarto, fold, open_size, remark, square, write_on }
+
+with test_tabs
+
+test "a hint threads two panels together, and goes when the sheet changes" {
+  tab = open_tab("/")
+  tab.click(square("back B"))
+  tab.click("Hint")
+  expect remark(tab).starts_with("Back B meets page 5 back to back")
+
+  // These are the middles of front B and back B, which is seen on the left of the back.
+  expect tab.attribute(css(".thread .from"), "cx") == "141"
+  expect tab.attribute(css(".thread .to"), "cx") == "257"
+  expect drawn_on(tab, "back B") == ""
+  tab.click("Write 6")
+  expect tab.count(css(".thread")) == 0 and not tab.is_visible("Show me")
+}
+
+test "a hint shows a panel that faces a filled one" {
+  tab = open_tab("/")
+  write_on(tab, "back B", 6)
+  tab.click(square("back D"))
+  tab.press("h")
+  expect remark(tab).starts_with("Back D must meet page 6 face to face")
+  tab.click("Show me")
+  expect drawn_on(tab, "back D") == "7v"
+}
+
+test "a mistake that breaks no rule yet is pointed out first" {
+  tab = open_tab("/")
+  write_on(tab, "front C", 7)
+  expect tab.count(css(".slip")) == 0
+  tab.click("Hint")
+  expect remark(tab) == "Something on front C isn’t how I remember it."
+  tab.click("Show me")
+  expect drawn_on(tab, "front C") == "v"
+}
+
+test "once the sheet is full, hints are about the folds" {
+  tab = open_tab("/")
+  fill_first_quarto(tab)
+  fold(tab, ["Fold the top row down", "Hint"])
+  expect remark(tab).starts_with("No folds from here will make me.")
+  fold(tab, ["Show me", "Hint"])
+  expect remark(tab) == "Page 6 and page 7 must meet next, and they’re underneath. Turn me over."
+  fold(tab, ["Show me", "Hint"])
+  expect tab.texts(css(".tile.wanted .page")) == ["6", "7"]
+}
+
+test "a hint doesn't follow the player to another sheet" {
+  tab = open_tab("/")
+  tab.click("Hint")
+  expect tab.is_visible("Show me")
+  open_size(tab, "Sexto")
+  expect not tab.is_visible("Show me")
+}

@@ -1,0 +1,108 @@
+// Hints, which show two panels that have to meet in the finished book.
+import ./book { Book, are_facing, books_from, page_facing }
+import ./foldings { next_packets }
+import ./packet { Move, Packet }
+import ./paper { Panel }
+import ./sheet { Sheet }
+
+// The ways in which two panels meet, from the easiest to see.
+pub type Link = back_to_back | stitched | face_to_face
+
+pub type Hint =
+  | mistake(Panel)
+  | page(link: Link, known: Panel, blank: Panel)
+  | fold(next: Move, a: Panel, b: Panel)
+  | unfold
+
+// The two panels that a hint is about, if it's about two.
+pub fn Hint.pair(self) -> (Panel, Panel)? {
+  if self is :page(_, a, b) | :fold(_, a, b) { (a, b) } else { none }
+}
+
+// A hint is about the chosen panel if that's blank and meets a filled one.
+pub fn hint_for(sheet: Sheet, packet: Packet, chosen: Panel) -> Hint? {
+  claim if result is some(:mistake(panel)) { sheet.contradicts(sheet.puzzle.answer, panel) }
+  claim if result is some(:page(link, known, blank)) {
+    meet_in(sheet.puzzle.answer, link, known, blank)
+  }
+
+  answer = sheet.puzzle.answer
+  panels = answer.format.panels()
+  if panels.first_where(it => sheet.contradicts(answer, it)) is some(wrong) {
+    return :mistake(wrong)
+  }
+
+  blanks = panels.filter(panel => sheet.page_on(panel) is none)
+  if blanks.is_empty() { return fold_hint(packet, answer) }
+  page_hint(sheet, blanks.filter(panel => panel == chosen)) else page_hint(sheet, blanks)
+}
+
+spec fn meet_in(book: Book, link: Link, a: Panel, b: Panel) -> Bool {
+  match link {
+    :back_to_back => a.leaf == b.leaf and a.side != b.side
+    :stitched => a == b.stitched_to()
+    :face_to_face => are_facing(book.page_on(a), book.page_on(b))
+  }
+}
+
+fn page_hint(sheet: Sheet, blanks: [Panel]) -> Hint? {
+  claim result is none
+    or (result is some(:page(link, known, blank))
+      and meet_in(sheet.puzzle.answer, link, known, blank))
+
+  for link in Link.all {
+    for blank in blanks {
+      known = linked(sheet.puzzle.answer, link, blank) else continue
+      if sheet.page_on(known) is not none { return :page(link, known, blank) }
+    }
+  }
+
+  none
+}
+
+fn linked(book: Book, link: Link, panel: Panel) -> Panel? {
+  claim if result is some(other) { meet_in(book, link, other, panel) }
+
+  if link == :back_to_back { return panel.behind() }
+  if link == :stitched { return panel.stitched_to() }
+  page = page_facing(book.page_on(panel))
+  if 1 <= page <= book.format.page_count() { book.panel_of(page) } else { none }
+}
+
+// It carries on from the player's own folds if there's any way to, and is none once they're done.
+fn fold_hint(packet: Packet, answer: Book) -> Hint? {
+  claim result is none | some(:fold(_, _, _) | :unfold)
+
+  finished = folded_into(packet, answer) else return :unfold
+  moves = finished.moves[packet.moves.size..]
+  next = try moves.first()
+  pairs = if next == :turn_over {
+    packet.after(next).meetings(moves[1])
+  } else {
+    packet.meetings(next)
+  }
+
+  (a, b) = try pairs.first()
+  :fold(next, a, b)
+}
+
+fn folded_into(packet: Packet, answer: Book) -> Packet? {
+  if books_from(packet).has(answer) { return packet }
+  for next in next_packets(packet) {
+    if folded_into(next, answer) is some(finished) { return finished }
+  }
+
+  none
+}
+
+// Puts a panel right: a mistake is rubbed out, and a blank gets its page.
+pub fn put_right(edit sheet: Sheet, panel: Panel) {
+  (page, way) = (sheet.puzzle.answer.page_on(panel), sheet.puzzle.answer.way_of(panel.leaf))
+  if sheet.page_on(panel) is some(written) and written != page {
+    sheet.erase(panel)
+    return
+  }
+
+  if not sheet.contradicts(sheet.puzzle.answer, panel) { sheet.write(panel, page) }
+  sheet.set_way(panel, way)
+}
