@@ -48,8 +48,14 @@ pub fn turn() {
 }
 
 pub fn erase() {
-  var sheet = game.sheet
-  if sheet.erase(@cursor) { keep(sheet, @cursor) } else { @refusal = :printed_page }
+  var sheet = copy game.sheet
+  if not sheet.erase(@cursor) {
+    @refusal = :printed_page
+    return
+  }
+
+  if game.soaks_through { sheet.erase(@cursor.behind()) }
+  game.set_sheet(sheet)
 }
 
 // Saves a sheet on which one panel has changed.

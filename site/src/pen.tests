@@ -91,3 +91,14 @@ test "ink that soaks through fills the other side, as one step" {
   tab.click("Undo")
   expect drawn_on(tab, "front D") == "" and drawn_on(tab, "back D") == ""
 }
+
+test "erasing soaks through too, but turning a blank panel erases nothing" {
+  tab = open_tab("/")
+  write_on(tab, "back A", 3)
+  tab.click("Ink soaks through")
+  tab.click(square("front A"))
+  tab.click("Turn")
+  expect drawn_on(tab, "back A") == "3v"
+  tab.click("Erase")
+  expect drawn_on(tab, "back A") == ""
+}

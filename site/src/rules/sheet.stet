@@ -92,16 +92,11 @@ pub fn Sheet.erase(edit self, panel: Panel) -> ignorable Bool {
   true
 }
 
-// Makes the other side of a panel's leaf agree with it, as far as the print allows.
+// Carries what's on a panel through to the other side of its leaf, as far as the print allows.
 pub fn Sheet.soak_through(edit self, panel: Panel) {
   claim keeps_print(old self, self)
 
-  if @page_on(panel) is some(page) {
-    @write(panel.behind(), page_behind(page))
-  } else {
-    @erase(panel.behind())
-  }
-
+  if @page_on(panel) is some(page) { @write(panel.behind(), page_behind(page)) }
   if @way_of(panel) is some(way) { @set_way(panel.behind(), way) }
 }
 

@@ -44,12 +44,9 @@ test "erasing a page leaves a printed mark" {
   expect sheet == quarto()
 }
 
-test "ink soaks through to the other side of the leaf, and so does erasing" {
+test "ink soaks through to the other side of the leaf" {
   var sheet = quarto()
   sheet.write(at("front D"), 8)
   sheet.soak_through(at("front D"))
   expect sheet.page_on(at("back D")) == 7 and sheet.way_of(at("back D")) == :upside_down
-  sheet.erase(at("back D"))
-  sheet.soak_through(at("back D"))
-  expect sheet == quarto()
 }
