@@ -84,6 +84,7 @@
 
 @media (min-width: 60.01rem) {
   .desk { grid-template-columns: minmax(0, 1fr) clamp(21rem, 33%, 28rem) }
+  .desk.bound { grid-template-columns: repeat(2, minmax(0, 1fr)) }
 }
 
 .bench {
@@ -104,6 +105,7 @@
     min-height: 2rem;
   }
 
+  .actions { --gap: 0.4rem; justify-content: center; padding-top: 0.6rem }
   h2 { margin: 0 auto 0 0; font-size: 1.05rem; font-weight: 500; letter-spacing: 0; color: var(--gold) }
   h2 small { margin-inline-start: 0.5rem; font-size: 0.85rem; color: var(--dusk) }
 }

@@ -3,12 +3,17 @@ import widgets/tabs
 import widgets/tooltips
 import ./commands { run }
 import ./game
+import ./motion
 import ./rules/paper { Format }
 import ./views/board { Board }
+import ./views/bound { BookBench }
 import ./views/face { Shading }
 import ./views/spellbook { Spellbook }
 import ./views/table { FoldingBench }
 import ./views/tray { Tray }
+
+// The last fold is seen through before the book appears.
+live shows_book = game.book is not none and motion.playing is none
 
 view Page() {
   var listener = shortcuts.Listener()
@@ -28,10 +33,10 @@ view Page() {
       <Shelf/>
     </header>
     <main>
-      <tabs.Panel id="shelf" class="desk">
+      <tabs.Panel id="shelf" class="desk" class.bound={@shows_book}>
         <Spellbook/>
         <SheetBench/>
-        <FoldingBench/>
+        if @shows_book { <BookBench key={game.format}/> } else { <FoldingBench/> }
       </tabs.Panel>
     </main>
     <Shading/>
@@ -49,7 +54,10 @@ view Shelf() {
   >
     view label(format) {
       <span>{format.title}</span>
-      <small>"{format.page_count()} pages"</small>
+      <small>
+        if game.ever_bound.has(format) { <span role="img" aria-label="bound">"★ "</span> }
+        "{format.page_count()} pages"
+      </small>
     }
   </tabs.Tabs>
 }

@@ -37,6 +37,7 @@ pub const keys: List<Command<Order>> = [
 ]
 
 pub fn run(order: Order) {
+  if game.book is not none and order is :write(_) | :digit(_) | :turn | :erase { return }
   pen.forget_refusal()
   if order == :erase and pen.first_digit is not none { return pen.drop_typing() }
   if order is not :digit(_) { pen.finish_typing() }

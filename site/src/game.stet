@@ -17,6 +17,7 @@ live saved = storage.slot("loose-sheet", Shelf {}, on.outside_change: @history.c
 
 pub live format = @saved.value.format
 pub live soaks_through = @saved.value.soaks_through
+pub live ever_bound = @saved.value.ever_bound
 pub live work = @saved.value.work()
 pub live number = @work.number
 live puzzle = deal(@format, @number)
@@ -70,4 +71,7 @@ fn take_step(next: Work) {
 fn save(next: Work) {
   open = @format
   @saved.change(it => it.works[open] = copy next)
+  if @book is not none and not @ever_bound.has(open) {
+    @saved.change(it => it.ever_bound.push(open))
+  }
 }

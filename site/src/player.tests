@@ -39,3 +39,8 @@ pub fn fill_first_quarto(tab: BrowserTab) {
     write_on(tab, name, page)
   }
 }
+
+pub fn bind_first_quarto(tab: BrowserTab) {
+  fill_first_quarto(tab)
+  fold(tab, ["Turn over", "Fold the top row down", "Fold the left column over"])
+}

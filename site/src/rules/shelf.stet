@@ -14,6 +14,7 @@ pub data Work { number: u32 = 1, marks: List<Mark> = [], moves: List<Move> = [] 
 pub data Shelf {
   format: Format = :quarto,
   works: Map<Format, Work> = Map(),
+  ever_bound: List<Format> = [],
   soaks_through: Bool = false,
 }
 
