@@ -121,3 +121,10 @@
   --foreground: var(--candle);
   --muted-foreground: var(--dusk);
 }
+
+@page { size: portrait; margin: 10mm }
+
+@media print {
+  :root, body { background: none }
+  .workshop { display: none }
+}

@@ -8,18 +8,18 @@ import ./rules/paper { Format }
 import ./views/board { Board }
 import ./views/bound { BookBench }
 import ./views/face { Shading }
+import ./views/printout { Printout, Proofs }
 import ./views/spellbook { Spellbook }
 import ./views/table { FoldingBench }
 import ./views/tray { Tray }
 
 // The last fold is seen through before the book appears.
-live shows_book = game.book is not none and motion.playing is none
+live shown_book = if motion.playing is none { game.book } else { none }
 
 view Page() {
   var listener = shortcuts.Listener()
 
   <div
-    class="workshop dark"
     on.keydown={
       if @listener.press(event, commands.keys) is some(order) {
         run(order)
@@ -28,18 +28,25 @@ view Page() {
       }
     }
   >
+    <Workshop/>
+    <Printout/>
+    <Shading/>
+  </div>
+}
+
+view Workshop() {
+  <div class="workshop dark">
     <header class="masthead">
       <h1>"The Spellbook’s Loose Sheet"</h1>
       <Shelf/>
     </header>
     <main>
-      <tabs.Panel id="shelf" class="desk" class.bound={@shows_book}>
+      <tabs.Panel id="shelf" class="desk" class.bound={@shown_book is not none}>
         <Spellbook/>
         <SheetBench/>
-        if @shows_book { <BookBench key={game.format}/> } else { <FoldingBench/> }
+        if @shown_book is none { <FoldingBench/> } else { <BookBench key={game.format}/> }
       </tabs.Panel>
     </main>
-    <Shading/>
     <tooltips.Tooltips/>
   </div>
 }
@@ -63,16 +70,24 @@ view Shelf() {
 }
 
 view SheetBench() {
+  blanks = game.sheet.blank_count()
+
   <section class="bench">
     <header>
       <h2>
         "{game.format.title} no. {game.number} "
-        <small id="to-go">"{game.sheet.blank_count().with_noun("page", "pages")} to place"</small>
+        if blanks > 0 {
+          <small id="to-go">"{blanks.with_noun("page", "pages")} to place"</small>
+        }
       </h2>
       <button class="ghost small" on.click={run(:start_over)}>"Start over"</button>
       <button class="ghost small" on.click={run(:deal_another)}>"Another sheet"</button>
     </header>
-    <Board/>
-    <Tray/>
+    if @shown_book is some(book) {
+      <Proofs book={book}/>
+    } else {
+      <Board/>
+      <Tray/>
+    }
   </section>
 }

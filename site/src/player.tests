@@ -44,3 +44,10 @@ pub fn bind_first_quarto(tab: BrowserTab) {
   fill_first_quarto(tab)
   fold(tab, ["Turn over", "Fold the top row down", "Fold the left column over"])
 }
+
+pub fn bind_by_hints(tab: BrowserTab) {
+  while tab.is_visible("Hint") {
+    tab.click("Hint")
+    fold(tab, ["Show me"])
+  }
+}

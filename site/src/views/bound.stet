@@ -13,6 +13,9 @@ pub view BookBench() {
     </header>
     <Reader/>
     <div class="row actions">
+      <button class="primary" on.click={Window.print()}>
+        <Icon name={icons.printer}/>"Print the booklet"
+      </button>
       if Format.all.get(Int(game.format) + 1) is some(next) {
         <button on.click={run(:choose_format(next))}>
           "On to the {next.name}"<Icon name={icons.arrow_right}/>

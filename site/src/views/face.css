@@ -1,6 +1,6 @@
 .paper { fill: var(--paper); stroke: var(--crease); stroke-width: 0.6 }
 .paper.back { fill: var(--paper-back) }
-.shade { fill: url(#creased) }
+.shade { fill: var(--shade, url(#creased)) }
 .stitches { stroke: #bf6048; stroke-width: 2.6; stroke-dasharray: 8 7.7 }
 .letter { fill: #7d6843; font-size: 12px; text-anchor: middle }
 

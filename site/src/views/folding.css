@@ -84,7 +84,7 @@
   font-size: inherit;
 }
 
-.arrow :global(svg) { width: 1.15rem; height: 1.15rem }
+.arrow :global(svg) { width: 1.15rem; height: 1.15rem; margin: 0 }
 .arrow:hover { background: var(--gold); color: var(--night) }
 .arrow[data-move="left"] { top: -1.35rem; left: calc(var(--crease-at) * 3em) }
 .arrow[data-move="right"] { top: calc(100% + 1.45rem); left: calc(var(--crease-at) * 3em); rotate: 180deg }

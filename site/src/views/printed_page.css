@@ -1,7 +1,7 @@
 text { fill: var(--print); font-family: var(--serif); text-anchor: middle }
 .stock { fill: var(--paper) }
 .grand { fill: var(--leather); font-size: 30px; font-weight: 700 }
-.title { fill: var(--rubric); font-size: 15px; font-weight: 700 }
+.title { fill: var(--rubric); font-size: 14px; font-weight: 700 }
 .small { font-size: 10.5px; font-style: italic }
 .folio { font-size: 17px; font-weight: 700 }
 .rule { fill: none; stroke: #a9812f; stroke-width: 0.9 }

@@ -16,6 +16,7 @@ pub view Reader() {
         for leaf in 0..@leaves {
           <div
             class="leaf"
+            role="presentation"
             class.turned={leaf < @turned}
             style.--leaf={leaf}
             on.click={turn_by(if leaf < @turned { -1 } else { 1 })}

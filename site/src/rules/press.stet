@@ -1,0 +1,74 @@
+// Lays a bound book out for printing, and works out how to fold the printout.
+import ./book { Book }
+import ./meetings { Step }
+import ./packet { Packet }
+import ./paper { Panel, Side, Way }
+import ./sheet { Sheet }
+import ./verdict { bound_book }
+
+// A page where it's printed, counted from the top left corner of the side that it's on.
+pub data Impression { column: Int, row: Int, page: Int, way: Way }
+
+pub fn impose(book: Book, side: Side) -> List<Impression> {
+  claim result.size == book.format.leaf_count()
+  claim every it in result {
+    it == impression_of(book, book.format.panel_at(side, it.column, it.row))
+  }
+
+  claim every panel in book.format.panels_on(side) { result.has(impression_of(book, panel)) }
+
+  book.format.panels_on(side).map(panel => impression_of(book, panel))
+}
+
+fn impression_of(book: Book, panel: Panel) -> Impression {
+  Impression {
+    column: book.format.column_of(panel),
+    row: panel.leaf.row,
+    page: book.page_on(panel),
+    way: book.way_of(panel.leaf),
+  }
+}
+
+// For each fold, two pages that it brings together. That says which crease to fold and which way,
+// however the paper is being held.
+pub fn folding_guide(book: Book, steps: [Step]) -> List<(Int, Int)> {
+  steps.filter_map(step => {
+    evens = step.meetings.map(it => min(book.page_on(it.a), book.page_on(it.b)))
+    evens.min().map(even => (even, even + 1))
+  })
+}
+
+// Each side of the printout has the page that the player's sheet has in each place, the same way
+// up.
+pub proof fn the_printout_matches_the_sheet(
+  sheet: Sheet,
+  packet: Packet,
+  book: Book,
+  side: Side,
+  column: Int,
+  row: Int,
+) {
+  require bound_book(sheet, packet) == book
+  require 0 <= column < book.format.columns, 0 <= row < book.format.rows
+
+  spec panel = sheet.format().panel_at(side, column, row)
+  claim any it in impose(book, side) { it.column == column and it.row == row }
+  claim every it in impose(book, side) {
+    if it.column == column and it.row == row {
+      sheet.page_on(panel) == it.page and sheet.way_of(panel) == it.way
+    }
+  }
+
+  prove book.format.panels_on(side).has(panel)
+  prove impose(book, side).has(impression_of(book, panel))
+  prove book.format.panels().has(panel)
+  prove sheet.agrees_with(book, panel)
+}
+
+// Held up to the light, each page has the other page of its leaf behind it, the same way up.
+pub proof fn the_two_sides_line_up(book: Book, front: Impression, back: Impression) {
+  require impose(book, :front).has(front), impose(book, :back).has(back)
+  require back.row == front.row, back.column == book.format.columns - 1 - front.column
+  claim max(front.page, back.page) == min(front.page, back.page) + 1
+  claim min(front.page, back.page) % 2 == 1 and front.way == back.way
+}

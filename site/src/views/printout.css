@@ -1,0 +1,30 @@
+.forme { display: block; overflow: visible }
+.crease { stroke: var(--crease); stroke-width: 0.4; stroke-dasharray: 2 2 }
+.outline { fill: none; stroke: var(--print); stroke-width: 0.4 }
+
+.proofs { display: flex; flex: 1; align-items: center; justify-content: center; gap: 1rem }
+.proofs figure { display: block; flex: 0 1 auto; min-width: 0; margin: 0 }
+.proofs .forme { width: calc(max(19rem, 100dvh - 23rem) * var(--shape)); max-width: 100% }
+
+figcaption {
+  margin: 0 0 0.2rem;
+  color: var(--dusk);
+  font-size: 0.85rem;
+  letter-spacing: 0.2em;
+  text-align: center;
+  text-transform: uppercase;
+}
+
+.directions { margin: 0.8rem auto 0; padding-inline-start: 1.4em; font-size: 0.92rem; line-height: 1.35 }
+.directions li { margin: 0 }
+.printout { display: none }
+
+/* The two sides are the same size, centered, and as far from the top, so they line up on A4 and on
+   Letter when the paper is turned on its long edge. */
+@media print {
+  .printout { display: block; --paper: #fff; --paper-back: #fff; --shade: none; color: #000 }
+  .printout section { margin: 0; padding: 1mm 0 0; border: 0; break-inside: avoid }
+  .printout .front { break-after: page }
+  .printout .forme { width: min(184mm, 228mm * var(--shape)); margin-inline: auto }
+  .directions { width: fit-content; margin-top: 4mm; font-size: 9.5pt }
+}

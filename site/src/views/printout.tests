@@ -1,0 +1,61 @@
+import test_tabs { BrowserTab, css, open_tab }
+import ../player { bind_by_hints, bind_first_quarto, drawn_on, open_size, write_on }
+
+with test_tabs
+
+test "the printout is the solved sheet, and nothing else" {
+  tab = open_tab("/")
+  bind_first_quarto(tab)
+  expect tab.texts(css(".proofs .folio")) == ["4", "5", "1", "8", "6", "3", "7", "2"]
+  expect tab.texts(css(".printout .folio")) == []
+  tab.set_printing(true)
+  expect printed(tab, "front", 2, 2) == ["4", "5", "1v", "8v"]
+  expect printed(tab, "back", 2, 2) == ["6", "3", "7v", "2v"]
+  expect tab.texts(css(".folds")) == ["Fold so that page 2 meets 3, then 4 meets 5."]
+  expect tab.texts(css("button")) == []
+}
+
+test "a large printout has what was on the board, with its sides lined up on either paper" {
+  set_time_limit(120s)
+  tab = open_tab("/")
+  tab.set_reduced_motion(true)
+  open_size(tab, "Duodecimo")
+  tab.click("Ink soaks through")
+  bind_by_hints(tab)
+  tab.click("Unfold")
+  fronts = "ABCDEFGHIJKL".chars.map(letter => drawn_on(tab, "front {letter}"))
+  backs = "DCBAHGFELKJI".chars.map(letter => drawn_on(tab, "back {letter}"))
+  tab.click("Undo")
+  tab.set_printing(true)
+
+  // These are the widths of A4 and Letter inside the margins, in pixels.
+  for paper_width in [718, 740] {
+    tab.resize(paper_width, 2200)
+    expect printed(tab, "front", 4, 3) == fronts and printed(tab, "back", 4, 3) == backs
+    [front, back] = tab.bounding_boxes(css(".printout .forme")) else panic("there are two sides")
+    expect front.width == back.width and front.height == back.height
+    expect (front.x + back.x + back.width - F64(paper_width)).abs() < 1.0
+  }
+}
+
+test "before the book is bound, the printout is the puzzle and gives nothing away" {
+  tab = open_tab("/")
+  write_on(tab, "back A", 3)
+  tab.set_printing(true)
+  expect tab.texts(css(".page")) == ["5", "3"] and tab.count(css(".folio")) == 0
+}
+
+// Measures where each page number lands on the paper. One in the top half of its panel is at the
+// foot of a page that's upside down.
+fn printed(tab: BrowserTab, side: Str, columns: Int, rows: Int) -> List<Text> {
+  paper = tab.bounding_box(css(".printout .{side} .forme"))
+  numbers = tab.texts(css(".printout .{side} .folio"))
+  var found = List.filled(columns * rows, Text(""))
+  for at, box in tab.bounding_boxes(css(".printout .{side} .folio")) {
+    column = ((box.x - paper.x) / paper.width * F64(columns)).floor().to_int_clamped(0, 99)
+    half_row = ((box.y - paper.y) / paper.height * F64(2 * rows)).floor().to_int_clamped(0, 99)
+    found[half_row / 2 * columns + column] = numbers[at] + if half_row % 2 == 0 { "v" } else { "" }
+  }
+
+  found
+}
