@@ -62,6 +62,8 @@
     color: var(--gold);
   }
 
+  a { margin-inline-end: auto; color: var(--dusk); font-size: 0.95rem }
+
   [role="tab"] {
     flex-direction: column;
     gap: 0;

@@ -8,6 +8,7 @@ import ./rules/paper { Format }
 import ./views/board { Board }
 import ./views/bound { BookBench }
 import ./views/face { Shading }
+import ./views/lore { Lore }
 import ./views/printout { Printout, Proofs }
 import ./views/spellbook { Spellbook }
 import ./views/table { FoldingBench }
@@ -38,6 +39,7 @@ view Workshop() {
   <div class="workshop dark">
     <header class="masthead">
       <h1>"The Spellbook’s Loose Sheet"</h1>
+      <a href="#lore">"How to play"</a>
       <Shelf/>
     </header>
     <main>
@@ -46,6 +48,7 @@ view Workshop() {
         <SheetBench/>
         if @shown_book is none { <FoldingBench/> } else { <BookBench key={game.format}/> }
       </tabs.Panel>
+      <Lore/>
     </main>
     <tooltips.Tooltips/>
   </div>

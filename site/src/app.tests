@@ -18,3 +18,10 @@ test "each size of sheet has a panel for every page" {
     expect tab.count(css(".square")) == pages
   }
 }
+
+test "the rules use the numbers of the sheet that's open" {
+  tab = open_tab("/")
+  expect tab.has_text(css("#lore"), "add up to 9.") and tab.has_text(css("#lore"), "from 1 to 8.")
+  tab.click(css("[role=tab] span", text: "Octavo"))
+  expect tab.has_text(css("#lore"), "add up to 17.")
+}

@@ -26,7 +26,7 @@ pub fn about_refusal(sheet: Sheet, refusal: Refusal) -> Remark {
 pub fn about_slip(sheet: Sheet, slip: Slip) -> Remark {
   (here, there) = (called(sheet, slip.panel), called(sheet, slip.other))
   text = match slip.rule {
-    :heads => "I feel dizzy. My rows stand head to head, so {name(sheet, slip.panel)} is the wrong way up. Turn it!"
+    :heads => "I feel dizzy. Each of my rows stands one way, and the next the other, so {name(sheet, slip.panel)} is the wrong way up. Turn it!"
     :leaf => "Eek! {upper_first(here)} is back to back with {there}. A leaf holds 1 and 2, or 3 and 4, and so on."
     :stitches => "Ouch! {upper_first(here)} is stitched to {there}. Stitched pages must add up to {sheet.format().page_count() + 1}."
     :odd_on_right => "{upper_first(here)} can’t go there. With its hat on top, an odd page lies right of the stitches, and an even one left."
@@ -143,12 +143,17 @@ pub fn about_progress(sheet: Sheet, is_untouched: Bool) -> Remark {
 
 fn opening(sheet: Sheet) -> Text {
   match sheet.format() {
-    :quarto => "Oh dear. I sneezed, came unfolded, and my page numbers hid. Choose a panel and write one back in? Start behind the printed one."
+    :quarto => "Oh dear. I sneezed, came unfolded, and my page numbers hid. Will you write them back in? Choose a panel, then a number. Try the back of page {first_printed(sheet)}."
     :sexto => "Three rows this time. Was I tucked in like a letter, or pleated like a fan? I can’t bear to look."
     :octavo => "Sixteen pages, and two lines of stitches. Please be gentle. I crease easily."
     :duodecimo => "Twenty-four pages! Somebody said “boo”, and I just came apart."
     :sextodecimo => "All thirty-two, out in the open where anyone could read them. I may faint."
   }
+}
+
+fn first_printed(sheet: Sheet) -> Int {
+  sheet.format().panels().filter_map(panel => sheet.puzzle.printed_page(panel)).first()
+    else panic("every puzzle has a printed number")
 }
 
 pub fn name_of_move(move: Move) -> Text {

@@ -47,7 +47,7 @@ test "a packet that isn't a book says why" {
 }
 
 // The page tells its players these two, and marks a sheet that breaks them.
-test "stitched pages have one total, and the rows stand head to head" {
+test "stitched pages have one total, and the rows stand opposite ways in turn" {
   format = each(Format.all)
   for book in all_books(format) {
     for panel in format.panels() {

@@ -24,10 +24,10 @@
 .board:has(:focus-visible) .cursor { stroke-width: 4.5 }
 .behind { stroke-width: 1.2; stroke-dasharray: 3 4 }
 .slip { stroke: #d0342c; stroke-width: 2; stroke-dasharray: 7 3; fill: #e0342c2e }
-.hinted { stroke: var(--magic); stroke-width: 3.5; fill: #2fe0c82e }
+.hinted { stroke: var(--magic); stroke-width: 1.5; fill: #2fe0c81c }
 
 .thread { pointer-events: none; filter: drop-shadow(0 0 3px #7dffe9) }
 .thread circle { fill: var(--magic); stroke: #e6fffa; stroke-width: 1.5 }
-.thread path { fill: none; stroke: var(--magic); stroke-width: 3; stroke-dasharray: 1; animation: sew 0.5s }
+.thread path { fill: none; stroke: #06695f; stroke-width: 2.5; stroke-dasharray: 1; animation: sew 0.5s }
 
 @keyframes sew { from { stroke-dashoffset: 1 } }

@@ -88,7 +88,7 @@ view Thread(from: Panel, to: Panel) {
   (bend_x, bend_y) = if x1 == x2 {
     (x1 + panel_width, (y1 + y2) / 2)
   } else {
-    ((x1 + x2) / 2, max(y1, y2) + 26)
+    ((x1 + x2) / 2, max(y1, y2) + 56)
   }
 
   <g class="thread">
