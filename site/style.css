@@ -38,6 +38,17 @@
 }
 
 .workshop {
+  /* These recolor the controls that come with Stet's look. */
+  --background: var(--desk);
+  --card: #30233f;
+  --popover: #30233f;
+  --muted: #3a2b4c;
+  --secondary: #3a2b4c;
+  --accent: #3a2b4c;
+  --border: #ffffff2e;
+  --foreground: var(--candle);
+  --muted-foreground: var(--dusk);
+
   max-width: 88rem;
   color: var(--candle);
   background: none;
@@ -112,16 +123,20 @@
   h2 small { margin-inline-start: 0.5rem; font-size: 0.85rem; color: var(--dusk) }
 }
 
-.workshop {
-  --background: var(--desk);
-  --card: #30233f;
-  --popover: #30233f;
-  --muted: #3a2b4c;
-  --secondary: #3a2b4c;
-  --accent: #3a2b4c;
-  --border: #ffffff2e;
-  --foreground: var(--candle);
-  --muted-foreground: var(--dusk);
+@media screen and (max-width: 60rem) {
+  body { background: var(--night) }
+}
+
+@media (max-width: 36rem) {
+  .masthead { column-gap: 0.6rem }
+  .masthead h1 { font-size: 1.25rem }
+  .masthead a { margin-inline: 0; font-size: 0.85rem }
+  .masthead [role="tablist"] { justify-content: space-between; gap: 0; width: 100% }
+  .masthead [role="tab"] { padding-inline: 0.2rem; font-size: 0.85rem }
+  .bench h2 { font-size: 0.95rem; line-height: 1.1 }
+  .bench h2 small { display: block; margin: 0; font-size: 0.78rem }
+  .bench > header { padding: 0 0 0.3rem 0.3rem }
+  .bench > header button { padding-inline: 0.35rem; font-size: 0.85rem }
 }
 
 @page { size: portrait; margin: 10mm }

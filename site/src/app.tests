@@ -1,4 +1,5 @@
 import test_tabs { css, open_tab }
+import ./player { bind_first_quarto, open_size }
 
 with test_tabs
 
@@ -14,7 +15,7 @@ test "the first sheet shows its clues" {
 test "each size of sheet has a panel for every page" {
   tab = open_tab("/")
   for (title, pages) in [("Sexto", 12), ("Octavo", 16), ("Duodecimo", 24), ("Sextodecimo", 32)] {
-    tab.click(css("[role=tab] span", text: title))
+    open_size(tab, title)
     expect tab.count(css(".square")) == pages
   }
 }
@@ -22,6 +23,23 @@ test "each size of sheet has a panel for every page" {
 test "the rules use the numbers of the sheet that's open" {
   tab = open_tab("/")
   expect tab.has_text(css("#lore"), "add up to 9.") and tab.has_text(css("#lore"), "from 1 to 8.")
-  tab.click(css("[role=tab] span", text: "Octavo"))
+  open_size(tab, "Octavo")
   expect tab.has_text(css("#lore"), "add up to 17.")
+}
+
+test "the page fits a phone, from the largest sheet to a bound book" {
+  set_time_limit(120s)
+  tab = open_tab("/")
+  tab.resize(360, 740)
+  bind_first_quarto(tab)
+  expect not tab.overflows_horizontally(css("html"))
+  open_size(tab, "Sextodecimo")
+  expect not tab.overflows_horizontally(css("html"))
+  expect not tab.overflows_horizontally(css("[role=tablist]"))
+}
+
+test "no run of clicks and reloads makes the page panic" {
+  set_time_limit(120s)
+  tab = open_tab("/")
+  tab.run_random_steps(80)
 }

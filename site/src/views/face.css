@@ -20,4 +20,8 @@
 .wax { color: #fff6e0 }
 .wax circle { stroke-width: 3; stroke-dasharray: 0.1 5.9; stroke-linecap: round }
 
+@media screen and (max-width: 36rem) {
+  .letter { fill: #6a5633; font-size: 18px }
+}
+
 @keyframes soak-in { from { opacity: 0 } }

@@ -30,7 +30,7 @@ pub view Face(sheet: Sheet, panel: Panel) {
   <rect class="paper {panel.side.name}" width={panel_width} height={panel_height}/>
   <rect class="shade" width={panel_width} height={panel_height}/>
   <path class="stitches" d="M{if is_stitched_on_right { panel_width } else { 0 }} 9v105"/>
-  <text class="letter" x={if is_stitched_on_right { 11 } else { panel_width - 11 }} y="17">
+  <text class="letter" x={if is_stitched_on_right { 11 } else { panel_width - 11 }} y="19">
     {format.letter_of(panel.leaf)}
   </text>
   if sheet.way_of(panel) is some(way) {

@@ -7,6 +7,10 @@
   outline: none;
 }
 
+@media (max-width: 60rem) {
+  .stage { min-height: 23rem }
+}
+
 /* A panel is 3em by 4em, so the font's size is the scale of the whole packet. */
 .packet {
   position: relative;

@@ -1,5 +1,5 @@
 /* The height is fixed, so that the arrows don't shift under the pointer as this fills and empties. */
-.ledger { height: 6.6rem; overflow-y: auto; text-align: center }
+.ledger { align-content: safe center; height: 6.6rem; overflow-y: auto; text-align: center }
 .ledger:has(.reading) { height: auto }
 p { margin: 0 0 0.35rem; color: var(--dusk); font-size: 0.9rem }
 ul, ol { margin: 0; padding: 0; list-style: none }

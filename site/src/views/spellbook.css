@@ -57,4 +57,6 @@ p { flex: 1; margin: 0; font-size: 1.08rem; line-height: 1.3 }
   .portrait { width: 2.8rem }
   .bubble { min-height: 5.2rem; padding: 0.3rem 0.5rem 0.3rem 0.7rem }
   p { font-size: 0.9rem; line-height: 1.2 }
+  button { flex-direction: column; gap: 0.1rem; width: 3.9rem; height: auto; padding: 0.4rem 0; font-size: 0.8rem }
+  button :global(svg) { margin: 0 }
 }
