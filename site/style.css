@@ -26,6 +26,8 @@
 }
 
 @media screen {
+  :root { color-scheme: dark }
+
   body {
     min-height: 100dvh;
     color: var(--candle);

@@ -2,21 +2,22 @@
 import ./game
 import ./pen
 import ./rules/hints { Hint, hint_for, put_right }
-import ./rules/paper { Format }
+import ./rules/paper { Format, Panel }
 import ./rules/shelf { Work }
 
-// A hint is kept with the work that it was about, so that it goes as soon as that changes.
-var asked: (Format, Work, Hint)? = none
+// A hint is kept with the situation that it was about, so that it goes as soon as that changes.
+var asked: ((Format, Work, Panel), Hint)? = none
+live situation = (game.format, game.work, pen.cursor)
 
 pub live hint: Hint? = match @asked {
-  some((format, work, given)) if format == game.format and work == game.work => some(given)
+  some((then, given)) if then == @situation => some(given)
   else => none
 }
 
 pub fn ask() {
   given = hint_for(game.sheet, game.packet, pen.cursor) else return
-  @asked = (game.format, game.work, given)
   if given is :mistake(panel) | :page(_, _, panel) { pen.choose(panel) }
+  @asked = (@situation, given)
 }
 
 // Does what the hint suggests.

@@ -55,3 +55,12 @@ test "a hint doesn't follow the player to another sheet" {
   open_size(tab, "Sexto")
   expect not tab.is_visible("Show me")
 }
+
+test "choosing another panel puts a hint away, so that the next can be about that one" {
+  tab = open_tab("/")
+  tab.click("Hint")
+  expect remark(tab).starts_with("Front A meets page 5 at the stitches, so the two add up to 9.")
+  tab.click(square("back B"))
+  tab.click("Hint")
+  expect remark(tab).starts_with("Back B meets page 5")
+}

@@ -41,11 +41,13 @@ test "a fold that's interrupted leaves the table right" {
 
 test "a flap that's lifted to peek drops when its arrow goes" {
   tab = open_tab("/")
-  tab.hover("Fold the top row down")
+  fold(tab, ["Fold the top row down", "Undo"])
+  tab.hover("Fold the bottom row up")
   expect tab.count(css(".flap")) == 1
-  tab.press("f")
+  tab.press("ctrl+shift+z")
   wait(1s)
-  expect on_table(tab) == ["B", "A", "D", "C"]
+  expect on_table(tab) == ["A", "B"] and tab.count(css(".flap")) == 0
+  expect tab.is_visible("Your last fold pressed together")
 }
 
 test "with reduced motion, a fold is made at once" {

@@ -136,7 +136,7 @@ pub fn about_progress(sheet: Sheet, is_untouched: Bool) -> Remark {
   } else {
     Remark {
       mood: :hopeful,
-      text: "Every page has a place! Now fold me, so that each even page meets the next odd one. The stitches go last.",
+      text: "Every page has a place! Now fold me, so that each even page meets the next odd one. If no folds will do that, some pages are misplaced.",
     }
   }
 }

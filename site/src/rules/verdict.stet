@@ -1,7 +1,6 @@
 // Decides whether the player's folds and numbers make the book.
 import ./book { Book, books_from, every_page_appears_once }
 import ./packet { Move, Packet, folded }
-import ./paper { Panel }
 import ./puzzle { fits }
 import ./sheet { Sheet }
 
