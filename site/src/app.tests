@@ -1,5 +1,5 @@
 import test_tabs { css, open_tab }
-import ./player { bind_first_quarto, open_size }
+import ./player { bind_first_quarto, open_size, square }
 
 with test_tabs
 
@@ -10,6 +10,21 @@ test "the first sheet shows its clues" {
   expect tab.name_of(css("#panel-back-D")) == "back D: blank, moon seal"
   expect tab.texts(css(".board .page")) == ["5"]
   expect tab.texts(css(".board .letter")) == ["A", "B", "C", "D", "B", "A", "D", "C"]
+}
+
+test "the stitches run down the middle of both sides" {
+  tab = open_tab("/")
+  for (panel, edge) in [("front-A", 90), ("front-B", 0), ("back-B", 90), ("back-A", 0)] {
+    expect tab.attribute(css("#panel-{panel} .stitches"), "d") == "M{edge} 9v105"
+  }
+}
+
+test "choosing a panel also outlines the other side of its leaf" {
+  tab = open_tab("/")
+  tab.click(square("back C"))
+  corner = (tab.attribute(css(".cursor"), "x"), tab.attribute(css(".cursor"), "y"))
+  tab.click(square("front C"))
+  expect (tab.attribute(css(".behind"), "x"), tab.attribute(css(".behind"), "y")) == corner
 }
 
 test "each size of sheet has a panel for every page" {

@@ -56,3 +56,27 @@ test "with reduced motion, a fold is made at once" {
   tab.click("Fold the left column over")
   expect on_table(tab) == ["A", "C"]
 }
+
+test "a flap's underside is the bottom of its pile" {
+  tab = open_tab("/")
+  fold(tab, ["Fold the top row down"])
+  tab.click("Fold the left column over")
+  expect tab.texts(css(".flap .tile:not(.underside) .letter")) == ["A"]
+  expect tab.texts(css(".flap .underside .letter")) == ["C"]
+}
+
+test "each arrow is at the end of the crease that it folds" {
+  tab = open_tab("/")
+  open_size(tab, "Sextodecimo")
+  wait(1s)
+  paper = tab.bounding_box(css(".still"))
+  for (name, crease) in [("left column", 1.0), ("right 2 columns", 2.0), ("right column", 3.0)] {
+    arrow = tab.bounding_box("Fold the {name} over")
+    expect (arrow.x + arrow.width / 2.0 - paper.x - paper.width * crease / 4.0).abs() < 1.0
+  }
+
+  for (name, crease) in [("top row down", 1.0), ("top 2 rows down", 2.0), ("bottom row up", 3.0)] {
+    arrow = tab.bounding_box("Fold the {name}")
+    expect (arrow.y + arrow.height / 2.0 - paper.y - paper.height * crease / 4.0).abs() < 1.0
+  }
+}

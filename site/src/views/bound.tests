@@ -16,6 +16,8 @@ test "the bound book can be read from cover to cover" {
   expect seen == ["1", "2 3", "4 5", "6 7", "8"] and tab.is_disabled("Next page")
   tab.click("Previous page")
   expect tab.texts(css("#opening")) == ["Pages 6 and 7"]
+  expect tab.texts(css(".book .title"))
+    == ["To Summon a Cat", "To Banish a Worry", "To Borrow the Moon"]
 }
 
 test "a stray key doesn't spoil a bound book, but it can be unfolded" {
