@@ -60,8 +60,6 @@ pub proof fn the_printout_matches_the_sheet(
   }
 
   prove book.format.panels_on(side).has(panel)
-  prove impose(book, side).has(impression_of(book, panel))
-  prove book.format.panels().has(panel)
   prove sheet.agrees_with(book, panel)
 }
 

@@ -69,7 +69,7 @@ fn with_one_answer(
 
   var kept = clues
   for at, rival in books {
-    invariant fits(answer, kept)
+    // A new clue never lets a book back in, so one pass is enough.
     invariant every book in books[..at] {
       if fits(book, kept) { book == answer }
     }

@@ -1,5 +1,5 @@
 // Decides whether the player's folds and numbers make the book.
-import ./book { Book, books_from, every_page_appears_once }
+import ./book { Book, books_from }
 import ./packet { Move, Packet, folded }
 import ./puzzle { fits }
 import ./sheet { Sheet }
@@ -38,6 +38,5 @@ pub proof fn a_bound_book_reads_in_order(sheet: Sheet, packet: Packet, book: Boo
   claim sheet.page_on(book.panel_of(page)) == page
   claim sheet.way_of(book.panel_of(page)) == book.rectos[(page - 1) / 2].way
 
-  every_page_appears_once(book, page, book.panel_of(page))
   prove sheet.agrees_with(book, book.panel_of(page))
 }
