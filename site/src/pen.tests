@@ -10,6 +10,7 @@ test "a number from the tray goes on the chosen panel, and moves if it's used ag
   expect drawn_on(tab, "front A") == "4"
   write_on(tab, "back D", 4)
   expect drawn_on(tab, "front A") == "" and drawn_on(tab, "back D") == "4v"
+  expect tab.texts(css(".board .gloss")) == ["4"]
   expect tab.texts(css("#to-go")) == ["6 pages to place"]
   expect tab.texts(css(".number-tile.placed")) == ["4", "5"] and tab.is_disabled("Write 5")
 }

@@ -1,6 +1,7 @@
 .board {
   display: block;
   width: 100%;
+  margin-block: auto;
   max-height: max(21rem, 100dvh - 21.8rem);
   overflow: visible;
   user-select: none;

@@ -17,6 +17,7 @@
 .numeral path { stroke: currentColor; stroke-width: 2; stroke-linecap: round }
 .page { fill: currentColor; font-size: 42px; font-style: italic; text-anchor: middle }
 .printed .page { font-style: normal; font-weight: 700 }
+.gloss { fill: #5d4a2b; font-size: 15px; text-anchor: middle }
 .wax { color: #fff6e0 }
 .wax circle { stroke-width: 3; stroke-dasharray: 0.1 5.9; stroke-linecap: round }
 

@@ -46,6 +46,13 @@ pub view Face(sheet: Sheet, panel: Panel) {
       }
     </g>
   }
+
+  // An upside-down 6 looks like a 9, so such a page has its number in the corner too.
+  if sheet.way_of(panel) == :upside_down and sheet.page_on(panel) is some(page) {
+    <text class="gloss" x={if is_stitched_on_right { panel_width - 14 } else { 14 }} y="112">
+      "{page}"
+    </text>
+  }
   if seal_on(sheet, panel) is some(seal) {
     <g transform="translate({if is_stitched_on_right { 16 } else { panel_width - 16 }} 104)">
       <Wax seal={seal}/>

@@ -41,6 +41,8 @@
     var(--depth) var(--depth) 0 #9c8050;
 }
 
+/* A tile may lie on its head, where the little upright number would only mislead. */
+.tile :global(.gloss) { display: none }
 .glow { stroke: var(--magic); stroke-width: 3.5; fill: #2fe0c82e }
 
 /* Each move sets the line that it turns about, which way, and how the packet slides to stay centered. */

@@ -1,19 +1,17 @@
 .tray { display: grid; gap: 0.6rem; padding-top: 0.6rem }
 
-.numbers, .tools {
-  display: flex;
-  flex-wrap: wrap;
-  align-items: center;
+.numbers {
+  display: grid;
+  grid-template-columns: repeat(var(--per-row), minmax(0, 2.3rem));
   justify-content: center;
   gap: 0.3rem;
 }
 
-.numbers { max-width: 42rem; margin-inline: auto }
-.tools { gap: 0.4rem }
+.tools { display: flex; flex-wrap: wrap; align-items: center; justify-content: center; gap: 0.4rem }
 .tools label { margin-inline-start: 0.6rem; color: var(--dusk) }
 
 .number-tile {
-  width: 2.3rem;
+  padding: 0;
   height: 2.2rem;
   border: 1px solid transparent;
   border-radius: 6px;
@@ -38,4 +36,8 @@
     padding-bottom: 0.5rem;
     background: var(--desk);
   }
+}
+
+@media (max-width: 36rem) {
+  .numbers { grid-template-columns: repeat(8, minmax(0, 2.3rem)) }
 }

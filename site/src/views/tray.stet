@@ -5,9 +5,16 @@ import ../game
 import ../pen
 
 pub view Tray() {
+  last = game.format.page_count()
+
   <div class="tray">
-    <div class="numbers" role="group" aria-label="Page numbers">
-      for page in 1..=game.format.page_count() {
+    <div
+      class="numbers"
+      style.--per-row={if last > 16 { last / 2 } else { last }}
+      role="group"
+      aria-label="Page numbers"
+    >
+      for page in 1..=last {
         place = game.sheet.panel_of(page)
         <button
           class="plain number-tile"
