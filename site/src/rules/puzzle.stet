@@ -135,6 +135,10 @@ pub fn Puzzle.facing_partner(self, panel: Panel) -> Panel? {
 }
 
 pub fn Puzzle.printed_page(self, panel: Panel) -> Int? {
+  claim if result is some(page) { @format().has(panel.leaf) and @answer.page_on(panel) == page }
+  claim (result is not none)
+    == any clue in @clues { clue is :number(place, _, _) and place == panel }
+
   for clue in @clues {
     if clue is :number(place, page, _) and place == panel { return page }
   }
@@ -143,6 +147,13 @@ pub fn Puzzle.printed_page(self, panel: Panel) -> Int? {
 }
 
 pub fn Puzzle.printed_way(self, panel: Panel) -> Way? {
+  claim if result is some(way) {
+    @format().has(panel.leaf) and @answer.way_of(panel.leaf) == way
+  }
+
+  claim (result is not none)
+    == (@printed_page(panel) is not none or @clues.has(:upside_down(panel)))
+
   for clue in @clues {
     if clue is :number(place, _, way) and place == panel { return way }
     if clue == :upside_down(panel) { return :upside_down }

@@ -10,17 +10,40 @@ pub type Sheet { pub readonly puzzle: Puzzle, pages: Map<Panel, Int>, ways: Map<
     every b, other in @pages { a == b or page != other }
   }
   claim every _, page in @pages { 1 <= page <= @puzzle.format().page_count() }
+  // Nothing is off the paper, and every page stands one way or the other, so it can be drawn.
+  claim every panel, _ in @ways { @puzzle.format().has(panel.leaf) }
+  claim every panel, _ in @pages { @ways.has(panel) }
+  // Whatever has been done to it, every printed number and hat is there.
+  claim every panel: Panel {
+    if @puzzle.printed_page(panel) is some(page) { @pages.get(panel) == page }
+  }
+  claim every panel: Panel {
+    if @puzzle.printed_way(panel) is some(way) { @ways.get(panel) == way }
+  }
 
 pub fn Sheet.new(puzzle: Puzzle) -> Sheet {
   claim result.puzzle == puzzle
-
-  var sheet = Sheet { puzzle, pages: Map(), ways: Map() }
-  for panel in puzzle.format().panels() {
-    if puzzle.printed_page(panel) is some(page) { sheet.put(panel, page) }
-    if puzzle.printed_way(panel) is some(way) { sheet.ways[panel] = way }
+  claim every panel: Panel {
+    result.page_on(panel) == puzzle.printed_page(panel)
+      and result.way_of(panel) == puzzle.printed_way(panel)
   }
 
-  sheet
+  var pages = Map<Panel, Int>(), ways = Map<Panel, Way>()
+  panels = puzzle.format().panels()
+  for at, panel in panels {
+    invariant every it: Panel {
+      pages.get(it) == if panels[..at].has(it) { puzzle.printed_page(it) } else { none }
+    }
+
+    invariant every it: Panel {
+      ways.get(it) == if panels[..at].has(it) { puzzle.printed_way(it) } else { none }
+    }
+
+    if puzzle.printed_page(panel) is some(page) { pages[panel] = page }
+    if puzzle.printed_way(panel) is some(way) { ways[panel] = way }
+  }
+
+  Sheet { puzzle, pages, ways }
 }
 
 pub fn Sheet.format(self) -> Format { @puzzle.format() }
@@ -36,6 +59,10 @@ pub fn Sheet.is_printed(self, panel: Panel) -> Bool { @puzzle.printed_page(panel
 
 // Whether this is a page of the book that the player is free to place.
 pub fn Sheet.is_loose(self, page: Int) -> Bool {
+  claim result
+    == (1 <= page <= @format().page_count()
+      and every panel: Panel { @puzzle.printed_page(panel) != page })
+
   1 <= page <= @format().page_count()
     and not @pages.any((panel, other) => other == page and @is_printed(panel))
 }
@@ -61,15 +88,21 @@ pub fn Sheet.write(edit self, panel: Panel, page: Int) -> ignorable Bool {
   spec is_free = (old @format()).has(panel.leaf) and not old @is_printed(panel)
   claim result == (is_free and old @is_loose(page))
   claim if result { @page_on(panel) == page } else { identical(self, old self) }
+  claim if (old self).way_of(panel) is some(way) { @way_of(panel) == way }
+  claim if result { moves_only(old self, self, panel, page) }
   claim keeps_print(old self, self)
 
   if not @format().has(panel.leaf) or @is_printed(panel) or not @is_loose(page) { return false }
-  @put(panel, page)
   if @way_of(panel) is none { @ways[panel] = @way_of_row(panel.leaf.row) else :upright }
+  @pages.retain((_, other) => other != page)
+  @pages[panel] = page
   true
 }
 
 pub fn Sheet.set_way(edit self, panel: Panel, way: Way) -> ignorable Bool {
+  claim result == can_turn(old self, panel)
+  claim if result { @way_of(panel) == way } else { identical(self, old self) }
+  claim @page_on(panel) == old @page_on(panel) and changes_only(old self, self, panel)
   claim keeps_print(old self, self)
 
   if not @format().has(panel.leaf) or @puzzle.printed_way(panel) is not none { return false }
@@ -77,13 +110,24 @@ pub fn Sheet.set_way(edit self, panel: Panel, way: Way) -> ignorable Bool {
   true
 }
 
+// A panel with no hat counts as upright, so its first turn stands it on its head.
 pub fn Sheet.turn(edit self, panel: Panel) -> ignorable Bool {
+  spec way = if old @way_of(panel) == :upside_down { Way.upright } else { Way.upside_down }
+  claim result == can_turn(old self, panel)
+  claim if result { @way_of(panel) == way } else { identical(self, old self) }
+  claim @page_on(panel) == old @page_on(panel) and changes_only(old self, self, panel)
   claim keeps_print(old self, self)
 
   @set_way(panel, (@way_of(panel) else :upright).turned())
 }
 
+// Leaves a panel as it was printed.
 pub fn Sheet.erase(edit self, panel: Panel) -> ignorable Bool {
+  claim result == not old @is_printed(panel)
+  claim if not result { identical(self, old self) }
+  claim @page_on(panel) == @puzzle.printed_page(panel)
+  claim @way_of(panel) == @puzzle.printed_way(panel)
+  claim changes_only(old self, self, panel)
   claim keeps_print(old self, self)
 
   if @is_printed(panel) { return false }
@@ -94,10 +138,50 @@ pub fn Sheet.erase(edit self, panel: Panel) -> ignorable Bool {
 
 // Carries what's on a panel through to the other side of its leaf, as far as the print allows.
 pub fn Sheet.soak_through(edit self, panel: Panel) {
+  spec back = panel.behind()
+  claim if (old self).page_on(panel) is some(page)
+      and (old self).is_loose(page_behind(page))
+      and not (old self).is_printed(back) {
+    @page_on(back) == page_behind(page) and moves_only(old self, self, back, page_behind(page))
+  } else {
+    @page_on(back) == old @page_on(back) and changes_only(old self, self, back)
+  }
+
+  claim @way_of(back)
+    == if can_turn(old self, back) and old @way_of(panel) is not none {
+      old @way_of(panel)
+    } else {
+      old @way_of(back)
+    }
+
   claim keeps_print(old self, self)
 
   if @page_on(panel) is some(page) { @write(panel.behind(), page_behind(page)) }
   if @way_of(panel) is some(way) { @set_way(panel.behind(), way) }
+}
+
+spec fn can_turn(sheet: Sheet, panel: Panel) -> Bool {
+  sheet.format().has(panel.leaf) and sheet.puzzle.printed_way(panel) is none
+}
+
+// Every other panel is just as it was.
+spec fn changes_only(before: Sheet, after: Sheet, panel: Panel) -> Bool {
+  every other: Panel {
+    if other != panel {
+      after.page_on(other) == before.page_on(other) and after.way_of(other) == before.way_of(other)
+    }
+  }
+}
+
+// Every other panel is just as it was, but that the one which had this page has lost it.
+spec fn moves_only(before: Sheet, after: Sheet, panel: Panel, page: Int) -> Bool {
+  every other: Panel {
+    if other != panel {
+      after.page_on(other)
+          == (if before.page_on(other) == page { none } else { before.page_on(other) })
+        and after.way_of(other) == before.way_of(other)
+    }
+  }
 }
 
 // Nothing that the player does can change a printed number or a printed mark.
@@ -108,13 +192,6 @@ spec fn keeps_print(before: Sheet, after: Sheet) -> Bool {
         or before.way_of(panel) is none
         or after.way_of(panel) == before.way_of(panel))
   }
-}
-
-fn Sheet.put(edit self, panel: Panel, page: Int) {
-  require 1 <= page <= @format().page_count()
-
-  @pages.retain((_, other) => other != page)
-  @pages[panel] = page
 }
 
 fn Sheet.way_of_row(self, row: Int) -> Way? {
