@@ -1,5 +1,22 @@
 // What the page tests do at the sheet, and what they read back from it.
-import test_tabs { BrowserTab, css, wait }
+import json
+import test_tabs { BrowserTab, css, open_blank_tab, wait }
+import ./rules/paper { Format }
+import ./rules/shelf { Shelf, Work }
+
+// Opens the page as someone finds it who has this work saved.
+pub fn open_work(format: Format, work: Work) -> BrowserTab {
+  var shelf = Shelf { format }
+  shelf.works[format] = work
+  open_save(json.encode(shelf))
+}
+
+pub fn open_save(save: Str) -> BrowserTab {
+  tab = open_blank_tab()
+  tab.store(:local, "loose-sheet", save)
+  tab.visit("/")
+  tab
+}
 
 // A panel, by a name such as "front A".
 pub fn square(name: Str) -> Text { css("#panel-{name.replace(" ", "-")}") }

@@ -92,7 +92,11 @@ pub fn page_facing(page: Int) -> Int {
 }
 
 // Whether a reader sees these two pages side by side, as 2 and 3 are.
-pub fn are_facing(a: Int, b: Int) -> Bool { min(a, b) % 2 == 0 and max(a, b) - 1 == min(a, b) }
+pub fn are_facing(a: Int, b: Int) -> Bool {
+  claim result == ((a % 2 == 0 and b == a + 1) or (b % 2 == 0 and a == b + 1))
+
+  min(a, b) % 2 == 0 and max(a, b) - 1 == min(a, b)
+}
 
 // Each page is on exactly one panel of the sheet, and each panel has exactly one page.
 pub proof fn every_page_appears_once(book: Book, page: Int, panel: Panel) {

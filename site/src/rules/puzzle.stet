@@ -6,8 +6,15 @@ import ./paper { Format, Panel, Way }
 
 pub type Clue = number(Panel, Int, Way) | upside_down(Panel) | facing(Panel, Panel)
 
+// Each facing pair is marked with a seal of its own.
+pub type Seal = moon | flame | leaf
+
 pub type Puzzle { pub readonly answer: Book, pub readonly clues: List<Clue> }
   claim fits(@answer, @clues)
+  // There's a seal for every facing pair.
+  claim pair_count(@clues) <= Seal.all.size
+
+spec fn pair_count(clues: [Clue]) -> Int { clues.count(clue => clue is :facing(_, _)) }
 
 pub fn Puzzle.format(self) -> Format { @answer.format }
 
@@ -42,6 +49,8 @@ table opening_counts(format: Format) -> (Int, Int) {
 
 // The same format and number always give the same puzzle.
 pub fn deal(format: Format, number: Int) -> Puzzle {
+  claim result.format() == format
+
   // No other book that the sheet can be folded into fits the clues.
   claim every book in all_books(format) {
     if fits(book, result.clues) { book == result.answer }
@@ -62,13 +71,15 @@ fn with_one_answer(
   edit rng: Rng,
 ) -> List<Clue> {
   require fits(answer, clues)
-  claim fits(answer, result)
+  claim fits(answer, result) and pair_count(result) == pair_count(clues)
   claim every book in books {
     if fits(book, result) { book == answer }
   }
 
   var kept = clues
   for at, rival in books {
+    invariant pair_count(kept) == pair_count(old clues)
+
     // A new clue never lets a book back in, so one pass is enough.
     invariant every book in books[..at] {
       if fits(book, kept) { book == answer }
@@ -93,10 +104,12 @@ fn number_on(book: Book, panel: Panel) -> Clue {
 // folio's four pages. A facing pair ties a folio to the next one in. So that no clue repeats
 // another, each number goes in a different run of tied folios.
 fn opening_clues(answer: Book, edit rng: Rng) -> List<Clue> {
-  (number_count, pair_count) = opening_counts(answer.format)
+  claim pair_count(result) <= Seal.all.size
+
+  (number_count, tied_count) = opening_counts(answer.format)
   last = answer.format.page_count()
   folios = List.filled_by(last / 4, folio => folio)
-  tied = rng.sample(folios[..folios.size - 1], pair_count)
+  tied = rng.sample(folios[..folios.size - 1], tied_count)
 
   var clues = List<Clue>()
   for folio in tied {
@@ -126,7 +139,16 @@ fn bare_panel(panels: [Panel], clues: [Clue], edit rng: Rng) -> Panel {
 
 // The facing pairs, in the order that their seals are given out.
 pub fn Puzzle.facing_pairs(self) -> List<(Panel, Panel)> {
+  claim result.size <= Seal.all.size
+  claim every a: Panel {
+    every b: Panel { result.has((a, b)) == @clues.has(:facing(a, b)) }
+  }
+
   @clues.filter_map(clue => if clue is :facing(a, b) { some((a, b)) } else { none })
+}
+
+pub fn Puzzle.seal_on(self, panel: Panel) -> Seal? {
+  Seal.all[try @facing_pairs().find_where(((a, b)) => a == panel or b == panel)]
 }
 
 pub fn Puzzle.facing_partner(self, panel: Panel) -> Panel? {
@@ -160,4 +182,70 @@ pub fn Puzzle.printed_way(self, panel: Panel) -> Way? {
   }
 
   none
+}
+
+// Whether a book agrees with what the player can see: each printed number, hat and seal.
+pub spec fn fits_print(book: Book, puzzle: Puzzle) -> Bool {
+  (every panel: Panel {
+    if puzzle.printed_page(panel) is some(page) { book.page_on(panel) == page }
+  })
+    and (every panel: Panel {
+      if puzzle.printed_way(panel) is some(way) { book.way_of(panel.leaf) == way }
+    })
+    and every a: Panel {
+      every b: Panel {
+        if a != b and puzzle.seal_on(a) is not none and puzzle.seal_on(a) == puzzle.seal_on(b) {
+          are_facing(book.page_on(a), book.page_on(b))
+        }
+      }
+    }
+}
+
+// The print tells the player every clue, and nothing more.
+pub proof fn every_clue_can_be_seen(puzzle: Puzzle, book: Book) {
+  require book.format == puzzle.format()
+  claim fits_print(book, puzzle) == fits(book, puzzle.clues)
+
+  prove every clue in puzzle.clues {
+    if fits_print(book, puzzle) { clue.is_true_of(book) }
+  } by {
+    if clue is :facing(a, b) {
+      a_pair_shares_a_seal(puzzle, a, b)
+      prove clue.is_true_of(puzzle.answer)
+      prove are_facing(book.page_on(a), book.page_on(b))
+    }
+
+    if clue is :number(panel, page, way) {
+      prove puzzle.printed_page(panel) == page and puzzle.printed_way(panel) == way
+    }
+
+    if clue is :upside_down(panel) { prove puzzle.printed_way(panel) == :upside_down }
+  }
+
+  prove if fits_print(book, puzzle) { fits(book, puzzle.clues) }
+}
+
+// Of all the books that a sheet can make, its answer alone agrees with what the player can see.
+pub proof fn the_print_allows_one_answer(format: Format, number: Int, book: Book) {
+  require all_books(format).has(book)
+  claim if deal(format, number) returns puzzle {
+    fits_print(book, puzzle) == (book == puzzle.answer)
+  }
+
+  if deal(format, number) returns puzzle { every_clue_can_be_seen(puzzle, book) }
+}
+
+// A page faces only one other, so no panel needs two seals.
+proof fn a_pair_shares_a_seal(puzzle: Puzzle, a: Panel, b: Panel) {
+  require puzzle.clues.has(:facing(a, b))
+  claim a != b and puzzle.seal_on(a) is not none and puzzle.seal_on(a) == puzzle.seal_on(b)
+
+  prove puzzle.facing_pairs().has((a, b))
+  prove every pair in puzzle.facing_pairs() {
+    (pair.0 == a or pair.1 == a) == (pair.0 == b or pair.1 == b)
+  } by {
+    prove puzzle.clues.has(:facing(pair.0, pair.1))
+    prove Clue.facing(pair.0, pair.1).is_true_of(puzzle.answer)
+    prove Clue.facing(a, b).is_true_of(puzzle.answer)
+  }
 }

@@ -5,7 +5,7 @@ import ../hinting
 import ../pen
 import ../rules/paper { Format, Panel, Side }
 import ../rules/sheet { Sheet }
-import ./face { Face, panel_height, panel_width, seal_on }
+import ./face { Face, panel_height, panel_width }
 
 const margin = 6
 const heading_height = 26
@@ -142,7 +142,7 @@ fn describe(sheet: Sheet, panel: Panel) -> Text {
   var parts: List<Text> = [if sheet.page_on(panel) is some(page) { "page {page}" } else { "blank" }]
   if sheet.is_printed(panel) { parts.push("printed") }
   if sheet.way_of(panel) == :upside_down { parts.push("upside down") }
-  if seal_on(sheet, panel) is some(seal) { parts.push("{seal.name} seal") }
+  if sheet.puzzle.seal_on(panel) is some(seal) { parts.push("{seal.name} seal") }
   if has_slip(panel) { parts.push("breaks a rule") }
   "{sheet.format().name_of(panel)}: {parts.join(", ")}"
 }

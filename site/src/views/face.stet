@@ -1,21 +1,17 @@
 // One panel of the sheet, as it looks while the puzzle is being solved.
 import icons { Icon }
 import ../rules/paper { Panel, Way }
+import ../rules/puzzle { Seal }
 import ../rules/sheet { Sheet }
 
 // Every drawing of a panel is this size, in its own units.
 pub const panel_width = 90
 pub const panel_height = 120
 
-// Each facing pair is marked with a seal of its own.
-pub table Seal | color: Literal {
-  moon         | "#5b4bb0"
-  flame        | "#c2561a"
-  leaf         | "#3d7d3a"
-}
-
-pub fn seal_on(sheet: Sheet, panel: Panel) -> Seal? {
-  Seal.all.get(try sheet.puzzle.facing_pairs().find_where(((a, b)) => a == panel or b == panel))
+table wax_color(seal: Seal) -> Literal {
+  :moon  => "#5b4bb0"
+  :flame => "#c2561a"
+  :leaf  => "#3d7d3a"
 }
 
 // The transform that turns a panel's drawing about its middle.
@@ -53,7 +49,7 @@ pub view Face(sheet: Sheet, panel: Panel) {
       "{page}"
     </text>
   }
-  if seal_on(sheet, panel) is some(seal) {
+  if sheet.puzzle.seal_on(panel) is some(seal) {
     <g transform="translate({if is_stitched_on_right { 16 } else { panel_width - 16 }} 104)">
       <Wax seal={seal}/>
     </g>
@@ -83,7 +79,7 @@ pub view Wax(seal: Seal) {
   }
 
   <g class="wax" data-seal={seal.name}>
-    <circle r="11.5" fill={seal.color} stroke={seal.color}/>
+    <circle r="11.5" fill={wax_color(seal)} stroke={wax_color(seal)}/>
     <Icon name={drawing} x="-7.5" y="-7.5" width="15" height="15"/>
   </g>
 }
