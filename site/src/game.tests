@@ -1,7 +1,10 @@
 import test_tabs { css, open_tab }
-import ./player { drawn_on, open_size, write_on }
+import ./player { drawn_on, open_save, open_size, remark, write_on }
 
 with test_tabs
+
+// The page's first release saved this: a bound sexto, and two marks on a quarto.
+const old_save: Str = embed "golden/first_release_save.json"
 
 test "each size keeps its own work, through a reload" {
   tab = open_tab("/")
@@ -38,4 +41,13 @@ test "a save that can't be read gives a clean sheet" {
   tab.store(:local, "loose-sheet", "torn")
   tab.reload()
   expect tab.texts(css(".board .page")) == ["5"]
+}
+
+test "work that the first release saved is still on the same puzzles" {
+  tab = open_save(old_save)
+  expect remark(tab).starts_with("I’m me again! All 12 pages")
+  expect tab.texts(css(".bench h2")) == ["Sexto no. 3", "Your book"]
+  open_size(tab, "Quarto")
+  expect ["front A", "front B", "back D"].map(name => drawn_on(tab, name)) == ["4", "5", "v"]
+  expect tab.is_checked("Ink soaks through")
 }
