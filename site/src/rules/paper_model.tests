@@ -1,6 +1,7 @@
 // A second account of folding, which shares no code with packet.stet or book.stet. It swings rigid
 // pieces of paper about lines in space, and then looks at what a reader would see.
 import ./book { Book }
+import ./packet { Edge, Move }
 import ./paper { Format }
 
 // A leaf in space. x runs right, y runs down the table and z runs up from it, and a leaf is 2 wide
@@ -69,6 +70,32 @@ pub fn Model.turned(self, is_upright: Bool) -> Model {
     pieces: @pieces.map(piece => piece.swung(is_upright, 0, 0)),
     spine: (is_spine_upright, if is_upright == is_spine_upright { -line } else { line }),
   }
+}
+
+// Makes one of the table's moves.
+pub fn Model.after(self, move: Move) -> Model {
+  :fold(edge, depth) = move else return @turned(true)
+  is_upright = edge is :left | :right
+  (low, high) = @extent(is_upright)
+  if edge is :left | :top {
+    @creased(is_upright, low + 2 * depth, -1, 1)
+  } else {
+    @creased(is_upright, high - 2 * depth, 1, 1)
+  }
+}
+
+// The folds that lift no more than half of the paper.
+pub fn Model.folds(self) -> List<Move> {
+  Edge.all.flat_map(edge => {
+    (low, high) = @extent(edge is :left | :right)
+    List.filled_by((high - low) / 4, at => Move.fold(edge, at + 1))
+  })
+}
+
+// What a player can do next. Turning the paper over twice running takes the first turn back.
+pub fn Model.moves_after(self, made: [Move]) -> List<Move> {
+  folds = @folds()
+  if folds.is_empty() or made.last() == :turn_over { folds } else { folds + [Move.turn_over] }
 }
 
 // For each leaf from the first: its column and row, whether its odd page is on the front of the

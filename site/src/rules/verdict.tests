@@ -4,29 +4,24 @@ import ./paper { Format }
 import ./paper_model { Model, flat_model, layout_of }
 import ./puzzle { deal }
 
-fn Model.after(self, move: Move) -> Model {
-  :fold(edge, depth) = move else return @turned(true)
-  (low, high) = @extent(edge.is_side())
-  if edge is :left | :top {
-    @creased(edge.is_side(), low + 2 * depth, -1, 1)
-  } else {
-    @creased(edge.is_side(), high - 2 * depth, 1, 1)
-  }
-}
-
 // Goes on with every sequence of moves, on the table and in the model together, and returns how
 // many were accepted.
 fn count_accepted(sheet: Sheet, packet: Packet, model: Model) -> Int {
+  layouts = model.layouts()
   is_accepted = bound_book(sheet, packet) is not none
-  expect is_accepted == model.layouts().has(layout_of(sheet.puzzle.answer))
-  var moves = packet.folds()
-  if packet.allows(:turn_over) and packet.moves.last() != :turn_over { moves.push(:turn_over) }
-  Int(is_accepted) + moves.sum(move => count_accepted(sheet, packet.after(move), model.after(move)))
+  expect is_accepted == layouts.has(layout_of(sheet.puzzle.answer))
+
+  // These two don't depend on the puzzle, so they hold for all the others of this size.
+  expect books_from(packet).map(layout_of).sorted() == layouts.sorted()
+  expect packet.folds() == model.folds()
+
+  Int(is_accepted) + model.moves_after(packet.moves)
+    .sum(move => count_accepted(sheet, packet.after(move), model.after(move)))
 }
 
 test "of all sequences of moves, just those that make the book in real paper are accepted" {
   set_time_limit(120s)
-  format = each(Format.quarto, Format.sexto, Format.octavo, Format.duodecimo)
+  format = each(Format.all)
   puzzle = deal(format, each(1, 2, 3))
   expect count_accepted(filled_as(puzzle, puzzle.answer), Packet(format), flat_model(format)) > 1
 }
