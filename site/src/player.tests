@@ -1,14 +1,22 @@
 // What the page tests do at the sheet, and what they read back from it.
 import json
 import test_tabs { BrowserTab, css, open_blank_tab, wait }
+import ./rules/examples { filled_as }
 import ./rules/paper { Format }
-import ./rules/shelf { Shelf, Work }
+import ./rules/puzzle { deal }
+import ./rules/shelf { Shelf, Work, marks_on }
 
 // Opens the page as someone finds it who has this work saved.
 pub fn open_work(format: Format, work: Work) -> BrowserTab {
   var shelf = Shelf { format }
   shelf.works[format] = work
   open_save(json.encode(shelf))
+}
+
+// Opens the first sheet of a size, with every page in its right place and no folds made.
+pub fn open_filled(format: Format) -> BrowserTab {
+  puzzle = deal(format, 1)
+  open_work(format, Work { marks: marks_on(filled_as(puzzle, puzzle.answer)) })
 }
 
 pub fn open_save(save: Str) -> BrowserTab {

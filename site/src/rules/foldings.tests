@@ -24,6 +24,33 @@ test "the search finds just the books that real paper can make" {
   expect all_books(format).map(layout_of).sorted() == layouts.keys().sorted()
 }
 
+// Returns whether any book at all can be made from here.
+fn check_search_from(packet: Packet, model: Model) -> Bool {
+  if model.folds().is_empty() { return not model.layouts().is_empty() }
+  turned = packet.after(:turn_over)
+  on_top = useful_folds(packet, model)
+  underneath = useful_folds(turned, model.after(:turn_over))
+  expect tries(packet, on_top, underneath) and tries(turned, underneath, on_top)
+  not (on_top + underneath).is_empty()
+}
+
+fn useful_folds(packet: Packet, model: Model) -> List<Move> {
+  model.folds().filter(fold => check_search_from(packet.after(fold), model.after(fold)))
+}
+
+fn tries(packet: Packet, on_top: [Move], underneath: [Move]) -> Bool {
+  nexts = next_packets(packet)
+  on_top.all(fold => nexts.has(packet.after(fold)))
+    and underneath.all(fold => nexts.has(packet.after(:turn_over).after(fold)))
+}
+
+// Hints search from the player's own folds, so it isn't enough to find each book by some route.
+test "from any packet, the search skips only folds that can't lead to any book" {
+  set_time_limit(120s)
+  format = each(Format.all)
+  expect check_search_from(Packet(format), flat_model(format))
+}
+
 // The outer and inner formes of a common octavo, as printers' manuals give them.
 test "the printers' own octavo is among them" {
   format = Format.octavo

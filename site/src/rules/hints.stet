@@ -26,6 +26,8 @@ pub fn hint_for(sheet: Sheet, packet: Packet, chosen: Panel) -> Hint? {
     meet_in(sheet.puzzle.answer, link, known, blank)
   }
 
+  claim if result == :unfold { is_dead_end(packet, sheet.puzzle.answer) }
+
   answer = sheet.puzzle.answer
   panels = answer.format.panels()
   if panels.first_where(it => sheet.contradicts(answer, it)) is some(wrong) {
@@ -72,6 +74,7 @@ fn linked(book: Book, link: Link, panel: Panel) -> Panel? {
 // It carries on from the player's own folds if there's any way to, and is none once they're done.
 fn fold_hint(packet: Packet, answer: Book) -> Hint? {
   claim result is none | some(:fold(_, _, _) | :unfold)
+  claim if result == :unfold { is_dead_end(packet, answer) }
 
   finished = folded_into(packet, answer) else return :unfold
   moves = finished.moves[packet.moves.size..]
@@ -87,12 +90,41 @@ fn fold_hint(packet: Packet, answer: Book) -> Hint? {
 }
 
 fn folded_into(packet: Packet, answer: Book) -> Packet? {
+  claim if result is some(finished) {
+    books_from(finished).has(answer)
+  } else {
+    is_dead_end(packet, answer)
+  }
+
   if books_from(packet).has(answer) { return packet }
-  for next in next_packets(packet) {
+  nexts = next_packets(packet)
+  for at, next in nexts {
+    invariant every tried in nexts[..at] { is_dead_end(tried, answer) }
+
     if folded_into(next, answer) is some(finished) { return finished }
   }
 
+  prove every route: List<Packet> { not leads_to(route, packet, answer) } by {
+    if leads_to(route, packet, answer) and route.size > 1 {
+      prove nexts.has(route[1])
+      prove is_dead_end(route[1], answer)
+      prove leads_to(route[1..], route[1], answer)
+    }
+  }
+
   none
+}
+
+// No run of the folds that are worth trying makes this packet into the book.
+spec fn is_dead_end(packet: Packet, book: Book) -> Bool {
+  every route: List<Packet> { not leads_to(route, packet, book) }
+}
+
+spec fn leads_to(route: [Packet], start: Packet, book: Book) -> Bool {
+  route.size > 0
+    and route[0] == start
+    and books_from(route[route.size - 1]).has(book)
+    and every at in 1..route.size { next_packets(route[at - 1]).has(route[at]) }
 }
 
 // Puts a panel right: a mistake is rubbed out, and a blank gets its page.
