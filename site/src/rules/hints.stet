@@ -22,10 +22,14 @@ pub fn Hint.pair(self) -> (Panel, Panel)? {
 // A hint is about the chosen panel if that's blank and meets a filled one.
 pub fn hint_for(sheet: Sheet, packet: Packet, chosen: Panel) -> Hint? {
   claim if result is some(:mistake(panel)) { sheet.contradicts(sheet.puzzle.answer, panel) }
+  claim (result is some(:mistake(_))) == not sheet.is_right_so_far()
   claim if result is some(:page(link, known, blank)) {
     meet_in(sheet.puzzle.answer, link, known, blank)
+      and sheet.page_on(known) == sheet.puzzle.answer.page_on(known)
+      and sheet.page_on(blank) is none
   }
 
+  claim if result is some(:fold(_, _, _) | :unfold) { sheet.shows(sheet.puzzle.answer) }
   claim if result == :unfold { is_dead_end(packet, sheet.puzzle.answer) }
 
   answer = sheet.puzzle.answer
@@ -50,7 +54,9 @@ spec fn meet_in(book: Book, link: Link, a: Panel, b: Panel) -> Bool {
 fn page_hint(sheet: Sheet, blanks: [Panel]) -> Hint? {
   claim result is none
     or (result is some(:page(link, known, blank))
-      and meet_in(sheet.puzzle.answer, link, known, blank))
+      and meet_in(sheet.puzzle.answer, link, known, blank)
+      and sheet.page_on(known) is not none
+      and blanks.has(blank))
 
   for link in Link.all {
     for blank in blanks {
@@ -129,6 +135,17 @@ spec fn leads_to(route: [Packet], start: Packet, book: Book) -> Bool {
 
 // Puts a panel right: a mistake is rubbed out, and a blank gets its page.
 pub fn put_right(edit sheet: Sheet, panel: Panel) {
+  spec answer = (old sheet).puzzle.answer
+  claim not sheet.contradicts(answer, panel)
+  claim if (old sheet).is_right_so_far() { sheet.agrees_with(answer, panel) }
+
+  // It never spoils a page that's right.
+  claim every other: Panel {
+    if answer.format.has(other.leaf) and (old sheet).agrees_with(answer, other) {
+      sheet.agrees_with(answer, other)
+    }
+  }
+
   (page, way) = (sheet.puzzle.answer.page_on(panel), sheet.puzzle.answer.way_of(panel.leaf))
   if sheet.page_on(panel) is some(written) and written != page {
     sheet.erase(panel)

@@ -152,6 +152,8 @@ pub fn Puzzle.seal_on(self, panel: Panel) -> Seal? {
 }
 
 pub fn Puzzle.facing_partner(self, panel: Panel) -> Panel? {
+  claim if result is some(other) { Clue.facing(panel, other).is_true_of(@answer) }
+
   (a, b) = try @facing_pairs().first_where(((a, b)) => a == panel or b == panel)
   if a == panel { b } else { a }
 }

@@ -52,6 +52,8 @@ pub fn Sheet.way_of(self, panel: Panel) -> Way? { @ways.get(panel) }
 pub fn Sheet.blank_count(self) -> Int { @format().page_count() - @pages.size }
 
 pub fn Sheet.panel_of(self, page: Int) -> Panel? {
+  claim every panel: Panel { (result == panel) == (@page_on(panel) == page) }
+
   @format().panels().first_where(panel => @page_on(panel) == page)
 }
 
@@ -69,6 +71,13 @@ pub fn Sheet.is_loose(self, page: Int) -> Bool {
 
 // Whether every panel has the page that this book needs there, and the right way up.
 pub fn Sheet.shows(self, book: Book) -> Bool {
+  claim result
+    == (book.format == @format() and every panel: Panel {
+      if book.format.has(panel.leaf) {
+        @page_on(panel) == book.page_on(panel) and @way_of(panel) == book.way_of(panel.leaf)
+      }
+    })
+
   book.format == @format() and book.format.panels().all(panel => @agrees_with(book, panel))
 }
 
@@ -78,8 +87,21 @@ pub fn Sheet.agrees_with(self, book: Book, panel: Panel) -> Bool {
 
 // Whether a panel's page or its hat is at odds with a book. What's still blank isn't.
 pub fn Sheet.contradicts(self, book: Book, panel: Panel) -> Bool {
+  claim if @way_of(panel) is none { not result }
+  claim if @page_on(panel) is not none { result == not @agrees_with(book, panel) }
+  claim if @page_on(panel) is none and @way_of(panel) is some(way) {
+    result == (way != book.way_of(panel.leaf))
+  }
+
   (@page_on(panel) is some(page) and page != book.page_on(panel))
     or (@way_of(panel) is some(way) and way != book.way_of(panel.leaf))
+}
+
+// Whether all that's on the sheet so far is as the answer has it.
+pub spec fn Sheet.is_right_so_far(self) -> Bool {
+  every panel: Panel {
+    if @format().has(panel.leaf) { not @contradicts(@puzzle.answer, panel) }
+  }
 }
 
 // Writes a page on a panel, and takes it off wherever it was. It's written the same way up as the
@@ -165,7 +187,7 @@ spec fn can_turn(sheet: Sheet, panel: Panel) -> Bool {
 }
 
 // Every other panel is just as it was.
-spec fn changes_only(before: Sheet, after: Sheet, panel: Panel) -> Bool {
+pub spec fn changes_only(before: Sheet, after: Sheet, panel: Panel) -> Bool {
   every other: Panel {
     if other != panel {
       after.page_on(other) == before.page_on(other) and after.way_of(other) == before.way_of(other)

@@ -11,12 +11,39 @@ pub data Slip { rule: Rule, panel: Panel, other: Panel }
 
 // Only what the player wrote is ever blamed.
 pub fn slips_on(sheet: Sheet) -> List<Slip> {
-  sheet.format().panels().flat_map(panel => {
-    Rule.all.filter_map(rule => Slip { rule, panel, other: try at_odds_with(sheet, rule, panel) })
-  })
+  claim every slip in result { not sheet.is_printed(slip.panel) }
+
+  // A page that the player wrote is marked for its leaf just when the one behind it isn't its pair.
+  claim every panel: Panel {
+    result.has(Slip { rule: :leaf, panel, other: panel.behind() })
+      == (not sheet.is_printed(panel) and has_broken_leaf(sheet, panel))
+  }
+
+  sheet.format().panels().flat_map(panel => slips_at(sheet, panel))
+}
+
+fn slips_at(sheet: Sheet, panel: Panel) -> List<Slip> {
+  claim every slip: Slip {
+    result.has(slip)
+      == (slip.panel == panel and at_odds_with(sheet, slip.rule, panel) == slip.other)
+  }
+
+  Rule.all.filter_map(rule => Slip { rule, panel, other: try at_odds_with(sheet, rule, panel) })
+}
+
+// Both sides are filled, and they aren't 1 and 2, or 3 and 4, and so on.
+spec fn has_broken_leaf(sheet: Sheet, panel: Panel) -> Bool {
+  sheet.page_on(panel) is some(a)
+    and sheet.page_on(panel.behind()) is some(b)
+    and (a + 1) / 2 != (b + 1) / 2
 }
 
 fn at_odds_with(sheet: Sheet, rule: Rule, panel: Panel) -> Panel? {
+  claim if sheet.is_printed(panel) { result is none }
+  claim if rule == :leaf and not sheet.is_printed(panel) {
+    result == if has_broken_leaf(sheet, panel) { some(panel.behind()) } else { none }
+  }
+
   if sheet.is_printed(panel) { return none }
   if rule == :heads { return contrary_hat(sheet, panel) }
   page = try sheet.page_on(panel)

@@ -29,3 +29,24 @@ test "no part of a right answer is called a slip" (format: Format, number: u32, 
   for at in blanks { sheet.erase(format.panels()[at % format.page_count()]) }
   expect slips_on(sheet) == []
 }
+
+test "on a right sheet of any size, a page that's turned is marked, and so are two that are swapped" {
+  set_time_limit(120s)
+  puzzle = deal(each(Format.all), each(1, 2, 3))
+  right = filled_as(puzzle, puzzle.answer)
+  loose = puzzle.format().panels().filter(panel => not right.is_printed(panel))
+  for a in loose {
+    var turned = copy right
+    if turned.turn(a) {
+      expect slips_on(turned).map(it => (it.rule, it.panel)) == [(Rule.heads, a)]
+    }
+
+    for b in loose.filter(other => other != a) {
+      var swapped = copy right
+      swapped.write(a, puzzle.answer.page_on(b))
+      swapped.write(b, puzzle.answer.page_on(a))
+      blamed = slips_on(swapped).map(it => it.panel)
+      expect blamed.has(a) and blamed.has(b)
+    }
+  }
+}
