@@ -1,5 +1,6 @@
 import test_tabs { BrowserTab, css, open_tab }
-import ../player { bind_by_hints, bind_first_quarto, drawn_on, open_size, write_on }
+import ../player { bind_by_hints, bind_first_quarto, drawn_on, open_filled, open_size, write_on }
+import ../rules/paper { Format }
 
 with test_tabs
 
@@ -38,6 +39,32 @@ test "a large printout has what was on the board, with its sides lined up on eit
   }
 }
 
+// The leaves' letters as they're read across the front, and across the back.
+table letters(format: Format) -> (Str, Str) {
+  :quarto      => ("ABCD", "BADC")
+  :sexto       => ("ABCDEF", "BADCFE")
+  :octavo      => ("ABCDEFGH", "DCBAHGFE")
+  :duodecimo   => ("ABCDEFGHIJKL", "DCBAHGFELKJI")
+  :sextodecimo => ("ABCDEFGHIJKLMNOP", "DCBAHGFELKJIPONM")
+}
+
+test "in every size, the printout has each panel where the board has it, before and after binding" {
+  set_time_limit(120s)
+  format = each(Format.all)
+  tab = open_filled(format)
+  tab.set_reduced_motion(true)
+  (front, back) = letters(format)
+  fronts = front.chars.map(letter => drawn_on(tab, "front {letter}"))
+  backs = back.chars.map(letter => drawn_on(tab, "back {letter}"))
+  tab.set_printing(true)
+  expect lettered(tab, "front") == front and lettered(tab, "back") == back
+  tab.set_printing(false)
+  bind_by_hints(tab)
+  tab.set_printing(true)
+  expect printed(tab, "front", format.columns, format.rows) == fronts
+  expect printed(tab, "back", format.columns, format.rows) == backs
+}
+
 test "before the book is bound, the printout is the puzzle and gives nothing away" {
   tab = open_tab("/")
   write_on(tab, "back A", 3)
@@ -58,4 +85,12 @@ fn printed(tab: BrowserTab, side: Str, columns: Int, rows: Int) -> List<Text> {
   }
 
   found
+}
+
+// The letters on one side of an unsolved printout, in the order of where they land on the paper.
+fn lettered(tab: BrowserTab, side: Str) -> Text {
+  found = tab.texts(css(".printout .{side} .letter"))
+  boxes = tab.bounding_boxes(css(".printout .{side} .paper"))
+  places = boxes.map(box => (box.y.to_int_clamped(0, 9999), box.x.to_int_clamped(0, 9999)))
+  List.filled_by(found.size, at => at).sorted_by(at => places[at]).map(at => found[at]).join("")
 }

@@ -1,0 +1,189 @@
+#!/usr/bin/env node
+// Has Chromium print every size of sheet to a PDF, and checks that the two sides would lie back to
+// back on one piece of paper. A page test can't, since it never splits the page into sheets.
+import assert from "node:assert/strict";
+import { spawn } from "node:child_process";
+import { once } from "node:events";
+import { mkdtemp, readFile, rm } from "node:fs/promises";
+import { createServer } from "node:http";
+import { tmpdir } from "node:os";
+import { extname, join } from "node:path";
+import { inflateSync } from "node:zlib";
+
+// Lengths are in millimeters, and a format is its columns and rows.
+const papers = { A4: [210, 297], Letter: [215.9, 279.4] };
+const formats = { Quarto: [2, 2], Sexto: [2, 3], Octavo: [4, 2], Duodecimo: [4, 3], Sextodecimo: [4, 4] };
+const unprintableEdge = 6.4;
+const smallestPanelWidth = 40;
+
+// Chromium rounds the margin, the area inside it and the sheet's left edge to whole pixels, which
+// are 0.26 wide. That puts the sheet up to 0.5 off center, and flipping the paper doubles it.
+const tolerance = 1;
+
+function checkPrintout(pdf, [paperWidth, paperHeight], [columns, rows]) {
+  const pages = pagesOf(pdf);
+  assert.equal(pages.length, 2, `it takes ${pages.length} pages, and not 2`);
+  const [front, back] = pages.map(page => {
+    assertNear(page.width, paperWidth, "the paper's width");
+    assertNear(page.height, paperHeight, "the paper's height");
+    const outline = outlineOn(page);
+    for (const edge of ["left", "right", "top", "bottom"]) {
+      assert(outline[edge] >= unprintableEdge, `the sheet runs off the ${edge} of the paper`);
+    }
+    assertNear(outline.height / rows, (outline.width / columns) * (4 / 3), "a panel's height");
+    assert(outline.width / columns >= smallestPanelWidth, "the pages are too small to read");
+    return outline;
+  });
+
+  // Flipping the paper on its long edge swaps left and right.
+  assertNear(back.left, front.right, "the back's left margin");
+  assertNear(back.right, front.left, "the back's right margin");
+  assertNear(back.top, front.top, "the back's top margin");
+  assertNear(back.bottom, front.bottom, "the back's bottom margin");
+}
+
+function assertNear(found, wanted, what) {
+  assert(Math.abs(found - wanted) <= tolerance, `${what} is ${found.toFixed(1)}, and not ${wanted.toFixed(1)}`);
+}
+
+// Reading a PDF, as far as is needed for those that Chromium writes.
+
+const pointSize = 25.4 / 72;
+
+function pagesOf(pdf) {
+  const text = pdf.toString("latin1");
+  const pages = text.matchAll(/\/Type \/Page\b[^]*?\/MediaBox \[0 0 (\S+) (\S+)\][^]*?\/Contents (\d+) 0 R/g);
+  return [...pages].map(([, width, height, id]) => {
+    const head = new RegExp(`\\n${id} 0 obj[^]*?/Length (\\d+)[^]*?stream\\n`).exec(text);
+    const start = head.index + head[0].length;
+    const drawing = inflateSync(pdf.subarray(start, start + Number(head[1]))).toString("latin1");
+    return { width: width * pointSize, height: height * pointSize, drawing };
+  });
+}
+
+// The line to cut round is the widest rectangle that's stroked. This gives its size and margins.
+function outlineOn(page) {
+  const saved = [], boxes = [];
+  let matrix = [1, 0, 0, 1, 0, 0];
+  const lines = page.drawing.split("\n");
+  for (const [at, line] of lines.entries()) {
+    const words = line.split(" "), operator = words.pop(), numbers = words.map(Number);
+    if (operator === "q") saved.push(matrix);
+    if (operator === "Q") matrix = saved.pop();
+    if (operator === "cm") matrix = multiplied(numbers, matrix);
+    if (operator === "re" && lines[at + 1] === "S") boxes.push(boxOn(page, matrix, numbers));
+  }
+
+  assert(boxes.length > 0, "a page has no outline to cut round");
+  return boxes.reduce((a, b) => (b.width > a.width ? b : a));
+}
+
+function multiplied([a, b, c, d, e, f], by) {
+  const linear = [...by.slice(0, 4), 0, 0];
+  return [...moved(linear, a, b), ...moved(linear, c, d), ...moved(by, e, f)];
+}
+
+function moved([a, b, c, d, e, f], x, y) {
+  return [a * x + c * y + e, b * x + d * y + f];
+}
+
+// A PDF's y runs up from the bottom of the page.
+function boxOn(page, matrix, [x, y, width, height]) {
+  const corners = [moved(matrix, x, y), moved(matrix, x + width, y + height)];
+  const [[left, right], [bottom, top]] =
+    [0, 1].map(axis => corners.map(corner => corner[axis] * pointSize).sort((a, b) => a - b));
+  return { left, right: page.width - right, top: page.height - top, bottom, width: right - left, height: top - bottom };
+}
+
+// Running the built site in Chromium.
+
+async function serve(folder) {
+  const types = { ".html": "text/html", ".js": "text/javascript", ".svg": "image/svg+xml" };
+  const server = createServer(async (request, response) => {
+    const { pathname } = new URL(request.url, "http://127.0.0.1");
+    const file = join(folder, pathname === "/" ? "index.html" : pathname);
+    const body = await readFile(file).catch(() => null);
+    response.writeHead(body ? 200 : 404, { "content-type": types[extname(file)] ?? "text/plain" }).end(body);
+  });
+  await once(server.listen(0, "127.0.0.1"), "listening");
+  return server;
+}
+
+// `send` makes one call of the DevTools protocol, whose messages each end with a zero byte.
+function startChromium(profile) {
+  const flags = ["--headless", "--remote-debugging-pipe", "--disable-background-networking",
+    "--force-prefers-reduced-motion", `--user-data-dir=${profile}`];
+  if (process.env.STET_NO_BROWSER_SANDBOX) flags.push("--no-sandbox");
+  const program = process.env.CHROME_PATH ?? "chromium";
+  const child = spawn(program, flags, { stdio: ["ignore", "ignore", "ignore", "pipe", "pipe"], timeout: 300_000 });
+  const ended = once(child, "close");
+  const waiting = [];
+  let unread = "";
+  child.stdio[4].setEncoding("utf8").on("data", chunk => {
+    const messages = (unread + chunk).split("\0");
+    unread = messages.pop();
+    for (const message of messages.map(text => JSON.parse(text))) waiting[message.id]?.(message);
+  });
+
+  async function send(method, params = {}, sessionId) {
+    const reply = new Promise(resolve => waiting.push(resolve));
+    child.stdio[3].write(JSON.stringify({ id: waiting.length - 1, method, params, sessionId }) + "\0");
+    const { result, error } = await Promise.race([reply, ended.then(() => ({ error: "Chromium ended" }))]);
+    assert(!error && !result.exceptionDetails, `${method}: ${JSON.stringify(error ?? result.exceptionDetails)}`);
+    return result;
+  }
+
+  // Chromium quits when its pipe is closed.
+  return { send, stop: () => { child.stdio[3].end(); return ended; } };
+}
+
+async function openTab(chromium, url) {
+  const { targetId } = await chromium.send("Target.createTarget", { url: "about:blank" });
+  const { sessionId } = await chromium.send("Target.attachToTarget", { targetId, flatten: true });
+  const send = (method, params) => chromium.send(method, params, sessionId);
+  await send("Page.navigate", { url });
+  return {
+    run: (inPage, ...args) =>
+      send("Runtime.evaluate", { expression: `(${inPage})(...${JSON.stringify(args)})`, awaitPromise: true }),
+    async print([width, height]) {
+      const { data } = await send("Page.printToPDF",
+        { paperWidth: width / 25.4, paperHeight: height / 25.4, preferCSSPageSize: true });
+      return Buffer.from(data, "base64");
+    },
+  };
+}
+
+// This runs in the page. It presses the button that has a label until a heading shows.
+async function pressUntil(labels, heading) {
+  const find = (selector, test) => [...document.querySelectorAll(selector)].find(it => test(it.textContent));
+  for (let tries = 0; tries < 2000; tries++) {
+    if (find("h2", text => text.startsWith(heading))) return;
+    find("button, [role=tab] span", text => labels.includes(text))?.click();
+    await new Promise(resolve => setTimeout(resolve, 10));
+  }
+
+  throw new Error(`"${heading}" never showed`);
+}
+
+async function checkEverySize(tab) {
+  for (const [title, shape] of Object.entries(formats)) {
+    for (const [stage, labels, heading] of [["puzzle", [title], `${title} no.`], ["book", ["Hint", "Show me"], "Your book"]]) {
+      await tab.run(pressUntil, labels, heading);
+      for (const [name, paper] of Object.entries(papers)) {
+        console.log(`${title}, as a ${stage}, on ${name}`);
+        checkPrintout(await tab.print(paper), paper, shape);
+      }
+    }
+  }
+}
+
+const server = await serve(process.env.SITE);
+const profile = await mkdtemp(join(tmpdir(), "loose-sheet-"));
+const chromium = startChromium(profile);
+try {
+  await checkEverySize(await openTab(chromium, `http://127.0.0.1:${server.address().port}/`));
+} finally {
+  server.close();
+  await chromium.stop();
+  await rm(profile, { recursive: true, maxRetries: 5 });
+}
