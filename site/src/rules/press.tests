@@ -18,22 +18,23 @@ fn fold_together(packet: Packet, book: Book, pages: (Int, Int)) -> Packet {
   panic("no fold brings {pages.0} to {pages.1}")
 }
 
-test "someone who has only the folding guide makes the same book" (
-  format: Format,
-  choices: [u8; 6],
-) {
-  var packet = Packet(format)
-  for choice in choices {
-    nexts = next_packets(packet)
-    if not nexts.is_empty() { packet = nexts[choice % nexts.size] }
-  }
-
-  for book in books_from(packet) {
-    var printout = Packet(format)
-    for pages in folding_guide(book, steps_to(Sheet(deal(:quarto, 1)), packet)) {
+// Goes on with every run of folds that might make a book, and returns how many books were made.
+fn check_guides_from(sheet: Sheet, packet: Packet) -> Int {
+  books = books_from(packet)
+  for book in books {
+    var printout = Packet(packet.format)
+    for pages in folding_guide(book, steps_to(sheet, packet)) {
       printout = fold_together(printout, book, pages)
     }
 
     expect books_from(printout).has(book)
   }
+
+  books.size + next_packets(packet).sum(next => check_guides_from(sheet, next))
+}
+
+test "someone who has only the folding guide makes the same book, whichever folds it came from" {
+  set_time_limit(120s)
+  format = each(Format.all)
+  expect check_guides_from(Sheet(deal(format, 1)), Packet(format)) > 0
 }
