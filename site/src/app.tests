@@ -19,6 +19,17 @@ test "the stitches run down the middle of both sides" {
   }
 }
 
+test "a sheet with four columns is stitched between the first two and between the last two" {
+  tab = open_tab("/")
+  open_size(tab, "Octavo")
+  for (panel, edge) in [
+    ("front-E", 90), ("front-F", 0), ("front-G", 90), ("front-H", 0), ("back-H", 90), ("back-G", 0),
+    ("back-F", 90), ("back-E", 0),
+  ] {
+    expect tab.attribute(css("#panel-{panel} .stitches"), "d") == "M{edge} 9v105"
+  }
+}
+
 test "choosing a panel also outlines the other side of its leaf" {
   tab = open_tab("/")
   tab.click(square("back C"))

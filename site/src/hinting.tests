@@ -1,6 +1,6 @@
 import test_tabs { css, open_tab }
 import ./player {
-  drawn_on, fill_first_quarto, fold, open_filled, open_size, remark, square, write_on,
+  drawn_on, fill_first_quarto, fold, open_filled, open_size, own_route, remark, square, write_on,
 }
 import ./rules/paper { Format }
 
@@ -49,15 +49,6 @@ test "once the sheet is full, hints are about the folds" {
   expect remark(tab) == "Page 6 and page 7 must meet next, and they’re underneath. Turn me over."
   fold(tab, ["Show me", "Hint"])
   expect tab.texts(css(".tile.wanted .page")) == ["6", "7"]
-}
-
-// On each of these, hints on a flat sheet would lead the player by other folds.
-table own_route(format: Format) -> List<Text> {
-  :quarto      => ["Turn over", "Fold the bottom row up", "Turn over", "Fold the right column over"]
-  :sexto       => ["Turn over", "Fold the bottom row up", "Turn over", "Fold the bottom row up", "Fold the right column over"]
-  :octavo      => ["Fold the bottom row up", "Fold the right column over", "Fold the right column over", "Fold the right column over"]
-  :duodecimo   => ["Fold the top row down", "Turn over", "Fold the right 2 columns over", "Fold the bottom row up", "Turn over", "Fold the right column over"]
-  :sextodecimo => ["Fold the bottom row up", "Fold the right 2 columns over", "Turn over", "Fold the bottom row up", "Turn over", "Fold the bottom row up", "Fold the right column over"]
 }
 
 test "hints carry on from a route of the player's own, and no fold on it is called wrong" {

@@ -70,6 +70,15 @@ pub fn bind_first_quarto(tab: BrowserTab) {
   fold(tab, ["Turn over", "Fold the top row down", "Fold the left column over"])
 }
 
+// Folds that bind the first sheet of each size. They aren't the ones that hints would lead to.
+pub table own_route(format: Format) -> List<Text> {
+  :quarto      => ["Turn over", "Fold the bottom row up", "Turn over", "Fold the right column over"]
+  :sexto       => ["Turn over", "Fold the bottom row up", "Turn over", "Fold the bottom row up", "Fold the right column over"]
+  :octavo      => ["Fold the bottom row up", "Fold the right column over", "Fold the right column over", "Fold the right column over"]
+  :duodecimo   => ["Fold the top row down", "Turn over", "Fold the right 2 columns over", "Fold the bottom row up", "Turn over", "Fold the right column over"]
+  :sextodecimo => ["Fold the bottom row up", "Fold the right 2 columns over", "Turn over", "Fold the bottom row up", "Turn over", "Fold the bottom row up", "Fold the right column over"]
+}
+
 pub fn bind_by_hints(tab: BrowserTab) {
   while tab.is_visible("Hint") {
     tab.click("Hint")

@@ -1,5 +1,6 @@
-// Sheets for the tests to start from.
+// Sheets and packets for the tests to work with.
 import ./book { Book }
+import ./packet { Packet }
 import ./paper { Format, Panel }
 import ./puzzle { Puzzle }
 import ./sheet { Sheet }
@@ -17,4 +18,18 @@ pub fn filled_as(puzzle: Puzzle, book: Book) -> Sheet {
   }
 
   sheet
+}
+
+// Finds the fold that brings two pages together, on whichever side of the packet they are.
+pub fn fold_together(packet: Packet, book: Book, pages: (Int, Int)) -> Packet {
+  (a, b) = (book.panel_of(pages.0), book.panel_of(pages.1))
+  for held in [packet.after(:turn_over), packet] {
+    for fold in held.folds().reversed() {
+      if held.meetings(fold).any(pair => pair == (a, b) or pair == (b, a)) {
+        return held.after(fold)
+      }
+    }
+  }
+
+  panic("no fold brings {pages.0} to {pages.1}")
 }

@@ -1,22 +1,9 @@
 import ./book { books_from }
+import ./examples { fold_together }
 import ./foldings { next_packets }
 import ./meetings { steps_to }
 import ./paper { Format }
 import ./puzzle { deal }
-
-// Finds the fold that brings two pages together, on whichever side of the packet they are.
-fn fold_together(packet: Packet, book: Book, pages: (Int, Int)) -> Packet {
-  (a, b) = (book.panel_of(pages.0), book.panel_of(pages.1))
-  for held in [packet.after(:turn_over), packet] {
-    for fold in held.folds().reversed() {
-      if held.meetings(fold).any(pair => pair == (a, b) or pair == (b, a)) {
-        return held.after(fold)
-      }
-    }
-  }
-
-  panic("no fold brings {pages.0} to {pages.1}")
-}
 
 // Goes on with every run of folds that might make a book, and returns how many books were made.
 fn check_guides_from(sheet: Sheet, packet: Packet) -> Int {

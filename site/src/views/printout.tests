@@ -1,5 +1,11 @@
 import test_tabs { BrowserTab, css, open_tab }
-import ../player { bind_by_hints, bind_first_quarto, drawn_on, open_filled, open_size, write_on }
+import ../player {
+  bind_by_hints, bind_first_quarto, drawn_on, fold, open_filled, open_size, own_route, write_on,
+}
+import ../rules/book { books_from }
+import ../rules/examples { fold_together }
+import ../rules/packet { Packet }
+import ../rules/puzzle { deal }
 import ../rules/paper { Format }
 
 with test_tabs
@@ -59,10 +65,44 @@ test "in every size, the printout has each panel where the board has it, before 
   tab.set_printing(true)
   expect lettered(tab, "front") == front and lettered(tab, "back") == back
   tab.set_printing(false)
-  bind_by_hints(tab)
+  fold(tab, own_route(format))
   tab.set_printing(true)
   expect printed(tab, "front", format.columns, format.rows) == fronts
   expect printed(tab, "back", format.columns, format.rows) == backs
+}
+
+test "the printed directions fold the paper into the book, along creases that are all drawn" {
+  set_time_limit(120s)
+  format = each(Format.all)
+  tab = open_filled(format)
+  fold(tab, own_route(format))
+  tab.set_printing(true)
+  [printing, folding, _] = tab.texts(css(".printout .directions li")) else panic("three directions")
+  expect printing.contains("both sides of one sheet, flipping on the long edge")
+  book = deal(format, 1).answer
+  var paper = Packet(format)
+  for pair in folding
+      .replace(",", "")
+      .replace(".", "")
+      .words()
+      .filter_map(word => word.to_int())
+      .chunks(2) {
+    paper = fold_together(paper, book, (pair[0], pair[1]))
+  }
+
+  expect books_from(paper).has(book)
+  sheet = tab.bounding_box(css(".printout .front .forme"))
+  drawn = tab.bounding_boxes(css(".printout .front .crease")).map(line => {
+    if line.height > line.width {
+      "column {((line.x - sheet.x) / sheet.width * F64(format.columns)).to_fixed(1)}"
+    } else {
+      "row {((line.y - sheet.y) / sheet.height * F64(format.rows)).to_fixed(1)}"
+    }
+  })
+
+  expect drawn
+    == List.filled_by(format.columns - 1, at => "column {at + 1}.0")
+      + List.filled_by(format.rows - 1, at => "row {at + 1}.0")
 }
 
 test "before the book is bound, the printout is the puzzle and gives nothing away" {
