@@ -1,5 +1,5 @@
 import test_tabs { css, open_tab }
-import ./player { drawn_on, open_save, open_size, remark, write_on }
+import ./player { drawn_on, fold, on_table, open_save, open_size, remark, write_on }
 
 with test_tabs
 
@@ -26,6 +26,24 @@ test "starting over and taking another sheet can both be undone" {
   expect tab.texts(css(".bench h2")).has("{heading} 7 pages to place")
   tab.click("Undo")
   expect drawn_on(tab, "front D") == "8v" and drawn_on(tab, "front B") == "5"
+}
+
+test "starting over keeps the puzzle, and both it and another sheet begin clean and flat" {
+  tab = open_tab("/")
+  tab.click("Another sheet")
+  tab.click("Hint")
+  fold(tab, ["Show me", "Fold the top row down"])
+  expect tab.texts(css(".bench h2")).has("Quarto no. 2 6 pages to place")
+  (button, heading) = each(("Start over", "Quarto no. 2"), ("Another sheet", "Quarto no. 3"))
+  fold(tab, [button])
+  expect tab.texts(css(".bench h2")).has("{heading} 7 pages to place")
+  expect on_table(tab) == ["A", "B", "C", "D"]
+}
+
+test "turning the sheet over twice leaves nothing to unfold" {
+  tab = open_tab("/")
+  fold(tab, ["Turn over", "Turn over"])
+  expect on_table(tab) == ["A", "B", "C", "D"] and tab.is_disabled("Unfold")
 }
 
 test "two tabs work on one sheet, and neither can undo the other's work" {

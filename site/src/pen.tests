@@ -53,6 +53,17 @@ test "typing 12 doesn't take page 1 off its panel" {
   expect drawn_on(tab, "back A") == "1" and drawn_on(tab, "front A") == "12"
 }
 
+test "each large sheet's highest numbers can be typed" {
+  tab = open_tab("/")
+  (title, tens, units) =
+    each(("Octavo", "1", "6"), ("Duodecimo", "2", "3"), ("Sextodecimo", "3", "2"))
+  open_size(tab, title)
+  tab.click(square("front A"))
+  tab.press(tens)
+  tab.press(units)
+  expect drawn_on(tab, "front A").starts_with("{tens}{units}")
+}
+
 test "a lone first digit is written where it was typed, whatever comes next" {
   tab = open_tab("/")
   open_size(tab, "Sexto")

@@ -1,5 +1,5 @@
 import test_tabs { css, open_tab }
-import ./player { remark, square, write_on }
+import ./player { fold, open_size, remark, square, write_on }
 
 with test_tabs
 
@@ -34,4 +34,44 @@ test "the spellbook says why something wasn't written" {
   expect remark(tab) == reason and tab.is_disabled("Undo")
   tab.click(square("back A"))
   expect remark(tab).starts_with("Oh dear.")
+}
+
+// The first sexto has an 11 on front B, and seals on back D and back F.
+test "a hint and a slip both give the open sheet's total" {
+  tab = open_tab("/")
+  open_size(tab, "Sexto")
+  tab.click("Hint")
+  expect remark(tab) == "Front A meets page 11 at the stitches, so the two add up to 13."
+  tab.click("Write 4")
+  expect remark(tab) == "Ouch! Page 4 is stitched to page 11. Stitched pages must add up to 13."
+}
+
+test "sealed pages that can't face each other are explained" {
+  tab = open_tab("/")
+  write_on(tab, "back B", 6)
+  write_on(tab, "back D", 1)
+  expect remark(tab).starts_with("Oh no. Page 1 shares a seal with page 6.")
+}
+
+test "a shut packet that isn't the book says why, and earns no star" {
+  tab = open_tab("/")
+  if each(true, false) {
+    // This page is right for just one of the two covers, so it settles how the packet is held.
+    write_on(tab, "back A", 7)
+    fold(tab, ["Turn over", "Fold the top row down", "Turn over", "Fold the left column over"])
+    expect remark(tab)
+      == "I’m shut, but I’m all in a muddle. Page 1 falls on front B, which says 5."
+  } else {
+    open_size(tab, "Octavo")
+    fold(tab, [
+      "Fold the top row down",
+      "Fold the left column over",
+      "Fold the right column over",
+      "Fold the left column over",
+    ])
+    expect remark(tab).starts_with("Some of my leaves aren’t caught in the spine.")
+  }
+
+  expect tab.texts(css("[role=tab] small"))
+    == ["8 pages", "12 pages", "16 pages", "24 pages", "32 pages"]
 }
