@@ -112,6 +112,7 @@ fn folded_into(packet: Packet, answer: Book) -> Packet? {
 
   prove every route: List<Packet> { not leads_to(route, packet, answer) } by {
     if leads_to(route, packet, answer) and route.size > 1 {
+      // A route's first step would be one of those that were tried, and they were all dead ends.
       prove nexts.has(route[1])
       prove is_dead_end(route[1], answer)
       prove leads_to(route[1..], route[1], answer)

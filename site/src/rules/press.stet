@@ -60,7 +60,6 @@ pub proof fn the_printout_matches_the_sheet(
   }
 
   prove book.format.panels_on(side).has(panel)
-  prove sheet.agrees_with(book, panel)
 }
 
 // Held up to the light, each page has the other page of its leaf behind it, the same way up.

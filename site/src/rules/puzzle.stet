@@ -78,8 +78,6 @@ fn with_one_answer(
 
   var kept = clues
   for at, rival in books {
-    invariant pair_count(kept) == pair_count(old clues)
-
     // A new clue never lets a book back in, so one pass is enough.
     invariant every book in books[..at] {
       if fits(book, kept) { book == answer }
@@ -211,17 +209,10 @@ pub proof fn every_clue_can_be_seen(puzzle: Puzzle, book: Book) {
   prove every clue in puzzle.clues {
     if fits_print(book, puzzle) { clue.is_true_of(book) }
   } by {
-    if clue is :facing(a, b) {
-      a_pair_shares_a_seal(puzzle, a, b)
-      prove clue.is_true_of(puzzle.answer)
-      prove are_facing(book.page_on(a), book.page_on(b))
-    }
-
+    if clue is :facing(a, b) { a_pair_shares_a_seal(puzzle, a, b) }
     if clue is :number(panel, page, way) {
       prove puzzle.printed_page(panel) == page and puzzle.printed_way(panel) == way
     }
-
-    if clue is :upside_down(panel) { prove puzzle.printed_way(panel) == :upside_down }
   }
 
   prove if fits_print(book, puzzle) { fits(book, puzzle.clues) }
@@ -247,7 +238,5 @@ proof fn a_pair_shares_a_seal(puzzle: Puzzle, a: Panel, b: Panel) {
     (pair.0 == a or pair.1 == a) == (pair.0 == b or pair.1 == b)
   } by {
     prove puzzle.clues.has(:facing(pair.0, pair.1))
-    prove Clue.facing(pair.0, pair.1).is_true_of(puzzle.answer)
-    prove Clue.facing(a, b).is_true_of(puzzle.answer)
   }
 }

@@ -37,6 +37,4 @@ pub proof fn a_bound_book_reads_in_order(sheet: Sheet, packet: Packet, book: Boo
   require bound_book(sheet, packet) == book, 1 <= page <= book.format.page_count()
   claim sheet.page_on(book.panel_of(page)) == page
   claim sheet.way_of(book.panel_of(page)) == book.rectos[(page - 1) / 2].way
-
-  prove sheet.agrees_with(book, book.panel_of(page))
 }
