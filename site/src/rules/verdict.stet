@@ -1,7 +1,7 @@
 // Decides whether the player's folds and numbers make the book.
 import ./book { Book, books_from }
 import ./packet { Move, Packet, folded }
-import ./puzzle { fits }
+import ./puzzle { every_clue_can_be_seen, fits, fits_print }
 import ./sheet { Sheet }
 
 // The book that's bound, if there is one. This goes by what a reader would find in the folded
@@ -14,6 +14,14 @@ pub fn bound_book(sheet: Sheet, packet: Packet) -> Book? {
 }
 
 fn is_correct(sheet: Sheet, book: Book) -> Bool {
+  claim result == (sheet.shows(book) and fits_print(book, sheet.puzzle))
+
+  prove if book.format == sheet.format() {
+    fits_print(book, sheet.puzzle) == fits(book, sheet.puzzle.clues)
+  } by {
+    every_clue_can_be_seen(sheet.puzzle, book)
+  }
+
   sheet.shows(book) and fits(book, sheet.puzzle.clues)
 }
 
