@@ -9,6 +9,7 @@ been tried only in Chromium.
 
     stet run --watch    # serves it at http://127.0.0.1:8080, and needs Node 22.15 or later
     stet test           # some of the tests need Chromium
+    stet test --scripts # also prints each size to a PDF, with `chromium` from the PATH
     stet prove
     stet release        # writes the site to site/dist
 
@@ -36,16 +37,27 @@ cover.
 | Rule | Proved | Only tested |
 |-|-|-|
 | Every page appears once. | No fold loses or doubles a leaf. In any book, each page is on exactly one panel and each panel has one page. The player's sheet never has a page twice. | |
-| The two sides of a leaf are consecutive. | They are in any book. A sheet is accepted only if it matches its book on every panel. | A leaf that isn't is marked while you play. It can be written, since finding it is part of the puzzle. |
-| Any folds that make the correct book are accepted. | A sheet is accepted exactly when it matches a book that its folds make, and that book fits the clues. | Which book the folds make. That's compared with a separate model of rigid paper, for every sequence of moves on three puzzles of each size up to 24 pages. |
-| The printout matches the solved sheet. | The layout of each side has the sheet's page in each place, the same way up. Each page has the other page of its leaf behind it. | Drawing that layout, which is measured in Chromium, and that the folding directions make the same book. |
-| A puzzle has one answer. | Its answer fits its clues, and no other book that the search lists does. | That the search lists just the books that the model of paper can make, in all five sizes. |
-| Clues stay put. | Writing, turning and erasing never change a printed number or hat. | That a new sheet shows them. |
-| Hints are true. | Two panels that a page hint joins do meet in the answer, and a mistake that it points out is one. | Hints about folds, and that following hints always finishes the book. |
+| The two sides of a leaf are consecutive. | They are in any book. A sheet is accepted only if it matches its book on every panel. A leaf that isn't can be written, since finding it is part of the puzzle, and each page that the player put on it is then listed as a slip. | Drawing the red mark. |
+| Any folds that make the correct book are accepted. | A sheet is accepted exactly when it matches a book that its folds make, and that book agrees with the printed numbers, hats and seals. | Which books the folds make. That's compared with a separate model of rigid paper, for every sequence of moves in all five sizes. |
+| The printout matches the solved sheet. | The layout of each side has the sheet's page in each place, the same way up. Each page has the other page of its leaf behind it. | Drawing that layout, which is measured in Chromium in all five sizes. That the folding directions make the same book, whichever folds they came from. |
+| The two printed sides lie back to back. | | Chromium prints each size, solved and not, to PDFs for A4 and Letter. Each has to be two pages, with the whole sheet on the paper, and outlines that are within 1 mm of each other once it's flipped. |
+| A puzzle has one answer, from what the player can see. | The printed numbers, hats and seals tell every clue and nothing more, and there's a seal for each facing pair. Of the books that the search lists, the answer alone agrees with them. | That the search lists just the books that the model of paper can make, in all five sizes. Drawing the clues: two sheets of each size are solved from what's on the screen. |
+| A numbered sheet is the same for everyone, and never changes. | | 104 sheets of each size are compared with what the first release dealt, and one of its saves is opened. |
+| Clues stay put. | Every sheet has all of its printed numbers and hats, whatever has been done to it. A new one has nothing else. | |
+| Writing, turning and erasing do their job, and no more. | Each changes the chosen panel as asked, unless the print forbids it or there's no such page. No other panel changes, but that a page leaves the one where it was. Ink that soaks through does the same to the panel behind. | Which way up a page goes on a panel with no hat, and that erasing soaks through. |
+| Saved work comes back. | A sheet that's rebuilt from its marks is the same on every panel. | Storing the marks and the folds in the browser. |
+| Hints about pages are true. | A mistake is pointed out exactly when there is one, and on a panel that has it. Otherwise a page hint joins a blank panel to a filled one that it meets in the answer. Show me's change to a panel leaves no mistake there, and spoils no page that's right. | That there's always a hint until the book is bound, and that following them finishes it. |
+| Hints about folds are true. | They come only once the sheet is right. "No folds from here will make me" is said only if no run of the folds that the search tries makes the book. | That no fold which the search skips could lead to a book, from any packet of any size. The hint itself is compared with the model of paper after every sequence of moves, on three puzzles of each size. |
+| What's right isn't called wrong. | While the sheet has no mistake, two panels that get a tick face each other in the answer, and two that get a cross don't. A printed number is never listed as a slip. | Which panels a fold brings together. That no part of a right answer is a slip, and the slips for stitches, hats and seals. |
 
-The proofs are about calls that return. The buttons, keys, saving and drawings are only tested.
-Chromium's PDFs of the largest sheet came out as two pages on both A4 and Letter, but nothing has
-been printed on real paper. A printer that shifts one side will shift the pages by as much.
+The proofs are about calls that return, so they don't show that dealing a sheet never panics. They
+stop at site/src/rules/: the buttons, keys, undo, words and drawings are only tested. "Every
+sequence of moves" leaves out turning the packet over twice running, which the page treats as no
+turn at all. Nothing has been printed on real paper. Chromium's rounding puts the two sides up to
+0.6 mm apart, and a printer that shifts one side will add to that.
+
+A save holds a sheet's number and not its clues. So a change to `deal`, or to the order of
+`all_books`, would put saved work on a different puzzle, and rules/puzzle.tests fails if one does.
 
 ## The code
 
@@ -53,6 +65,7 @@ been printed on real paper. A printer that shifts one side will shift the pages 
   which folds, and then book.stet and verdict.stet.
 - site/src/ has the state. Every button and key that changes the game goes through commands.stet.
 - site/src/views/ has the views, most with a style sheet beside them.
+- site/test/printout.mjs checks the PDFs. It's a script because a page test has no sheets of paper.
 
 The page uses Stet's look, tabs, tooltips, shortcuts, icons and undo. It leaves extra/data_table,
 because the sheet is a drawing and not rows of records, and extra/zoomable, because the whole sheet
