@@ -81,3 +81,12 @@ test "choosing another panel puts a hint away, so that the next can be about tha
   tab.click("Hint")
   expect remark(tab).starts_with("Back B meets page 5")
 }
+
+test "when Show me turns a page, that soaks through and writes nothing" {
+  tab = open_tab("/")
+  write_on(tab, "front D", 8)
+  tab.click("Turn")
+  tab.click("Ink soaks through")
+  fold(tab, ["Hint", "Show me"])
+  expect drawn_on(tab, "front D") == "8v" and drawn_on(tab, "back D") == "v"
+}

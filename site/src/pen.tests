@@ -114,3 +114,13 @@ test "erasing soaks through too, but turning a blank panel erases nothing" {
   tab.click("Erase")
   expect drawn_on(tab, "back A") == ""
 }
+
+test "a turn that soaks through turns the leaf, and moves no page" {
+  tab = open_tab("/")
+  write_on(tab, "front C", 1)
+  write_on(tab, "back A", 3)
+  write_on(tab, "front A", 2)
+  tab.click("Ink soaks through")
+  tab.click("Turn")
+  expect ["front A", "back A", "front C"].map(name => drawn_on(tab, name)) == ["2v", "3v", "1v"]
+}
