@@ -24,9 +24,9 @@ pub fn ask() {
 pub fn follow() {
   match @hint else return {
     :mistake(panel) | :page(_, _, panel) => {
-      var sheet = game.sheet
-      put_right(edit sheet, panel)
-      pen.keep(sheet, panel)
+      var sheet = copy game.sheet
+      put_right(edit sheet, panel, soaks_through: game.soaks_through)
+      game.set_sheet(sheet)
     }
     :fold(next, _, _) => game.make_move(next)
     :unfold => game.unfold()

@@ -2,6 +2,7 @@
 import ./game
 import ./rules/paper { Panel }
 import ./rules/sheet { Sheet }
+import ./rules/strokes { Stroke, make_stroke }
 
 // Why the last thing that was tried on the sheet wasn't done.
 pub type Refusal =
@@ -31,11 +32,10 @@ pub fn choose(panel: Panel?) { @chosen = panel }
 pub fn forget_refusal() { @refusal = none }
 
 pub fn write(page: Int) {
-  var sheet = game.sheet
-  if sheet.write(@cursor, page) { return keep(sheet, @cursor) }
-  @refusal = if sheet.is_printed(@cursor) {
+  if make(:write(page)) { return }
+  @refusal = if game.sheet.is_printed(@cursor) {
     :printed_page
-  } else if sheet.panel_of(page) is not none {
+  } else if game.sheet.panel_of(page) is not none {
     :printed_elsewhere(page)
   } else {
     :no_such_page(page)
@@ -43,26 +43,18 @@ pub fn write(page: Int) {
 }
 
 pub fn turn() {
-  var sheet = game.sheet
-  if sheet.turn(@cursor) { keep(sheet, @cursor) } else { @refusal = :printed_way }
+  if not make(:turn) { @refusal = :printed_way }
 }
 
 pub fn erase() {
-  var sheet = copy game.sheet
-  if not sheet.erase(@cursor) {
-    @refusal = :printed_page
-    return
-  }
-
-  if game.soaks_through { sheet.erase(@cursor.behind()) }
-  game.set_sheet(sheet)
+  if not make(:erase) { @refusal = :printed_page }
 }
 
-// Saves a sheet on which one panel has changed.
-pub fn keep(take sheet: Sheet, changed: Panel) {
-  var next = sheet
-  if game.soaks_through { next.soak_through(changed) }
-  game.set_sheet(next)
+fn make(stroke: Stroke) -> Bool {
+  var sheet = copy game.sheet
+  if not make_stroke(edit sheet, stroke, @cursor, game.soaks_through) { return false }
+  game.set_sheet(sheet)
+  true
 }
 
 pub fn type_digit(digit: Int) {

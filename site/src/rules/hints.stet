@@ -135,7 +135,7 @@ spec fn leads_to(route: [Packet], start: Packet, book: Book) -> Bool {
 }
 
 // Puts a panel right: a mistake is rubbed out, and a blank gets its page.
-pub fn put_right(edit sheet: Sheet, panel: Panel) {
+pub fn put_right(edit sheet: Sheet, panel: Panel, soaks_through: Bool = false) {
   spec answer = (old sheet).puzzle.answer
   claim not sheet.contradicts(answer, panel)
   claim if (old sheet).is_right_so_far() { sheet.agrees_with(answer, panel) }
@@ -147,12 +147,20 @@ pub fn put_right(edit sheet: Sheet, panel: Panel) {
     }
   }
 
+  // Mending a mistake moves no page on any other panel.
+  claim if (old sheet).contradicts(answer, panel) {
+    every other: Panel {
+      other == panel or sheet.page_on(other) == (old sheet).page_on(other)
+    }
+  }
+
   (page, way) = (sheet.puzzle.answer.page_on(panel), sheet.puzzle.answer.way_of(panel.leaf))
   if sheet.page_on(panel) is some(written) and written != page {
     sheet.erase(panel)
-    return
+  } else {
+    if not sheet.contradicts(sheet.puzzle.answer, panel) { sheet.write(panel, page) }
+    sheet.set_way(panel, way)
   }
 
-  if not sheet.contradicts(sheet.puzzle.answer, panel) { sheet.write(panel, page) }
-  sheet.set_way(panel, way)
+  if soaks_through { sheet.soak_through(panel) }
 }
