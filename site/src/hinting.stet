@@ -25,7 +25,7 @@ pub fn follow() {
   match @hint else return {
     :mistake(panel) | :page(_, _, panel) => {
       var sheet = copy game.sheet
-      put_right(edit sheet, panel, soaks_through: game.soaks_through)
+      put_right(edit sheet, panel, game.soaks_through)
       game.set_sheet(sheet)
     }
     :fold(next, _, _) => game.make_move(next)

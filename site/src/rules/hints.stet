@@ -134,8 +134,8 @@ spec fn leads_to(route: [Packet], start: Packet, book: Book) -> Bool {
     and every at in 1..route.size { next_packets(route[at - 1]).has(route[at]) }
 }
 
-// Puts a panel right: a mistake is rubbed out, and a blank gets its page.
-pub fn put_right(edit sheet: Sheet, panel: Panel, soaks_through: Bool = false) {
+// Puts a panel right: a wrong page is rubbed out, a wrong hat is turned, and a blank gets its page.
+pub fn put_right(edit sheet: Sheet, panel: Panel, soaks_through: Bool) {
   spec answer = (old sheet).puzzle.answer
   claim not sheet.contradicts(answer, panel)
   claim if (old sheet).is_right_so_far() { sheet.agrees_with(answer, panel) }
@@ -157,10 +157,12 @@ pub fn put_right(edit sheet: Sheet, panel: Panel, soaks_through: Bool = false) {
   (page, way) = (sheet.puzzle.answer.page_on(panel), sheet.puzzle.answer.way_of(panel.leaf))
   if sheet.page_on(panel) is some(written) and written != page {
     sheet.erase(panel)
-  } else {
-    if not sheet.contradicts(sheet.puzzle.answer, panel) { sheet.write(panel, page) }
+  } else if sheet.contradicts(sheet.puzzle.answer, panel) {
     sheet.set_way(panel, way)
+    if soaks_through { sheet.soak_hat_through(panel) }
+  } else {
+    sheet.write(panel, page)
+    sheet.set_way(panel, way)
+    if soaks_through { sheet.soak_through(panel) }
   }
-
-  if soaks_through { sheet.soak_through(panel) }
 }

@@ -26,6 +26,7 @@ test "following the hints binds the book, from any mess" (
   number: u32,
   scribbles: List<(u8, u8)>,
   moves: [u8; 3],
+  soaks_through: Bool,
 ) {
   set_time_limit(120s)
   puzzle = deal(format, number)
@@ -43,7 +44,7 @@ test "following the hints binds the book, from any mess" (
 
   for _ in 0..2 * panels.size + 16 {
     match hint_for(sheet, packet, panels[0]) else break {
-      :mistake(panel) | :page(_, _, panel) => put_right(edit sheet, panel)
+      :mistake(panel) | :page(_, _, panel) => put_right(edit sheet, panel, soaks_through)
       :unfold => packet = folded(format, packet.moves[..packet.moves.size - 1])
       :fold(next, a, b) => {
         expect are_facing(puzzle.answer.page_on(a), puzzle.answer.page_on(b))

@@ -179,6 +179,10 @@ pub fn Sheet.soak_through(edit self, panel: Panel) {
   claim keeps_print(old self, self)
 
   if @page_on(panel) is some(page) { @write(panel.behind(), page_behind(page)) }
+  @soak_hat_through(panel)
+}
+
+pub fn Sheet.soak_hat_through(edit self, panel: Panel) {
   if @way_of(panel) is some(way) { @set_way(panel.behind(), way) }
 }
 

@@ -72,7 +72,8 @@ pub fn make_stroke(edit sheet: Sheet, stroke: Stroke, panel: Panel, soaks_throug
 
   if is_made and soaks_through {
     match stroke {
-      :write(_) | :turn => sheet.soak_through(panel)
+      :write(_) => sheet.soak_through(panel)
+      :turn => sheet.soak_hat_through(panel)
       :erase => sheet.erase(panel.behind())
     }
   }
