@@ -69,3 +69,13 @@ test "work that the first release saved is still on the same puzzles" {
   expect ["front A", "front B", "back D"].map(name => drawn_on(tab, name)) == ["4", "5", "v"]
   expect tab.is_checked("Ink soaks through")
 }
+
+test "starting over can still be undone after a look at another size" {
+  tab = open_tab("/")
+  write_on(tab, "front D", 8)
+  tab.click(each("Start over", "Another sheet"))
+  open_size(tab, "Sexto")
+  open_size(tab, "Quarto")
+  tab.press("ctrl+z")
+  expect drawn_on(tab, "front D") == "8v"
+}
