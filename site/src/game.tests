@@ -1,4 +1,4 @@
-import test_tabs { css, open_tab }
+import test_tabs { BrowserTab, css, open_tab }
 import ./player { drawn_on, fold, on_table, open_save, open_size, remark, write_on }
 
 with test_tabs
@@ -78,4 +78,55 @@ test "starting over can still be undone after a look at another size" {
   open_size(tab, "Quarto")
   tab.press("ctrl+z")
   expect drawn_on(tab, "front D") == "8v"
+}
+
+type Detour = work_on_sexto | undo_on_sexto | deal_octavo | switch_soaking
+
+// Each detour is made in the player's own tab, or in a second one.
+test "whatever is done away from a sheet, its steps can still be undone and redone" (
+  detours: [(Detour, Bool); 3],
+) {
+  set_time_limit(120s)
+  (tab, second) = (open_tab("/"), open_tab("/"))
+  write_on(tab, "front A", 4)
+  write_on(tab, "front D", 8)
+  tab.click("Undo")
+  for (detour, is_own_tab) in detours {
+    make_detour(if is_own_tab { tab } else { second }, detour)
+  }
+
+  open_size(tab, "Quarto")
+  tab.press("ctrl+shift+z")
+  expect tab.texts(css(".board .page")) == ["4", "5", "8"] and tab.is_disabled("Redo")
+  for _ in 0..2 { tab.press("ctrl+z") }
+  expect tab.texts(css(".board .page")) == ["5"] and tab.is_disabled("Undo")
+}
+
+fn make_detour(tab: BrowserTab, detour: Detour) {
+  match detour {
+    :work_on_sexto => {
+      open_size(tab, "Sexto")
+      write_on(tab, "front A", 2)
+    }
+    :undo_on_sexto => {
+      open_size(tab, "Sexto")
+      tab.press("ctrl+z")
+    }
+    :deal_octavo => {
+      open_size(tab, "Octavo")
+      tab.click("Another sheet")
+    }
+    :switch_soaking => tab.click("Ink soaks through")
+  }
+}
+
+test "steps from before another tab changed the sheet can't be undone, even once there are more" {
+  (tab, second) = (open_tab("/"), open_tab("/"))
+  write_on(tab, "front A", 4)
+  write_on(second, "front D", 8)
+  open_size(tab, "Sexto")
+  open_size(tab, "Quarto")
+  write_on(tab, "back A", 3)
+  for _ in 0..3 { tab.press("ctrl+z") }
+  expect tab.texts(css(".board .page")) == ["4", "5", "8"]
 }
