@@ -26,7 +26,8 @@ been tried only in Chromium.
 
 There are five sizes, from 8 pages to 32. Each deals numbered sheets, which are the same for
 everyone. The smallest can only be folded into eight different books, so those soon repeat. Your
-work on one sheet of each size is saved in the browser.
+work on one sheet of each size is saved in the browser. Each size has its own Undo, which lasts
+until the page is reloaded or another tab changes that sheet.
 
 ## The rules that it keeps
 

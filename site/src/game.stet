@@ -10,10 +10,16 @@ import ./rules/shelf { Shelf, Work, marked, marks_on }
 import ./rules/slips { slips_on }
 import ./rules/verdict { best_reading, bound_book }
 
-var history = undo.History<Work>.new()
+live saved = storage.slot("loose-sheet", Shelf {})
 
-// Undo would wipe out what another tab has done, so it forgets when one saves.
-live saved = storage.slot("loose-sheet", Shelf {}, on.outside_change: @history.clear())
+// Each size has its own steps, which are kept with the work that they led to.
+var histories = Map<Format, (undo.History<Work>, Work)>()
+
+// If the work is no longer that, another tab has changed it, and Undo would wipe out the change.
+live history = match @histories.get(@format) {
+  some((kept, latest)) if latest == @work => kept
+  else => undo.History<Work>.new()
+}
 
 pub live format = @saved.value.format
 pub live soaks_through = @saved.value.soaks_through
@@ -30,12 +36,7 @@ pub live slips = slips_on(@sheet)
 pub live can_undo = @history.can_undo()
 pub live can_redo = @history.can_redo()
 
-pub fn choose_format(chosen: Format) {
-  if chosen == @format { return }
-  @history.clear()
-  @saved.change(it => it.format = chosen)
-}
-
+pub fn choose_format(chosen: Format) { @saved.change(it => it.format = chosen) }
 pub fn set_soaking(is_on: Bool) { @saved.change(it => it.soaks_through = is_on) }
 
 pub fn set_sheet(next: Sheet) { take_step(Work { ..@work, marks: marks_on(next) }) }
@@ -53,23 +54,25 @@ pub fn start_over() { take_step(Work { number: @number }) }
 pub fn deal_another() { take_step(Work { number: @number +% 1 }) }
 
 pub fn undo_step() {
-  var next = copy @work
-  if @history.undo(edit next) { save(next) }
+  var next = copy @work, next_history = copy @history
+  if next_history.undo(edit next) { save(next, next_history) }
 }
 
 pub fn redo_step() {
-  var next = copy @work
-  if @history.redo(edit next) { save(next) }
+  var next = copy @work, next_history = copy @history
+  if next_history.redo(edit next) { save(next, next_history) }
 }
 
 fn take_step(next: Work) {
   if next == @work { return }
-  @history.record(@work)
-  save(next)
+  var next_history = copy @history
+  next_history.record(@work)
+  save(next, next_history)
 }
 
-fn save(next: Work) {
+fn save(next: Work, next_history: undo.History<Work>) {
   open = @format
+  @histories[open] = (next_history, next)
   @saved.change(it => it.works[open] = copy next)
   if @book is not none and not @ever_bound.has(open) {
     @saved.change(it => it.ever_bound.push(open))

@@ -83,18 +83,13 @@ test "starting over can still be undone after a look at another size" {
 type Detour = work_on_sexto | undo_on_sexto | deal_octavo | switch_soaking
 
 // Each detour is made in the player's own tab, or in a second one.
-test "whatever is done away from a sheet, its steps can still be undone and redone" (
-  detours: [(Detour, Bool); 3],
-) {
+test "whatever is done away from a sheet, its steps can still be undone and redone" {
   set_time_limit(120s)
   (tab, second) = (open_tab("/"), open_tab("/"))
   write_on(tab, "front A", 4)
   write_on(tab, "front D", 8)
   tab.click("Undo")
-  for (detour, is_own_tab) in detours {
-    make_detour(if is_own_tab { tab } else { second }, detour)
-  }
-
+  make_detour(if each(true, false) { tab } else { second }, each(Detour.all))
   open_size(tab, "Quarto")
   tab.press("ctrl+shift+z")
   expect tab.texts(css(".board .page")) == ["4", "5", "8"] and tab.is_disabled("Redo")
@@ -109,8 +104,8 @@ fn make_detour(tab: BrowserTab, detour: Detour) {
       write_on(tab, "front A", 2)
     }
     :undo_on_sexto => {
-      open_size(tab, "Sexto")
-      tab.press("ctrl+z")
+      make_detour(tab, :work_on_sexto)
+      for _ in 0..2 { tab.press("ctrl+z") }
     }
     :deal_octavo => {
       open_size(tab, "Octavo")
