@@ -1,7 +1,11 @@
 import test_tabs { css, open_tab, wait }
-import ./player { drawn_on, open_size, square, write_on }
+import ./player { bind_first_quarto, drawn_on, open_size, open_work, remark, square, write_on }
+import ./rules/shelf { Work }
 
 with test_tabs
+
+// This sexto has its page 1 printed.
+const sexto_with_a_one: u32 = 19
 
 test "a number from the tray goes on the chosen panel, and moves if it's used again" {
   tab = open_tab("/")
@@ -123,4 +127,22 @@ test "a turn that soaks through turns the leaf, and moves no page" {
   tab.click("Ink soaks through")
   tab.click("Turn")
   expect ["front A", "back A", "front C"].map(name => drawn_on(tab, name)) == ["2v", "3v", "1v"]
+}
+
+test "a first digit isn't written on the sheet that another tab opens" {
+  (tab, second) = (open_tab("/"), open_tab("/"))
+  bind_first_quarto(tab)
+  open_size(tab, "Sexto")
+  tab.click(square("front A"))
+  tab.press("1")
+  open_size(second, "Quarto")
+  wait(2s)
+  expect remark(tab).starts_with("I’m me again!")
+}
+
+test "a first digit that one sheet refuses isn't blamed on the next" {
+  tab = open_work(:sexto, Work { number: sexto_with_a_one })
+  tab.press("1")
+  open_size(tab, "Quarto")
+  expect remark(tab).starts_with("Oh dear.")
 }
