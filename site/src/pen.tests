@@ -146,3 +146,22 @@ test "a first digit that one sheet refuses isn't blamed on the next" {
   open_size(tab, "Quarto")
   expect remark(tab).starts_with("Oh dear.")
 }
+
+test "however the sheet is replaced, nothing that was typed at the old one reaches the new one" {
+  set_time_limit(120s)
+  tab = open_work(:sexto, Work { number: each(1, sexto_with_a_one) })
+  second = open_tab("/")
+  write_on(second, "front A", 2)
+  tab.press(each("1", "0"))
+  acting = if each(true, false) { tab } else { second }
+  match each("size", "another", "over") {
+    "size" => open_size(acting, "Octavo")
+    "another" => acting.click("Another sheet")
+    else => acting.click("Start over")
+  }
+
+  expect tab.count(css(".typing")) == 0
+  wait(2s)
+  expect tab.count(css(".board .numeral:not(.printed)")) == 0
+  expect remark(tab) == remark(open_tab("/"))
+}
