@@ -1,7 +1,8 @@
 // Writing on the sheet: which panel is chosen, and what's being typed there.
 import ./game
-import ./rules/paper { Panel }
+import ./rules/paper { Format, Panel }
 import ./rules/sheet { Sheet }
+import ./rules/shelf { Work }
 import ./rules/strokes { Stroke, make_stroke }
 
 // Why the last thing that was tried on the sheet wasn't done.
@@ -13,10 +14,23 @@ pub type Refusal =
 
 var chosen: Panel? = none
 
+// These are kept with the sheet that they were about, so that they go as soon as that changes,
+// whichever tab changes it.
+var typed: ((Format, Work), Int)? = none
+var refused: ((Format, Work), Refusal)? = none
+live situation = (game.format, game.work)
+
 // A digit that may be the start of a longer number. It isn't written yet, since that would take
 // page 1 off its panel on the way to writing 12.
-pub var first_digit: Int? = none
-pub var refusal: Refusal? = none
+pub live first_digit: Int? = match @typed {
+  some((then, digit)) if then == @situation => some(digit)
+  else => none
+}
+
+pub live refusal: Refusal? = match @refused {
+  some((then, reason)) if then == @situation => some(reason)
+  else => none
+}
 
 pub live cursor = match @chosen {
   some(panel) if game.format.has(panel.leaf) => panel
@@ -29,25 +43,26 @@ fn first_open_panel(sheet: Sheet) -> Panel {
 }
 
 pub fn choose(panel: Panel?) { @chosen = panel }
-pub fn forget_refusal() { @refusal = none }
+pub fn forget_refusal() { @refused = none }
+fn refuse(reason: Refusal) { @refused = (@situation, reason) }
 
 pub fn write(page: Int) {
   if make(:write(page)) { return }
-  @refusal = if game.sheet.is_printed(@cursor) {
-    :printed_page
+  if game.sheet.is_printed(@cursor) {
+    refuse(:printed_page)
   } else if game.sheet.panel_of(page) is not none {
-    :printed_elsewhere(page)
+    refuse(:printed_elsewhere(page))
   } else {
-    :no_such_page(page)
+    refuse(:no_such_page(page))
   }
 }
 
 pub fn turn() {
-  if not make(:turn) { @refusal = :printed_way }
+  if not make(:turn) { refuse(:printed_way) }
 }
 
 pub fn erase() {
-  if not make(:erase) { @refusal = :printed_page }
+  if not make(:erase) { refuse(:printed_page) }
 }
 
 fn make(stroke: Stroke) -> Bool {
@@ -62,7 +77,7 @@ pub fn type_digit(digit: Int) {
     drop_typing()
     write(10 * tens + digit)
   } else if 1 <= digit <= game.format.page_count() / 10 and not game.sheet.is_printed(@cursor) {
-    @first_digit = digit
+    @typed = (@situation, digit)
     wait_for_second_digit()
   } else {
     write(digit)
@@ -77,7 +92,8 @@ action wait_for_second_digit() {
 }
 
 pub fn finish_typing() {
-  if @first_digit.take() is some(digit) { write(digit) }
+  if @first_digit is some(digit) { write(digit) }
+  drop_typing()
 }
 
-pub fn drop_typing() { @first_digit = none }
+pub fn drop_typing() { @typed = none }
