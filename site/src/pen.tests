@@ -165,3 +165,11 @@ test "however the sheet is replaced, nothing that was typed at the old one reach
   expect tab.count(css(".board .numeral:not(.printed)")) == 0
   expect remark(tab) == remark(open_tab("/"))
 }
+
+test "a first digit is saved if the page is reloaded while it waits" {
+  tab = open_tab("/")
+  open_size(tab, "Sexto")
+  tab.press("1")
+  tab.reload()
+  expect drawn_on(tab, "front A") == "1"
+}
