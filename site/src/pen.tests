@@ -1,5 +1,7 @@
 import test_tabs { css, open_tab, wait }
-import ./player { bind_first_quarto, drawn_on, open_size, open_work, remark, square, write_on }
+import ./player {
+  bind_first_quarto, drawn_on, on_table, open_size, open_work, remark, square, write_on,
+}
 import ./rules/shelf { Work }
 
 with test_tabs
@@ -172,4 +174,21 @@ test "a first digit is saved if the page is reloaded while it waits" {
   tab.press("1")
   tab.reload()
   expect drawn_on(tab, "front A") == "1"
+}
+
+test "whatever was last pressed, and however the page goes, it's there as if the player had waited" {
+  set_time_limit(120s)
+  keys = each("1", "2", "1 2", "4 t", "2 backspace", "1 backspace", "f")
+  is_closed = each(true, false)
+  expect left_after(keys, 0s, is_closed) == left_after(keys, 2s, is_closed)
+}
+
+// What someone finds who presses these keys at a new sexto, pauses, leaves and comes back.
+fn left_after(keys: Str, pause: Duration, is_closed: Bool) -> (Text, List<Text>) {
+  tab = open_work(:sexto, Work {})
+  for key in keys.words() { tab.press(key) }
+  wait(pause)
+  if is_closed { tab.close() } else { tab.reload() }
+  back = open_tab("/")
+  (drawn_on(back, "front A"), on_table(back))
 }
