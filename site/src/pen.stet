@@ -97,3 +97,11 @@ pub fn finish_typing() {
 }
 
 pub fn drop_typing() { @typed = none }
+
+// The wait for a second digit wouldn't outlast the page.
+task finish_on_leaving {
+  loop {
+    await Window.wait_for(["pagehide"])
+    finish_typing()
+  }
+}
