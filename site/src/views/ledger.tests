@@ -62,3 +62,21 @@ test "other folds that make the same book are accepted too" {
 
   expect remark(tab).starts_with("I’m me again!")
 }
+
+test "the right folds aren't read backward because the player has written pages on their heads" {
+  tab = open_tab("/")
+  for (name, page) in [("front D", 1), ("back D", 2)] {
+    write_on(tab, name, page)
+    tab.click("Turn")
+  }
+
+  fold(tab, ["Turn over", "Fold the top row down", "Fold the left column over"])
+  expect tab.texts(css(".reading .right b")) == ["5"]
+  expect tab.texts(css(".reading .wrong b")) == ["7", "8"]
+}
+
+test "the wrong folds are blamed on a printed number, and not on a hat that's only held upside down" {
+  tab = open_tab("/")
+  fold(tab, ["Turn over", "Fold the top row down", "Turn over", "Fold the left column over"])
+  expect remark(tab) == "I’m shut, but I’m all in a muddle. Page 1 falls on front B, which says 5."
+}
