@@ -27,6 +27,17 @@ fn is_correct(sheet: Sheet, book: Book) -> Bool {
 
 // How a sound packet is best held: the way in which more of the player's pages come out right.
 pub fn best_reading(sheet: Sheet, packet: Packet) -> Book? {
+  claim if result is some(held) {
+    books_from(packet).has(held)
+  } else {
+    books_from(packet).is_empty()
+  }
+
+  // Folds that make the book are read as that book, whatever the player has written.
+  claim every book in books_from(packet) {
+    if fits(book, sheet.puzzle.clues) { result is some(held) and fits(held, sheet.puzzle.clues) }
+  }
+
   books_from(packet).max_by(book => book.format.panels().count(it => sheet.agrees_with(book, it)))
 }
 
