@@ -49,7 +49,7 @@ cover.
 | Saved work comes back. | A sheet that's rebuilt from its marks is the same on every panel. | Storing the marks and the folds in the browser. |
 | Hints about pages are true. | A mistake is pointed out exactly when there is one, and on a panel that has it. Otherwise a page hint joins a blank panel to a filled one that it meets in the answer. Show me leaves no mistake on its panel, and spoils no page that's right, even when ink soaks through. | That there's always a hint until the book is bound, and that following them finishes it. |
 | Hints about folds are true. | They come only once the sheet is right. "No folds from here will make me" is said only if no run of the folds that the search tries makes the book. | That no fold which the search skips could lead to a book, from any packet of any size. The hint itself is compared with the model of paper after every sequence of moves, on three puzzles of each size. |
-| What's right isn't called wrong. | While the sheet has no mistake, two panels that get a tick face each other in the answer, and two that get a cross don't. A printed number is never listed as a slip. | Which panels a fold brings together. That no part of a right answer is a slip, and the slips for stitches, hats and seals. |
+| What's right isn't called wrong. | While the sheet has no mistake, two panels that get a tick face each other in the answer, and two that get a cross don't. A printed number is never listed as a slip. If a shut packet can be held so that it agrees with the clues, the folding table reads it that way. | Which panels a fold brings together. That a wrongly shut packet is held with its printed hats upright. That no part of a right answer is a slip, and the slips for stitches, hats and seals. |
 
 The proofs are about calls that return, so they don't show that dealing a sheet never panics. They
 stop at site/src/rules/: the buttons, keys, undo, words and drawings are only tested. "Every

@@ -30,7 +30,7 @@ live puzzle = deal(@format, @number)
 pub live sheet = marked(@puzzle, @work.marks)
 pub live packet = folded(@format, @work.moves)
 pub live steps = steps_to(@sheet, @packet)
-pub live reading = best_reading(@sheet, @packet)
+pub live reading = best_reading(@puzzle, @packet)
 pub live book = bound_book(@sheet, @packet)
 pub live slips = slips_on(@sheet)
 pub live can_undo = @history.can_undo()

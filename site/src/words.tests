@@ -56,7 +56,6 @@ test "sealed pages that can't face each other are explained" {
 test "a shut packet that isn't the book says why, and earns no star" {
   tab = open_tab("/")
   if each(true, false) {
-    // This page is right for just one of the two covers, so it settles how the packet is held.
     write_on(tab, "back A", 7)
     fold(tab, ["Turn over", "Fold the top row down", "Turn over", "Fold the left column over"])
     expect remark(tab)

@@ -1,7 +1,7 @@
 // Decides whether the player's folds and numbers make the book.
 import ./book { Book, books_from }
 import ./packet { Move, Packet, folded }
-import ./puzzle { every_clue_can_be_seen, fits, fits_print }
+import ./puzzle { Puzzle, every_clue_can_be_seen, fits, fits_print }
 import ./sheet { Sheet }
 
 // The book that's bound, if there is one. This goes by what a reader would find in the folded
@@ -25,20 +25,26 @@ fn is_correct(sheet: Sheet, book: Book) -> Bool {
   sheet.shows(book) and fits(book, sheet.puzzle.clues)
 }
 
-// How a sound packet is best held: the way in which more of the player's pages come out right.
-pub fn best_reading(sheet: Sheet, packet: Packet) -> Book? {
+// How a sound packet is best held: the way in which fewer of the clues come out wrong.
+pub fn best_reading(puzzle: Puzzle, packet: Packet) -> Book? {
   claim if result is some(held) {
     books_from(packet).has(held)
   } else {
     books_from(packet).is_empty()
   }
 
-  // Folds that make the book are read as that book, whatever the player has written.
+  // Folds that make the book are read as that book.
   claim every book in books_from(packet) {
-    if fits(book, sheet.puzzle.clues) { result is some(held) and fits(held, sheet.puzzle.clues) }
+    if fits(book, puzzle.clues) { result is some(held) and fits(held, puzzle.clues) }
   }
 
-  books_from(packet).max_by(book => book.format.panels().count(it => sheet.agrees_with(book, it)))
+  books_from(packet).min_by(book => broken_clues(puzzle, book))
+}
+
+fn broken_clues(puzzle: Puzzle, book: Book) -> Int {
+  claim result >= 0 and (result == 0) == fits(book, puzzle.clues)
+
+  puzzle.clues.count(clue => not clue.is_true_of(book))
 }
 
 // Whatever the folds were, if they make the puzzle's book and the sheet is filled in to match, it's

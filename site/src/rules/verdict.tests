@@ -58,11 +58,11 @@ test "a book that reads in order is refused if its seals don't face each other" 
 }
 
 // Goes on with every run of folds that might make a book, and returns how many were read as one.
-fn check_readings_from(sheet: Sheet, packet: Packet) -> Int {
-  held = best_reading(sheet, packet)
-    else return next_packets(packet).sum(next => check_readings_from(sheet, next))
+fn check_readings_from(puzzle: Puzzle, packet: Packet) -> Int {
+  held = best_reading(puzzle, packet)
+    else return next_packets(packet).sum(next => check_readings_from(puzzle, next))
   for panel in packet.format.panels() {
-    if sheet.puzzle.printed_way(panel) is some(way) { expect held.way_of(panel.leaf) == way }
+    if puzzle.printed_way(panel) is some(way) { expect held.way_of(panel.leaf) == way }
   }
 
   1
@@ -71,5 +71,5 @@ fn check_readings_from(sheet: Sheet, packet: Packet) -> Int {
 test "right or wrong, a shut packet is held so that no printed hat is the wrong way up" {
   set_time_limit(120s)
   format = each(Format.all)
-  expect check_readings_from(Sheet(deal(format, each(1, 2, 3))), Packet(format)) > 0
+  expect check_readings_from(deal(format, each(1, 2, 3)), Packet(format)) > 0
 }
