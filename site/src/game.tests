@@ -125,3 +125,16 @@ test "steps from before another tab changed the sheet can't be undone, even once
   for _ in 0..3 { tab.press("ctrl+z") }
   expect tab.texts(css(".board .page")) == ["4", "5", "8"]
 }
+
+// A tab that's frozen, or in the back/forward cache, doesn't hear what the others save.
+test "a tab that has missed another's work catches up, and doesn't save over it" {
+  (tab, elsewhere) = (open_tab("/"), open_tab("/", browser: "phone"))
+  write_on(tab, "back A", 3)
+  write_on(elsewhere, "front D", 8)
+  if each(true, false) { open_size(elsewhere, "Sexto") }
+  tab.store(:local, "loose-sheet", elsewhere.stored(:local, "loose-sheet"), is_heard: false)
+  tab.click(each("Write 4", "Undo", "Start over", "Turn over"))
+  expect tab.texts(css(".board .page")) == ["5", "8"] and tab.is_disabled("Undo")
+  tab.reload()
+  expect tab.texts(css(".board .page")) == ["5", "8"]
+}
