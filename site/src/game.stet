@@ -71,9 +71,9 @@ fn take_step(next: Work) {
 }
 
 fn save(next: Work, next_history: undo.History<Work>) {
-  open = @format
+  (open, seen) = (@format, copy @work)
   @histories[open] = (next_history, next)
-  @saved.change(it => it.works[open] = copy next)
+  @saved.change(it => it.save_step(open, seen, next))
   if @book is not none and not @ever_bound.has(open) {
     @saved.change(it => it.ever_bound.push(open))
   }

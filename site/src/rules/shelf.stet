@@ -20,7 +20,22 @@ pub data Shelf {
 
 Shelf is Json
 
-pub fn Shelf.work(self) -> Work { @works.get(@format) else Work {} }
+pub fn Shelf.work(self) -> Work { @work_on(@format) }
+fn Shelf.work_on(self, format: Format) -> Work { @works.get(format) else Work {} }
+
+// Saves a step that the player took from the work `seen`. A tab that's been asleep may have seen
+// less than is saved.
+pub fn Shelf.save_step(edit self, format: Format, seen: Work, next: Work) {
+  spec before = old self
+  claim if before.work_on(format) == seen { @work_on(format) == next }
+
+  // No work is replaced but what the player was looking at.
+  claim every other: Format {
+    @work_on(other) == before.work_on(other) or (other == format and before.work_on(other) == seen)
+  }
+
+  @works[format] = next
+}
 
 pub fn marks_on(sheet: Sheet) -> List<Mark> {
   claim records(result, sheet)
