@@ -46,7 +46,7 @@ cover.
 | A numbered sheet is the same for everyone, and never changes. | | 104 sheets of each size are compared with what the first release dealt, and one of its saves is opened. |
 | Clues stay put. | Every sheet has all of its printed numbers and hats, whatever has been done to it. A new one has nothing else. | |
 | Writing, turning and erasing do their job, and no more. | Each changes the chosen panel as asked, unless the print forbids it or there's no such page. No other panel changes, but that a page leaves the one where it was. Ink that soaks through does the same to the panel behind, and a turn never moves a page. | Which way up a page goes on a panel with no hat. |
-| Saved work comes back. | A sheet that's rebuilt from its marks is the same on every panel. | Storing the marks and the folds in the browser. |
+| Saved work comes back. | A sheet that's rebuilt from its marks is the same on every panel. A step is saved exactly when the work that it was taken from is still the newest, and replaces no other. | Storing the marks and the folds in the browser. |
 | Hints about pages are true. | A mistake is pointed out exactly when there is one, and on a panel that has it. Otherwise a page hint joins a blank panel to a filled one that it meets in the answer. Show me leaves no mistake on its panel, and spoils no page that's right, even when ink soaks through. | That there's always a hint until the book is bound, and that following them finishes it. |
 | Hints about folds are true. | They come only once the sheet is right. "No folds from here will make me" is said only if no run of the folds that the search tries makes the book. | That no fold which the search skips could lead to a book, from any packet of any size. The hint itself is compared with the model of paper after every sequence of moves, on three puzzles of each size. |
 | What's right isn't called wrong. | While the sheet has no mistake, two panels that get a tick face each other in the answer, and two that get a cross don't. A printed number is never listed as a slip. If a shut packet can be held so that it agrees with the clues, the folding table reads it that way. | Which panels a fold brings together. That a wrongly shut packet is held with its printed hats upright. That no part of a right answer is a slip, and the slips for stitches, hats and seals. |

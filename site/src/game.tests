@@ -138,3 +138,16 @@ test "a tab that has missed another's work catches up, and doesn't save over it"
   tab.reload()
   expect tab.texts(css(".board .page")) == ["5", "8"]
 }
+
+test "play goes on while nothing can be saved, and is all saved once it can be" {
+  tab = open_tab("/")
+  write_on(tab, "front A", 4)
+  tab.set_storage_full(true)
+  write_on(tab, "front C", 1)
+  write_on(tab, "front D", 8)
+  expect tab.texts(css(".board .page")) == ["4", "5", "1", "8"]
+  tab.set_storage_full(false)
+  write_on(tab, "back B", 6)
+  tab.reload()
+  expect tab.texts(css(".board .page")) == ["4", "5", "1", "8", "6"]
+}

@@ -34,7 +34,10 @@ pub fn Shelf.save_step(edit self, format: Format, seen: Work, next: Work) {
     @work_on(other) == before.work_on(other) or (other == format and before.work_on(other) == seen)
   }
 
-  @works[format] = next
+  if @work_on(format) == seen { @works[format] = next }
+
+  // The player stays on that size, and finds either the step or the newer work.
+  @format = format
 }
 
 pub fn marks_on(sheet: Sheet) -> List<Mark> {
