@@ -4,6 +4,8 @@ import ../commands { run }
 import ../game
 import ../pen
 
+const soaking_tip = "Writing on a panel also fills in the other side of its leaf"
+
 pub view Tray() {
   last = game.format.page_count()
 
@@ -49,10 +51,12 @@ pub view Tray() {
       >
         <Icon name={icons.redo_2}/>
       </button>
-      <label data-tip="Writing on a panel also fills in the other side of its leaf">
+      // The pointer finds the label's tip, and the keyboard finds the switch's.
+      <label data-tip={soaking_tip}>
         <input
           type="checkbox"
           role="switch"
+          data-tip={soaking_tip}
           checked={game.soaks_through}
           on.change={run(:set_soaking(checked))}
         />
