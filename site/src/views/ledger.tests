@@ -1,5 +1,5 @@
-import test_tabs { css, open_tab }
-import ../player { fill_first_quarto, fold, remark, square, write_on }
+import test_tabs { BrowserTab, css, open_tab }
+import ../player { fill_first_quarto, fold, open_size, remark, square, write_on }
 
 with test_tabs
 
@@ -79,4 +79,18 @@ test "the wrong folds are blamed on a printed number, and not on a hat that's on
   tab = open_tab("/")
   fold(tab, ["Turn over", "Fold the top row down", "Turn over", "Fold the left column over"])
   expect remark(tab) == "I’m shut, but I’m all in a muddle. Page 1 falls on front B, which says 5."
+}
+
+test "on a small laptop, all eight pairs show for a fold down the largest sheet" {
+  tab = open_tab("/")
+  tab.resize(1024, 700)
+  open_size(tab, "Sextodecimo")
+  tab.focus("Fold the left 2 columns over")
+  expect pairs_in_view(tab) == 8
+}
+
+fn pairs_in_view(tab: BrowserTab) -> Int {
+  ledger = tab.bounding_box(css(".ledger"))
+  tab.bounding_boxes(css(".meetings li"))
+    .count(pair => ledger.y <= pair.y and pair.y + pair.height <= ledger.y + ledger.height)
 }
