@@ -1,5 +1,7 @@
 import test_tabs { BrowserTab, css, open_tab }
 import ../player { fill_first_quarto, fold, open_size, remark, square, write_on }
+import ../rules/packet { Packet }
+import ../words { name_of_move }
 
 with test_tabs
 
@@ -93,4 +95,21 @@ fn pairs_in_view(tab: BrowserTab) -> Int {
   ledger = tab.bounding_box(css(".ledger"))
   tab.bounding_boxes(css(".meetings li"))
     .count(pair => ledger.y <= pair.y and pair.y + pair.height <= ledger.y + ledger.height)
+}
+
+test "at any width, every fold's pairs are all in view, and showing them doesn't move the paper" {
+  set_time_limit(120s)
+  tab = open_tab("/")
+  tab.set_reduced_motion(true)
+  open_size(tab, "Sextodecimo")
+  for width in [320, 390, 700, 961, 1100, 1400] {
+    tab.resize(width, 800)
+    tab.focus("Turn over")
+    height = tab.bounding_box(css(".stage")).height
+    for fold in Packet(:sextodecimo).folds() {
+      tab.focus(name_of_move(fold))
+      expect pairs_in_view(tab) == Packet(:sextodecimo).meetings(fold).size
+      expect tab.bounding_box(css(".stage")).height == height
+    }
+  }
 }
