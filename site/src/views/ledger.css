@@ -1,6 +1,5 @@
-/* The height is fixed, so that the arrows don't shift under the pointer as this fills and empties. */
-.ledger { align-content: safe center; height: 6.6rem; overflow-y: auto; text-align: center }
-.ledger:has(.reading) { height: auto }
+/* There's room for four rows of pairs, so the arrows don't shift under the pointer as this fills. */
+.ledger { align-content: center; min-height: 8.2rem; text-align: center }
 p { margin: 0 0 0.35rem; color: var(--dusk); font-size: 0.9rem }
 ul, ol { margin: 0; padding: 0; list-style: none }
 li { margin: 0 }
