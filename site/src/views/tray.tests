@@ -1,4 +1,6 @@
-import test_tabs { css, open_tab, wait }
+import test_tabs { BrowserTab, css, open_tab, wait }
+import ../player { open_work, square }
+import ../rules/shelf { Work }
 
 with test_tabs
 
@@ -26,4 +28,20 @@ test "Tab brings up every tooltip on the page" {
 
   unseen = shown.keys().map(tip => ":not([data-tip=\"{tip}\"])").join("")
   expect shown.has("Undo") and tab.count(css("[data-tip]{unseen}")) == 0
+}
+
+// This is a laptop's window at twice the zoom.
+test "in a short window, the arrow keys don't go to a panel that's under the tray" {
+  tab = open_work(:sextodecimo, Work {})
+  tab.resize(740, 360)
+  tab.focus(square("front A"))
+  for _ in 0..2 { tab.press("down") }
+  expect tab.is_focused(square("front I")) and is_cursor_clear(tab)
+}
+
+// The spellbook sticks to the top of a narrow window, and the tray to the bottom.
+fn is_cursor_clear(tab: BrowserTab) -> Bool {
+  [cursor, book, tray] = [".cursor", ".spellbook", ".tray"].map(it => tab.bounding_box(css(it)))
+    else panic("there are three")
+  max(book.y + book.height, 0.0) <= cursor.y and cursor.y + cursor.height <= tray.y
 }
