@@ -1,5 +1,6 @@
 import test_tabs { BrowserTab, css, open_tab, wait }
 import ../player { open_work, square }
+import ../rules/paper { Format }
 import ../rules/shelf { Work }
 
 with test_tabs
@@ -44,4 +45,20 @@ fn is_cursor_clear(tab: BrowserTab) -> Bool {
   [cursor, book, tray] = [".cursor", ".spellbook", ".tray"].map(it => tab.bounding_box(css(it)))
     else panic("there are three")
   max(book.y + book.height, 0.0) <= cursor.y and cursor.y + cursor.height <= tray.y
+}
+
+test "in any window, each panel that the arrow keys go to is in full view" {
+  set_time_limit(120s)
+  tab = open_work(each(Format.quarto, Format.sextodecimo), Work {})
+  for (width, height) in [(360, 500), (560, 330), (570, 560), (740, 360), (950, 480), (1000, 400)] {
+    tab.resize(width, height)
+    tab.focus(square("front A"))
+    for key in ["down", "up"] {
+      for _ in 0..4 {
+        tab.press(key)
+        cursor = tab.bounding_box(css(".cursor"))
+        expect is_cursor_clear(tab) and cursor.y + cursor.height <= F64(height)
+      }
+    }
+  }
 }
