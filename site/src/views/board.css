@@ -17,6 +17,12 @@
 
 .square { cursor: pointer; outline: none }
 .square:hover { filter: brightness(1.04) }
+
+/* A panel that's scrolled to keeps clear of the spellbook and the tray, where those stick. */
+@media (max-width: 60rem) { .square { scroll-margin-top: 8rem } }
+@media (max-width: 60rem) and (min-height: 34rem) { .square { scroll-margin-bottom: 8.6rem } }
+@media (max-width: 36rem) and (min-height: 34rem) { .square { scroll-margin-bottom: 16rem } }
+
 .blotter { fill: #fffaf0 }
 .typing { fill: var(--pen); font-size: 42px; font-style: italic; text-anchor: middle }
 

@@ -129,6 +129,7 @@ fn step(across: Int, down: Int) {
     format.panel_at(side, to % format.columns, (pen.cursor.leaf.row + down).floor_mod(format.rows))
   run(:choose_panel(panel))
   Window.focus(id_of(format, panel))
+  Window.scroll_into_view(id_of(format, panel))
 }
 
 fn has_slip(panel: Panel) -> Bool { game.slips.any(slip => slip.panel == panel) }

@@ -29,7 +29,8 @@
 .number-tile.here { border-color: var(--gold); color: var(--gold) }
 .number-tile:disabled { border-color: transparent; font-style: normal }
 
-@media (max-width: 60rem) {
+/* In a shorter window, it would leave no room for the sheet. */
+@media (max-width: 60rem) and (min-height: 34rem) {
   .tray {
     position: sticky;
     bottom: 0;

@@ -50,7 +50,9 @@ fn is_cursor_clear(tab: BrowserTab) -> Bool {
 test "in any window, each panel that the arrow keys go to is in full view" {
   set_time_limit(120s)
   tab = open_work(each(Format.quarto, Format.sextodecimo), Work {})
-  for (width, height) in [(360, 500), (560, 330), (570, 560), (740, 360), (950, 480), (1000, 400)] {
+  for (width, height) in [
+    (360, 500), (360, 550), (560, 330), (570, 560), (740, 360), (950, 480), (950, 550), (1000, 400),
+  ] {
     tab.resize(width, height)
     tab.focus(square("front A"))
     for key in ["down", "up"] {
