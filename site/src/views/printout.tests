@@ -134,3 +134,12 @@ fn lettered(tab: BrowserTab, side: Str) -> Text {
   places = boxes.map(box => (box.y.to_int_clamped(0, 9999), box.x.to_int_clamped(0, 9999)))
   List.filled_by(found.size, at => at).sorted_by(at => places[at]).map(at => found[at]).join("")
 }
+
+// If real paper may be tucked into itself, sextodecimo no. 7 has three answers.
+test "the rules and the printed directions both say that a fold takes every layer" {
+  tab = open_tab("/")
+  expect tab.has_text(css("#lore"), "through every layer")
+  bind_first_quarto(tab)
+  tab.set_printing(true)
+  expect tab.has_text(css(".printout .folds"), "through every layer")
+}
