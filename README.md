@@ -33,7 +33,9 @@ until the page is reloaded or another tab changes that sheet.
 
 A *correct book* is one whose last fold is a spine that holds every leaf, whose pages read upright
 from 1 to the end, and whose matching seals face each other. Either outer panel can be its front
-cover.
+cover. Every fold goes through every layer. Real paper can also be tucked into itself, which gives a
+few large sheets more answers (duodecimo no. 34 and sextodecimo no. 7 are two). The table can't make
+those, so they aren't accepted.
 
 | Rule | Proved | Only tested |
 |-|-|-|

@@ -73,7 +73,7 @@ view Directions(book: Book) {
 
   <ol class="directions">
     <li>"Print on both sides of one sheet, flipping on the long edge. Cut round the outline."</li>
-    <li class="folds">"Fold so that page {folds.join(", then ")}."</li>
+    <li class="folds">"Fold through every layer, so that page {folds.join(", then ")}."</li>
     <li>"Staple or sew through the last fold, and trim the other three edges."</li>
   </ol>
 }

@@ -18,7 +18,8 @@ test "the printout is the solved sheet, and nothing else" {
   tab.set_printing(true)
   expect printed(tab, "front", 2, 2) == ["4", "5", "1v", "8v"]
   expect printed(tab, "back", 2, 2) == ["6", "3", "7v", "2v"]
-  expect tab.texts(css(".folds")) == ["Fold so that page 2 meets 3, then 4 meets 5."]
+  expect tab.texts(css(".folds"))
+    == ["Fold through every layer, so that page 2 meets 3, then 4 meets 5."]
   expect tab.texts(css("button")) == []
 }
 
