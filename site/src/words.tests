@@ -1,5 +1,7 @@
 import test_tabs { css, open_tab }
 import ./player { fold, open_size, remark, square, write_on }
+import ./rules/foldings { all_books }
+import ./rules/puzzle { deal }
 
 with test_tabs
 
@@ -73,4 +75,21 @@ test "a shut packet that isn't the book says why, and earns no star" {
 
   expect tab.texts(css("[role=tab] small"))
     == ["8 pages", "12 pages", "16 pages", "24 pages", "32 pages"]
+}
+
+// No dealt sheet gets this far, since the fold that parts the seals is pointed out first.
+test "a book that only its seals rule out isn't called familiar" {
+  var ruled_out = 0
+  for number in 1..=10 {
+    puzzle = deal(:sexto, number)
+    sheet = Sheet(puzzle)
+    for book in all_books(:sexto).filter(other => other != puzzle.answer) {
+      if book.format.panels().any(panel => sheet.contradicts(book, panel)) { continue }
+      expect about_reading(sheet, book).text
+        == "I’m shut, but a pair of my seals isn’t face to face."
+      ruled_out += 1
+    }
+  }
+
+  expect ruled_out > 0
 }

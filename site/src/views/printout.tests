@@ -144,3 +144,29 @@ test "the rules and the printed directions both say that a fold takes every laye
   tab.set_printing(true)
   expect tab.has_text(css(".printout .folds"), "through every layer")
 }
+
+test "every word is printed on its own page, clear of the edges that are trimmed" {
+  set_time_limit(120s)
+  tab = open_tab("/")
+  tab.set_reduced_motion(true)
+  open_size(tab, "Sextodecimo")
+
+  // The first sheet has every spell but the last, so this takes the second too.
+  if each(false, true) { tab.click("Another sheet") }
+  tab.click("Ink soaks through")
+  bind_by_hints(tab)
+  tab.set_printing(true)
+  for side in ["front", "back"] {
+    for at in 1..=16 {
+      page = ".printout .{side} .impression:nth-of-type({at})"
+      paper = tab.bounding_box(css("{page} .stock"))
+      trim = paper.width / 20.0
+      lines = tab.bounding_boxes(css("{page} text"))
+      expect not lines.is_empty()
+      for line in lines {
+        expect paper.x + trim <= line.x and line.x + line.width <= paper.x + paper.width - trim
+        expect paper.y + trim <= line.y and line.y + line.height <= paper.y + paper.height - trim
+      }
+    }
+  }
+}
