@@ -139,6 +139,9 @@ pub fn put_right(edit sheet: Sheet, panel: Panel, soaks_through: Bool) {
   spec answer = (old sheet).puzzle.answer
   claim not sheet.contradicts(answer, panel)
   claim if (old sheet).is_right_so_far() { sheet.agrees_with(answer, panel) }
+  claim if (old sheet).is_right_so_far() and soaks_through {
+    sheet.agrees_with(answer, panel.behind())
+  }
 
   // It never spoils a page that's right.
   claim every other: Panel {

@@ -17,9 +17,10 @@ pub fn make_stroke(edit sheet: Sheet, stroke: Stroke, panel: Panel, soaks_throug
     :erase => not before.is_printed(panel)
   }
 
-  claim if not result { identical(sheet, before) }
+  claim if result { sheet.puzzle == before.puzzle } else { identical(sheet, before) }
 
-  // A turn moves no page.
+  // Writing keeps the hat that's there, and a turn moves no page.
+  claim if stroke is :write(_) and before.way_of(panel) is some(way) { sheet.way_of(panel) == way }
   claim if stroke == :turn {
     every other: Panel { sheet.page_on(other) == before.page_on(other) }
   }
@@ -50,8 +51,8 @@ pub fn make_stroke(edit sheet: Sheet, stroke: Stroke, panel: Panel, soaks_throug
   // The other side of the leaf follows, as far as the print allows.
   claim if result and soaks_through and not before.is_printed(back) {
     match stroke {
-      :write(page) =>
-        sheet.page_on(back) == page_behind(page) or not before.is_loose(page_behind(page))
+      :write(page) if before.is_loose(page_behind(page)) => sheet.page_on(back) == page_behind(page)
+      :write(page) => sheet.page_on(back) == before.page_on(back) or before.page_on(back) == page
       :turn => true
       :erase => is_as_printed(sheet, back)
     }
