@@ -13,6 +13,16 @@ been tried only in Chromium.
     stet prove
     stet release        # writes the site to site/dist
 
+## Open questions
+
+- **Should a tucked book count?** Every fold here goes through every layer, and the page says so.
+  Real paper can also be tucked into itself, which gives a few large sheets more answers, such as
+  duodecimo no. 34 and sextodecimo no. 7. The table can't make those, and a hint calls them
+  mistakes. Ruling them out would add clues to sheets that have already been dealt.
+- **Should a player be able to go back to an earlier sheet?** Start over and Another sheet ask
+  nothing, and Undo doesn't outlast a reload. After one, the old work is gone, and a sheet can't be
+  chosen by its number. The page could keep each sheet's work, or ask first.
+
 ## How to play
 
 - **Write.** Choose a panel, and then pick or type a number. Turn stands it on its head. A page that
@@ -33,22 +43,20 @@ until the page is reloaded or another tab changes that sheet.
 
 A *correct book* is one whose last fold is a spine that holds every leaf, whose pages read upright
 from 1 to the end, and whose matching seals face each other. Either outer panel can be its front
-cover. Every fold goes through every layer. Real paper can also be tucked into itself, which gives a
-few large sheets more answers (duodecimo no. 34 and sextodecimo no. 7 are two). The table can't make
-those, so they aren't accepted.
+cover. Every fold goes through every layer.
 
 | Rule | Proved | Only tested |
 |-|-|-|
 | Every page appears once. | No fold loses or doubles a leaf. In any book, each page is on exactly one panel and each panel has one page. The player's sheet never has a page twice. | |
 | The two sides of a leaf are consecutive. | They are in any book. A sheet is accepted only if it matches its book on every panel. A leaf that isn't can be written, since finding it is part of the puzzle, and each page that the player put on it is then listed as a slip. | Drawing the red mark. |
 | Any folds that make the correct book are accepted. | A sheet is accepted exactly when it matches a book that its folds make, and that book agrees with the printed numbers, hats and seals. | Which books the folds make. That's compared with a separate model of rigid paper, for every sequence of moves in all five sizes. |
-| The printout matches the solved sheet. | The layout of each side has the sheet's page in each place, the same way up. Each page has the other page of its leaf behind it. | Drawing that layout, which is measured in Chromium in all five sizes. That the folding directions make the same book, whichever folds they came from. |
+| The printout matches the solved sheet. | The layout of each side has the sheet's page in each place, the same way up. Each page has the other page of its leaf behind it. | Drawing that layout, which is measured in Chromium in all five sizes, and keeping every word on its page. That the folding directions make the same book, whichever folds they came from. |
 | The two printed sides lie back to back. | | Chromium prints each size, solved and not, to PDFs for A4 and Letter. Each has to be two pages, with the whole sheet on the paper, and outlines that are within 1 mm of each other once it's flipped. |
 | A puzzle has one answer, from what the player can see. | The printed numbers, hats and seals tell every clue and nothing more, and there's a seal for each facing pair. Of the books that the search lists, the answer alone agrees with them. | That the search lists just the books that the model of paper can make, in all five sizes. Drawing the clues: two sheets of each size are solved from what's on the screen. |
 | A numbered sheet is the same for everyone, and never changes. | | 104 sheets of each size are compared with what the first release dealt, and one of its saves is opened. |
 | Clues stay put. | Every sheet has all of its printed numbers and hats, whatever has been done to it. A new one has nothing else. | |
 | Writing, turning and erasing do their job, and no more. | Each changes the chosen panel as asked, unless the print forbids it or there's no such page. No other panel changes, but that a page leaves the one where it was. Ink that soaks through does the same to the panel behind, and a turn never moves a page. | Which way up a page goes on a panel with no hat. |
-| Saved work comes back. | A sheet that's rebuilt from its marks is the same on every panel. A step is saved exactly when the work that it was taken from is still the newest, and replaces no other. | Storing the marks and the folds in the browser. |
+| Saved work comes back. | A sheet that's rebuilt from its marks is the same on every panel. A step replaces the saved work that it was taken from, and never any other, such as newer work from another tab. | Storing the marks and the folds in the browser, also when the page goes in the middle of a number. |
 | Hints about pages are true. | A mistake is pointed out exactly when there is one, and on a panel that has it. Otherwise a page hint joins a blank panel to a filled one that it meets in the answer. Show me leaves no mistake on its panel, and spoils no page that's right, even when ink soaks through. | That there's always a hint until the book is bound, and that following them finishes it. |
 | Hints about folds are true. | They come only once the sheet is right. "No folds from here will make me" is said only if no run of the folds that the search tries makes the book. | That no fold which the search skips could lead to a book, from any packet of any size. The hint itself is compared with the model of paper after every sequence of moves, on three puzzles of each size. |
 | What's right isn't called wrong. | While the sheet has no mistake, two panels that get a tick face each other in the answer, and two that get a cross don't. A printed number is never listed as a slip. If a shut packet can be held so that it agrees with the clues, the folding table reads it that way. | Which panels a fold brings together. That a wrongly shut packet is held with its printed hats upright. That no part of a right answer is a slip, and the slips for stitches, hats and seals. |
