@@ -1,8 +1,10 @@
-import test_tabs { css, open_tab }
+import test_tabs { css, open_tab, wait }
 import ./player {
-  drawn_on, fill_first_quarto, fold, open_filled, open_size, own_route, remark, square, write_on,
+  drawn_on, fill_first_quarto, fold, open_filled, open_size, open_work, own_route, remark, square,
+  write_on,
 }
 import ./rules/paper { Format }
+import ./rules/shelf { Work }
 
 with test_tabs
 
@@ -89,4 +91,25 @@ test "when Show me turns a page, that soaks through and writes nothing" {
   tab.click("Ink soaks through")
   fold(tab, ["Hint", "Show me"])
   expect drawn_on(tab, "front D") == "8v" and drawn_on(tab, "back D") == "v"
+}
+
+// The fourth duodecimo has its page 2 printed, and a 2 there may be the start of 24.
+test "a hint is heard even if the digit just before it is refused" {
+  tab = open_work(:duodecimo, Work { number: 4 })
+  tab.click(square("front A"))
+  tab.press("2")
+  if each(true, false) { tab.press("h") } else { tab.click("Hint") }
+  wait(each(0s, 2s))
+  expect remark(tab)
+    == "Back C meets page 10 back to back. They’re one leaf, as 1 and 2 are, or 3 and 4."
+  tab.click("Show me")
+  expect drawn_on(tab, "front A") == "" and drawn_on(tab, "back C").starts_with("9")
+}
+
+test "a first digit that's refused is still explained if no hint is asked for" {
+  tab = open_work(:duodecimo, Work { number: 4 })
+  tab.click(square("front A"))
+  tab.press("2")
+  if each(true, false) { wait(2s) } else { tab.press("enter") }
+  expect remark(tab) == "Page 2 is already printed on me, and I only have one."
 }
