@@ -113,3 +113,31 @@ test "a first digit that's refused is still explained if no hint is asked for" {
   if each(true, false) { wait(2s) } else { tab.press("enter") }
   expect remark(tab) == "Page 2 is already printed on me, and I only have one."
 }
+
+// On the fourth duodecimo, a 1 or a 2 waits for a second digit, and both 2 and 10 are refused.
+type Press = one | two | zero | turn | enter | right | left | undo | pause | hint_key | hint_button
+type Presses = List<Press> where it.size <= 12
+
+test "Hint always gets a hint's words, and Show me is only offered beside them" (presses: Presses) {
+  set_time_limit(120s)
+  tab = open_work(:duodecimo, Work { number: 4 })
+  for press in presses {
+    is_asking = press == :hint_key or (press == :hint_button and tab.is_visible("Hint"))
+    match press {
+      :one => tab.press("1")
+      :two => tab.press("2")
+      :zero => tab.press("0")
+      :turn => tab.press("t")
+      :enter | :right | :left => tab.press_in(css(".square[aria-current=true]"), press.name)
+      :undo => tab.press("ctrl+z")
+      :pause => wait(1100ms)
+      :hint_key => tab.press("h")
+      :hint_button => tab.click(css(".bubble button"))
+    }
+
+    is_hint =
+      [" meets page ", " must meet ", "isn’t how I remember"].any(it => remark(tab).contains(it))
+    expect tab.is_visible("Show me") == is_hint
+    expect is_hint or not is_asking
+  }
+}
