@@ -41,6 +41,9 @@ pub fn run(order: Order) {
   pen.forget_refusal()
   if order == :erase and pen.first_digit is not none { return pen.drop_typing() }
   if order is not :digit(_) { pen.finish_typing() }
+
+  // If that digit was refused, saying so would talk over the hint.
+  if order is :hint | :follow_hint { pen.forget_refusal() }
   if order is :choose_format(_) | :start_over | :deal_another { pen.choose(none) }
   before = game.packet
   carry_out(order)

@@ -9,8 +9,9 @@ import ./rules/shelf { Work }
 var asked: ((Format, Work, Panel), Hint)? = none
 live situation = (game.format, game.work, pen.cursor)
 
+// While the spellbook speaks of a refusal, there's no hint for Show me to act on.
 pub live hint: Hint? = match @asked {
-  some((then, given)) if then == @situation => some(given)
+  some((then, given)) if then == @situation and pen.refusal is none => some(given)
   else => none
 }
 

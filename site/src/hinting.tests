@@ -141,3 +141,11 @@ test "Hint always gets a hint's words, and Show me is only offered beside them" 
     expect is_hint or not is_asking
   }
 }
+
+test "a refusal that follows a hint takes Show me away with the hint's words" {
+  tab = open_tab("/")
+  for key in ["h", "5"] { tab.press(key) }
+  expect remark(tab).starts_with("Page 5 is already printed") and not tab.is_visible("Show me")
+  tab.click("Hint")
+  expect remark(tab).starts_with("Front A meets page 5") and tab.is_visible("Show me")
+}
