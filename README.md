@@ -15,10 +15,6 @@ been tried only in Chromium.
 
 ## Open questions
 
-- **Should a tucked book count?** Every fold here goes through every layer, and the page says so.
-  Real paper can also be tucked into itself, which gives a few large sheets more answers, such as
-  duodecimo no. 34 and sextodecimo no. 7. The table can't make those, and a hint calls them
-  mistakes. Ruling them out would add clues to sheets that have already been dealt.
 - **Should a player be able to go back to an earlier sheet?** Start over and Another sheet ask
   nothing, and Undo doesn't outlast a reload. After one, the old work is gone, and a sheet can't be
   chosen by its number. The page could keep each sheet's work, or ask first.
@@ -30,7 +26,7 @@ been tried only in Chromium.
 - **Fold.** Each arrow on the folding table folds one crease, through every layer. To fold away
   from you, turn the sheet over first. The table lists the panels that meet.
 - **Ask.** Hint threads together two panels that must meet, or points out a mistake. Show me acts
-  on it.
+  on it, and is offered only while the spellbook is saying the hint.
 - **Print.** Use both sides of A4 or Letter, flipping on the long edge. The directions are printed
   under the sheet. Before it's solved, the browser's own Print gives the puzzle.
 
@@ -43,7 +39,9 @@ until the page is reloaded or another tab changes that sheet.
 
 A *correct book* is one whose last fold is a spine that holds every leaf, whose pages read upright
 from 1 to the end, and whose matching seals face each other. Either outer panel can be its front
-cover. Every fold goes through every layer.
+cover. Every fold goes through every layer, so a tucked book doesn't count. That's a limit: a few
+large sheets, such as duodecimo no. 34 and sextodecimo no. 7, have other answers if real paper is
+tucked into itself. The table can't make those, and a hint calls them mistakes.
 
 | Rule | Proved | Only tested |
 |-|-|-|
