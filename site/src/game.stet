@@ -1,4 +1,4 @@
-// The work on the open sheet, which is saved as it's done and can be undone.
+// Which sheet is open, and the work on it, which is saved as it's done and can be undone.
 import storage
 import extra/undo
 import ./rules/meetings { steps_to }
@@ -6,26 +6,30 @@ import ./rules/packet { Move, folded }
 import ./rules/paper { Format }
 import ./rules/puzzle { deal }
 import ./rules/sheet { Sheet }
-import ./rules/shelf { Shelf, Work, marked, marks_on }
+import ./rules/shelf { SheetId, Shelf, Work, marked, marks_on }
 import ./rules/slips { slips_on }
 import ./rules/verdict { best_reading, bound_book }
 
-live saved = storage.slot("loose-sheet", Shelf {})
+// The first release's save stands in until there's a new one. That has another key, since a tab
+// which still has the first release would save over every sheet that it doesn't know of.
+live old_save = storage.slot("loose-sheet", Shelf {})
+live saved = storage.slot("loose-sheets", @old_save.value)
 
-// Each size has its own steps, which are kept with the work that they led to.
-var histories = Map<Format, (undo.History<Work>, Work)>()
+// Each sheet has its own steps, which are kept with the work that they led to.
+var histories = Map<SheetId, (undo.History<Work>, Work)>()
 
 // If the work is no longer that, another tab has changed it, and Undo would wipe out the change.
-live history = match @histories.get(@format) {
+live history = match @histories.get(@sheet_id) {
   some((kept, latest)) if latest == @work => kept
   else => undo.History<Work>.new()
 }
 
-pub live format = @saved.value.format
+pub live sheet_id = @saved.value.open_sheet()
+pub live format = @sheet_id.format
+pub live number = @sheet_id.number
 pub live soaks_through = @saved.value.soaks_through
 pub live ever_bound = @saved.value.ever_bound
-pub live work = @saved.value.work()
-pub live number = @work.number
+pub live work = @saved.value.work_on(@sheet_id)
 live puzzle = deal(@format, @number)
 pub live sheet = marked(@puzzle, @work.marks)
 pub live packet = folded(@format, @work.moves)
@@ -50,8 +54,12 @@ pub fn make_move(move: Move) {
 pub fn unfold() { set_moves(@packet.moves[..max(@packet.moves.size - 1, 0)]) }
 pub fn set_moves(moves: [Move]) { take_step(Work { ..@work, moves }) }
 
-pub fn start_over() { take_step(Work { number: @number }) }
-pub fn deal_another() { take_step(Work { number: @number +% 1 }) }
+pub fn start_over() { take_step(Work {}) }
+
+pub fn deal_another() {
+  next = SheetId { ..@sheet_id, number: @number +% 1 }
+  @saved.change(it => it.open(next))
+}
 
 pub fn undo_step() {
   var next = copy @work, next_history = copy @history
@@ -71,10 +79,10 @@ fn take_step(next: Work) {
 }
 
 fn save(next: Work, next_history: undo.History<Work>) {
-  (open, seen) = (@format, copy @work)
+  (open, seen) = (copy @sheet_id, copy @work)
   @histories[open] = (next_history, next)
   @saved.change(it => it.save_step(open, seen, next))
-  if @book is not none and not @ever_bound.has(open) {
-    @saved.change(it => it.ever_bound.push(open))
+  if @book is not none and not @ever_bound.has(open.format) {
+    @saved.change(it => it.ever_bound.push(open.format))
   }
 }

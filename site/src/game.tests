@@ -1,10 +1,15 @@
+import json
 import test_tabs { BrowserTab, css, open_tab }
-import ./player { drawn_on, fold, on_table, open_save, open_size, remark, write_on }
+import ./player {
+  drawn_on, fold, on_table, open_save, open_size, remark, save_key, sheet_name, write_on,
+}
+import ./rules/shelf { Shelf }
 
 with test_tabs
 
 // The page's first release saved this: a bound sexto, and two marks on a quarto.
-const old_save: Str = embed "golden/first_release_save.json"
+const old_key = "loose-sheet"
+const first_save: Str = embed "golden/first_release_save.json"
 
 test "each size keeps its own work, through a reload" {
   tab = open_tab("/")
@@ -18,14 +23,35 @@ test "each size keeps its own work, through a reload" {
   expect drawn_on(tab, "front A") == "" and drawn_on(tab, "front D") == "8v"
 }
 
-test "starting over and taking another sheet can both be undone" {
+test "starting over can be undone" {
   tab = open_tab("/")
   write_on(tab, "front D", 8)
-  (button, heading) = each(("Start over", "Quarto no. 1"), ("Another sheet", "Quarto no. 2"))
-  tab.click(button)
-  expect tab.texts(css(".bench h2")).has("{heading} 7 pages to place")
+  tab.click("Start over")
+  expect tab.texts(css(".bench h2")).has("Quarto no. 1 7 pages to place")
   tab.click("Undo")
   expect drawn_on(tab, "front D") == "8v" and drawn_on(tab, "front B") == "5"
+}
+
+test "taking another sheet isn't a step to undo" {
+  tab = open_tab("/")
+  write_on(tab, "front D", 8)
+  tab.click("Another sheet")
+  expect tab.is_disabled("Undo")
+  tab.press("ctrl+z")
+  expect tab.texts(css(".bench h2")).has("Quarto no. 2 7 pages to place")
+}
+
+test "a sheet's work is still saved once another is taken, and each size reopens where it was" {
+  tab = open_tab("/")
+  write_on(tab, "front D", 8)
+  tab.click("Another sheet")
+  open_size(tab, "Sexto")
+  tab.reload()
+  expect sheet_name(tab) == "Sexto no. 1"
+  open_size(tab, "Quarto")
+  expect sheet_name(tab) == "Quarto no. 2"
+  shelf = json.decode_saved<Shelf>(tab.stored(:local, save_key) else panic("it was saved"))
+  expect shelf.work_on(SheetId { format: :quarto, number: 1 }).marks.map(it => it.page) == [some(8)]
 }
 
 test "starting over keeps the puzzle, and both it and another sheet begin clean and flat" {
@@ -56,13 +82,13 @@ test "two tabs work on one sheet, and neither can undo the other's work" {
 
 test "a save that can't be read gives a clean sheet" {
   tab = open_tab("/")
-  tab.store(:local, "loose-sheet", "torn")
+  tab.store(:local, each(save_key, old_key), "torn")
   tab.reload()
   expect tab.texts(css(".board .page")) == ["5"]
 }
 
 test "work that the first release saved is still on the same puzzles" {
-  tab = open_save(old_save)
+  tab = open_save(old_key, first_save)
   expect remark(tab).starts_with("I’m me again! All 12 pages")
   expect tab.texts(css(".bench h2")) == ["Sexto no. 3", "Your book"]
   open_size(tab, "Quarto")
@@ -70,10 +96,25 @@ test "work that the first release saved is still on the same puzzles" {
   expect tab.is_checked("Ink soaks through")
 }
 
+test "the first release's work outlasts a new save, which a tab of that release can't spoil" {
+  tab = open_save(old_key, first_save)
+  open_size(tab, "Quarto")
+  write_on(tab, "front D", 8)
+  expect tab.stored(:local, old_key) == first_save
+  tab.store(:local, old_key, `{"format":"octavo"}`)
+  tab.reload()
+
+  // That save has the ink soaking through, which gives the 7.
+  expect tab.texts(css(".board .page")) == ["4", "5", "8", "7"]
+  open_size(tab, "Sexto")
+  expect tab.texts(css(".bench h2")) == ["Sexto no. 3", "Your book"]
+  expect tab.texts(css("[role=tab] small"))[1] == "★ 12 pages"
+}
+
 test "starting over can still be undone after a look at another size" {
   tab = open_tab("/")
   write_on(tab, "front D", 8)
-  tab.click(each("Start over", "Another sheet"))
+  tab.click("Start over")
   open_size(tab, "Sexto")
   open_size(tab, "Quarto")
   tab.press("ctrl+z")
@@ -132,7 +173,7 @@ test "a tab that has missed another's work catches up, and doesn't save over it"
   write_on(tab, "back A", 3)
   write_on(elsewhere, "front D", 8)
   if each(true, false) { open_size(elsewhere, "Sexto") }
-  tab.store(:local, "loose-sheet", elsewhere.stored(:local, "loose-sheet"), is_heard: false)
+  tab.store(:local, save_key, elsewhere.stored(:local, save_key), is_heard: false)
   tab.click(each("Write 4", "Undo", "Start over", "Turn over"))
   expect tab.texts(css(".board .page")) == ["5", "8"] and tab.is_disabled("Undo")
   tab.reload()

@@ -2,12 +2,12 @@
 import ./game
 import ./pen
 import ./rules/hints { Hint, hint_for, put_right }
-import ./rules/paper { Format, Panel }
-import ./rules/shelf { Work }
+import ./rules/paper { Panel }
+import ./rules/shelf { SheetId, Work }
 
 // A hint is kept with the situation that it was about, so that it goes as soon as that changes.
-var asked: ((Format, Work, Panel), Hint)? = none
-live situation = (game.format, game.work, pen.cursor)
+var asked: ((SheetId, Work, Panel), Hint)? = none
+live situation = (game.sheet_id, game.work, pen.cursor)
 
 // While the spellbook speaks of a refusal, there's no hint for Show me to act on.
 pub live hint: Hint? = match @asked {

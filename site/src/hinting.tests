@@ -4,7 +4,6 @@ import ./player {
   write_on,
 }
 import ./rules/paper { Format }
-import ./rules/shelf { Work }
 
 with test_tabs
 
@@ -95,7 +94,7 @@ test "when Show me turns a page, that soaks through and writes nothing" {
 
 // The fourth duodecimo has its page 2 printed, and a 2 there may be the start of 24.
 test "a hint is heard even if the digit just before it is refused" {
-  tab = open_work(:duodecimo, Work { number: 4 })
+  tab = open_work(:duodecimo, number: 4)
   tab.click(square("front A"))
   tab.press("2")
   if each(true, false) { tab.press("h") } else { tab.click("Hint") }
@@ -107,7 +106,7 @@ test "a hint is heard even if the digit just before it is refused" {
 }
 
 test "a first digit that's refused is still explained if no hint is asked for" {
-  tab = open_work(:duodecimo, Work { number: 4 })
+  tab = open_work(:duodecimo, number: 4)
   tab.click(square("front A"))
   tab.press("2")
   if each(true, false) { wait(2s) } else { tab.press("enter") }
@@ -120,7 +119,7 @@ type Presses = List<Press> where it.size <= 12
 
 test "Hint always gets a hint's words, and Show me is only offered beside them" (presses: Presses) {
   set_time_limit(120s)
-  tab = open_work(:duodecimo, Work { number: 4 })
+  tab = open_work(:duodecimo, number: 4)
   for press in presses {
     is_asking = press == :hint_key or (press == :hint_button and tab.is_visible("Hint"))
     match press {

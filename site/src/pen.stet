@@ -1,8 +1,8 @@
 // Writing on the sheet: which panel is chosen, and what's being typed there.
 import ./game
-import ./rules/paper { Format, Panel }
+import ./rules/paper { Panel }
 import ./rules/sheet { Sheet }
-import ./rules/shelf { Work }
+import ./rules/shelf { SheetId, Work }
 import ./rules/strokes { Stroke, make_stroke }
 
 // Why the last thing that was tried on the sheet wasn't done.
@@ -16,9 +16,9 @@ var chosen: Panel? = none
 
 // These are kept with the sheet that they were about, so that they go as soon as that changes,
 // whichever tab changes it.
-var typed: ((Format, Work), Int)? = none
-var refused: ((Format, Work), Refusal)? = none
-live situation = (game.format, game.work)
+var typed: ((SheetId, Work), Int)? = none
+var refused: ((SheetId, Work), Refusal)? = none
+live situation = (game.sheet_id, game.work)
 
 // A digit that may be the start of a longer number. It isn't written yet, since that would take
 // page 1 off its panel on the way to writing 12.

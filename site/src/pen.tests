@@ -2,7 +2,6 @@ import test_tabs { css, open_tab, wait }
 import ./player {
   bind_first_quarto, drawn_on, on_table, open_size, open_work, remark, square, write_on,
 }
-import ./rules/shelf { Work }
 
 with test_tabs
 
@@ -143,7 +142,7 @@ test "a first digit isn't written on the sheet that another tab opens" {
 }
 
 test "a first digit that one sheet refuses isn't blamed on the next" {
-  tab = open_work(:sexto, Work { number: sexto_with_a_one })
+  tab = open_work(:sexto, number: sexto_with_a_one)
   tab.press("1")
   open_size(tab, "Quarto")
   expect remark(tab).starts_with("Oh dear.")
@@ -151,7 +150,7 @@ test "a first digit that one sheet refuses isn't blamed on the next" {
 
 test "however the sheet is replaced, nothing that was typed at the old one reaches the new one" {
   set_time_limit(120s)
-  tab = open_work(:sexto, Work { number: each(1, sexto_with_a_one) })
+  tab = open_work(:sexto, number: each(1, sexto_with_a_one))
   second = open_tab("/")
   write_on(second, "front A", 2)
   tab.press(each("1", "0"))
@@ -185,7 +184,7 @@ test "whatever was last pressed, and however the page goes, it's there as if the
 
 // What someone finds who presses these keys at a new sexto, pauses, leaves and comes back.
 fn left_after(keys: Str, pause: Duration, is_closed: Bool) -> (Text, List<Text>) {
-  tab = open_work(:sexto, Work {})
+  tab = open_work(:sexto)
   for key in keys.words() { tab.press(key) }
   wait(pause)
   if is_closed { tab.close() } else { tab.reload() }

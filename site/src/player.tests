@@ -4,24 +4,26 @@ import test_tabs { BrowserTab, css, open_blank_tab, wait }
 import ./rules/examples { filled_as }
 import ./rules/paper { Format }
 import ./rules/puzzle { deal }
-import ./rules/shelf { Shelf, Work, marks_on }
+import ./rules/shelf { SheetId, Shelf, Work, marks_on }
 
-// Opens the page as someone finds it who has this work saved.
-pub fn open_work(format: Format, work: Work) -> BrowserTab {
-  var shelf = Shelf { format }
-  shelf.works[format] = work
-  open_save(json.encode(shelf))
+pub const save_key = "loose-sheets"
+
+// Opens the page as someone finds it who last had this sheet open, with this work on it.
+pub fn open_work(format: Format, number: u32 = 1, work: Work = Work {}) -> BrowserTab {
+  var shelf = Shelf {}
+  shelf.save_step(SheetId { format, number }, Work {}, work)
+  open_save(save_key, json.encode(shelf))
 }
 
 // Opens the first sheet of a size, with every page in its right place and no folds made.
 pub fn open_filled(format: Format) -> BrowserTab {
   puzzle = deal(format, 1)
-  open_work(format, Work { marks: marks_on(filled_as(puzzle, puzzle.answer)) })
+  open_work(format, work: Work { marks: marks_on(filled_as(puzzle, puzzle.answer)) })
 }
 
-pub fn open_save(save: Str) -> BrowserTab {
+pub fn open_save(key: Str, save: Str) -> BrowserTab {
   tab = open_blank_tab()
-  tab.store(:local, "loose-sheet", save)
+  tab.store(:local, key, save)
   tab.visit("/")
   tab
 }
@@ -40,6 +42,11 @@ pub fn write_on(tab: BrowserTab, name: Str, page: Int) {
 pub fn drawn_on(tab: BrowserTab, name: Str) -> Text {
   id = "#panel-{name.replace(" ", "-")}"
   tab.texts(css("{id} .page")).join(" ") + "v".repeat(tab.count(css("{id} .upside-down")))
+}
+
+// The open sheet's name, such as "Quarto no. 1".
+pub fn sheet_name(tab: BrowserTab) -> Text {
+  tab.texts(css(".bench h2"))[0].words().list()[..3].join(" ")
 }
 
 pub fn remark(tab: BrowserTab) -> Text { tab.texts(css("#remark")).join("") }

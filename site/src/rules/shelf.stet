@@ -1,6 +1,7 @@
 // What's saved between visits. It's plain data, which is played back through the rules when it's
 // read, so nothing that's been tampered with can get round them.
 import json { Json }
+import ./old_shelf { OldShelf }
 import ./packet { Move }
 import ./paper { Format, Panel, Way }
 import ./puzzle { Puzzle }
@@ -8,36 +9,67 @@ import ./sheet { Sheet }
 
 pub data Mark { panel: Panel, page: Int?, way: Way? }
 
-// What the player has done on one sheet. `number` says which puzzle of its size that is.
-pub data Work { number: u32 = 1, marks: List<Mark> = [], moves: List<Move> = [] }
+// Which puzzle a sheet is.
+pub data SheetId { format: Format, number: u32 }
+
+// What the player has done on one sheet. One that's clean, flat and face up has `Work {}`.
+pub data Work { marks: List<Mark> = [], moves: List<Move> = [] }
 
 pub data Shelf {
   format: Format = :quarto,
-  works: Map<Format, Work> = Map(),
+  last_open: Map<Format, u32> = Map(),
+  works: Map<SheetId, Work> = Map(),
   ever_bound: List<Format> = [],
   soaks_through: Bool = false,
 }
 
-Shelf is Json
+pub Shelf is Json {
+  is_saved = true
+  version = 2
 
-pub fn Shelf.work(self) -> Work { @work_on(@format) }
-fn Shelf.work_on(self, format: Format) -> Work { @works.get(format) else Work {} }
+  fn upgrade(take old: OldShelf) -> Shelf { old.upgraded() }
+}
+
+pub fn Shelf.open_sheet(self) -> SheetId { @open_in(@format) }
+
+pub fn Shelf.open_in(self, format: Format) -> SheetId {
+  SheetId { format, number: @last_open.get(format) else 1 }
+}
+
+pub fn Shelf.work_on(self, id: SheetId) -> Work { @works.get(id) else Work {} }
+
+pub fn Shelf.open(edit self, id: SheetId) {
+  claim @open_sheet() == id
+  claim every other: Format {
+    other == id.format or @open_in(other) == (old self).open_in(other)
+  }
+
+  // Opening a sheet changes no work.
+  claim identical(self, Shelf { ..old self, format: @format, last_open: @last_open })
+
+  @format = id.format
+  @last_open[id.format] = id.number
+}
 
 // Saves a step that the player took from the work `seen`. A tab that's been asleep may have seen
 // less than is saved.
-pub fn Shelf.save_step(edit self, format: Format, seen: Work, next: Work) {
+pub fn Shelf.save_step(edit self, id: SheetId, seen: Work, next: Work) {
   spec before = old self
-  claim if before.work_on(format) == seen { @work_on(format) == next }
+  claim if before.work_on(id) == seen { @work_on(id) == next }
 
   // No work is replaced but what the player was looking at.
-  claim every other: Format {
-    @work_on(other) == before.work_on(other) or (other == format and before.work_on(other) == seen)
+  claim every other: SheetId {
+    @work_on(other) == before.work_on(other) or (other == id and before.work_on(other) == seen)
   }
 
-  if @work_on(format) == seen { @works[format] = next }
+  // The player stays on that sheet, and finds either the step or the newer work.
+  claim @open_sheet() == id and @ever_bound == before.ever_bound
 
-  // The player stays on that size, and finds either the step or the newer work.
-  @format = format
+  if @work_on(id) == seen {
+    if next == Work {} { _ = @works.swap_remove(id) } else { @works[id] = next }
+  }
+
+  @open(id)
 }
 
 pub fn marks_on(sheet: Sheet) -> List<Mark> {

@@ -4,7 +4,6 @@ import ../rules/book { Book }
 import ../rules/foldings { all_books }
 import ../rules/paper { Format }
 import ../rules/puzzle { deal }
-import ../rules/shelf { Work }
 
 with test_tabs
 
@@ -50,7 +49,7 @@ test "a new sheet draws all of its clues, and what's drawn allows just one book"
   set_time_limit(120s)
   (format, number) = (each(Format.all), each(u32(1), 2))
   puzzle = deal(format, number)
-  tab = open_work(format, Work { number })
+  tab = open_work(format, number: number)
   sights = format.panels().map(panel => look_at(tab, format, panel))
   expect all_books(format).filter(book => could_be(book, sights)) == [puzzle.answer]
   for it in sights {

@@ -1,7 +1,6 @@
 import test_tabs { BrowserTab, css, open_tab, wait }
 import ../player { open_work, square }
 import ../rules/paper { Format }
-import ../rules/shelf { Work }
 
 with test_tabs
 
@@ -33,7 +32,7 @@ test "Tab brings up every tooltip on the page" {
 
 // This is a laptop's window at twice the zoom.
 test "in a short window, the arrow keys don't go to a panel that's under the tray" {
-  tab = open_work(:sextodecimo, Work {})
+  tab = open_work(:sextodecimo)
   tab.resize(740, 360)
   tab.focus(square("front A"))
   for _ in 0..2 { tab.press("down") }
@@ -49,7 +48,7 @@ fn is_cursor_clear(tab: BrowserTab) -> Bool {
 
 test "in any window, each panel that the arrow keys go to is in full view" {
   set_time_limit(120s)
-  tab = open_work(each(Format.quarto, Format.sextodecimo), Work {})
+  tab = open_work(each(Format.quarto, Format.sextodecimo))
   for (width, height) in [
     (360, 500), (360, 550), (560, 330), (570, 560), (740, 360), (950, 480), (950, 550), (1000, 400),
   ] {
