@@ -45,9 +45,9 @@ pub fn run(order: Order) {
   // If that digit was refused, saying so would talk over the hint.
   if order is :hint | :follow_hint { pen.forget_refusal() }
   if order is :choose_format(_) | :start_over | :deal_another { pen.choose(none) }
-  before = game.packet
+  (opened, before) = (game.sheet_id, game.packet)
   carry_out(order)
-  motion.follow(before, game.packet)
+  if game.sheet_id == opened { motion.follow(before, game.packet) } else { motion.stop() }
 }
 
 fn carry_out(order: Order) {

@@ -56,9 +56,10 @@ pub fn set_moves(moves: [Move]) { take_step(Work { ..@work, moves }) }
 
 pub fn start_over() { take_step(Work {}) }
 
+// This goes by the newest save, in which another tab may have begun a sheet.
 pub fn deal_another() {
-  next = SheetId { ..@sheet_id, number: @number +% 1 }
-  @saved.change(it => it.open(next))
+  seen = copy @sheet_id
+  @saved.change(it => if it.next_clean(seen) is some(next) { it.open(next) })
 }
 
 pub fn undo_step() {

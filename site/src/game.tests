@@ -1,7 +1,7 @@
 import json
 import test_tabs { BrowserTab, css, open_tab }
 import ./player {
-  drawn_on, fold, on_table, open_save, open_size, remark, save_key, sheet_name, write_on,
+  drawn_on, fold, on_table, open_save, open_size, open_work, remark, save_key, sheet_name, write_on,
 }
 import ./rules/shelf { Shelf }
 
@@ -191,4 +191,19 @@ test "play goes on while nothing can be saved, and is all saved once it can be" 
   write_on(tab, "back B", 6)
   tab.reload()
   expect tab.texts(css(".board .page")) == ["4", "5", "1", "8", "6"]
+}
+
+test "Another sheet passes over one that was begun, even in a tab that hasn't heard of it" {
+  (tab, elsewhere) = (open_tab("/"), open_tab("/", browser: "phone"))
+  elsewhere.click("Another sheet")
+  write_on(elsewhere, "back B", 5)
+  tab.store(:local, save_key, elsewhere.stored(:local, save_key), is_heard: false)
+  tab.click("Another sheet")
+  expect sheet_name(tab) == "Quarto no. 3"
+}
+
+test "after the last sheet comes the first" {
+  tab = open_work(:sextodecimo, 999_999)
+  tab.click("Another sheet")
+  expect sheet_name(tab) == "Sextodecimo no. 1"
 }

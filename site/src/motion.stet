@@ -14,6 +14,11 @@ pub fn follow(before: Packet, after: Packet) {
   if before != after { play(before, after) }
 }
 
+pub fn stop() {
+  play.stop()
+  @playing = none
+}
+
 action play(before: Packet, after: Packet) {
   restart if running
 

@@ -80,3 +80,11 @@ test "each arrow is at the end of the crease that it folds" {
     expect (arrow.y + arrow.height / 2.0 - paper.y - paper.height * crease / 4.0).abs() < 1.0
   }
 }
+
+test "taking another sheet isn't shown as an unfolding, and ends the fold that's in motion" {
+  tab = open_tab("/")
+  tab.click("Fold the top row down")
+  wait(each(100ms, 1s))
+  tab.click("Another sheet")
+  expect tab.count(css(".moving")) == 0 and on_table(tab) == ["A", "B", "C", "D"]
+}

@@ -9,6 +9,9 @@ import ./sheet { Sheet }
 
 pub data Mark { panel: Panel, page: Int?, way: Way? }
 
+// The sheets of each size are numbered from 1 to this.
+pub const last_number = 999_999
+
 // Which puzzle a sheet is.
 pub data SheetId { format: Format, number: u32 }
 
@@ -37,6 +40,46 @@ pub fn Shelf.open_in(self, format: Format) -> SheetId {
 }
 
 pub fn Shelf.work_on(self, id: SheetId) -> Work { @works.get(id) else Work {} }
+
+pub fn Shelf.has_work(self, id: SheetId) -> Bool {
+  claim result == not (@work_on(id).marks.is_empty() and @work_on(id).moves.is_empty())
+
+  @work_on(id) != Work {}
+}
+
+// The next sheet up that has no work, going round from the last to the first.
+pub fn Shelf.next_clean(self, after: SheetId) -> SheetId? {
+  claim if result is some(id) {
+    id.format == after.format and 1 <= id.number <= last_number and not @has_work(id)
+  }
+
+  // It passes over none that's clean.
+  claim every id: SheetId {
+    if id.format == after.format and 1 <= id.number <= last_number and not @has_work(id) {
+      result is some(found) and distance_up(after, found) <= distance_up(after, id)
+    }
+  }
+
+  for number in Int(after.number) + 1..=last_number {
+    id = SheetId { ..after, number: u32(number) }
+    if not @has_work(id) { return id }
+  }
+
+  for number in 1..=last_number {
+    id = SheetId { ..after, number: u32(number) }
+    if not @has_work(id) { return id }
+  }
+
+  none
+}
+
+spec fn distance_up(from: SheetId, to: SheetId) -> Int {
+  if to.number > from.number {
+    to.number - from.number
+  } else {
+    to.number + last_number - from.number
+  }
+}
 
 pub fn Shelf.open(edit self, id: SheetId) {
   claim @open_sheet() == id
