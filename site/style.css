@@ -122,6 +122,7 @@
 
   .actions { --gap: 0.4rem; justify-content: center; padding-top: 0.6rem }
   h2 { margin: 0 auto 0 0; font-size: 1.05rem; font-weight: 500; letter-spacing: 0; color: var(--gold) }
+  h2:has(+ form) { margin-inline-end: 0.6rem }
   h2 small { margin-inline-start: 0.5rem; font-size: 0.85rem; color: var(--dusk) }
 }
 

@@ -7,6 +7,7 @@ import ./motion
 import ./rules/paper { Format }
 import ./views/board { Board }
 import ./views/bound { BookBench }
+import ./views/chooser { NumberField }
 import ./views/face { Shading }
 import ./views/lore { Lore }
 import ./views/printout { Printout, Proofs }
@@ -22,6 +23,7 @@ view Page() {
 
   <div
     on.keydown={
+      if event.in_text_field { return }
       if @listener.press(event, commands.keys) is some(order) {
         run(order)
       } else if commands.order_for(event) is some(order) {
@@ -46,7 +48,7 @@ view Workshop() {
       <tabs.Panel id="shelf" class="desk" class.bound={@shown_book is not none}>
         <Spellbook/>
         <SheetBench/>
-        if @shown_book is none { <FoldingBench/> } else { <BookBench key={game.format}/> }
+        if @shown_book is none { <FoldingBench/> } else { <BookBench key={game.sheet_id}/> }
       </tabs.Panel>
       <Lore/>
     </main>
@@ -83,6 +85,7 @@ view SheetBench() {
           <small id="to-go">"{blanks.with_noun("page", "pages")} to place"</small>
         }
       </h2>
+      <NumberField/>
       <button class="ghost small" on.click={run(:start_over)}>"Start over"</button>
       <button class="ghost small" on.click={run(:deal_another)}>"Another sheet"</button>
     </header>

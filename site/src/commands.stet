@@ -7,6 +7,7 @@ import ./motion
 import ./pen
 import ./rules/packet { Move }
 import ./rules/paper { Format, Panel }
+import ./rules/shelf { read_number }
 
 pub type Order =
   | choose_format(Format)
@@ -25,6 +26,7 @@ pub type Order =
   | redo
   | start_over
   | deal_another
+  | enter_number(Text)
 
 pub const keys: List<Command<Order>> = [
   Command { id: :turn, label: "Turn the page round", keys: "t" },
@@ -44,10 +46,11 @@ pub fn run(order: Order) {
 
   // If that digit was refused, saying so would talk over the hint.
   if order is :hint | :follow_hint { pen.forget_refusal() }
-  if order is :choose_format(_) | :start_over | :deal_another { pen.choose(none) }
   (opened, before) = (game.sheet_id, game.packet)
   carry_out(order)
-  if game.sheet_id == opened { motion.follow(before, game.packet) } else { motion.stop() }
+  is_same_sheet = game.sheet_id == opened
+  if order == :start_over or not is_same_sheet { pen.choose(none) }
+  if is_same_sheet { motion.follow(before, game.packet) } else { motion.stop() }
 }
 
 fn carry_out(order: Order) {
@@ -68,6 +71,7 @@ fn carry_out(order: Order) {
     :redo => game.redo_step()
     :start_over => game.start_over()
     :deal_another => game.deal_another()
+    :enter_number(entered) => if read_number(entered) is some(number) { game.open_sheet(number) } else { pen.refuse(:no_such_sheet) }
   }
 }
 

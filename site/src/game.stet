@@ -56,6 +56,11 @@ pub fn set_moves(moves: [Move]) { take_step(Work { ..@work, moves }) }
 
 pub fn start_over() { take_step(Work {}) }
 
+pub fn open_sheet(chosen: u32) {
+  id = SheetId { format: @format, number: chosen }
+  @saved.change(it => it.open(id))
+}
+
 // This goes by the newest save, in which another tab may have begun a sheet.
 pub fn deal_another() {
   seen = copy @sheet_id

@@ -1,9 +1,8 @@
-import json
 import test_tabs { BrowserTab, css, open_tab }
 import ./player {
-  drawn_on, fold, on_table, open_save, open_size, open_work, remark, save_key, sheet_name, write_on,
+  drawn_on, enter_number, fold, on_table, open_save, open_size, open_work, remark, save_key,
+  sheet_name, write_on,
 }
-import ./rules/shelf { Shelf }
 
 with test_tabs
 
@@ -50,8 +49,8 @@ test "a sheet's work is still saved once another is taken, and each size reopens
   expect sheet_name(tab) == "Sexto no. 1"
   open_size(tab, "Quarto")
   expect sheet_name(tab) == "Quarto no. 2"
-  shelf = json.decode_saved<Shelf>(tab.stored(:local, save_key) else panic("it was saved"))
-  expect shelf.work_on(SheetId { format: :quarto, number: 1 }).marks.map(it => it.page) == [some(8)]
+  enter_number(tab, "1")
+  expect drawn_on(tab, "front D") == "8v"
 }
 
 test "starting over keeps the puzzle, and both it and another sheet begin clean and flat" {
@@ -121,7 +120,7 @@ test "starting over can still be undone after a look at another size" {
   expect drawn_on(tab, "front D") == "8v"
 }
 
-type Detour = work_on_sexto | undo_on_sexto | deal_octavo | switch_soaking
+type Detour = work_on_sexto | undo_on_sexto | work_on_quarto | deal_octavo | switch_soaking
 
 // Each detour is made in the player's own tab, or in a second one.
 test "whatever is done away from a sheet, its steps can still be undone and redone" {
@@ -147,6 +146,11 @@ fn make_detour(tab: BrowserTab, detour: Detour) {
     :undo_on_sexto => {
       make_detour(tab, :work_on_sexto)
       for _ in 0..2 { tab.press("ctrl+z") }
+    }
+    :work_on_quarto => {
+      tab.click("Another sheet")
+      write_on(tab, "back B", 5)
+      enter_number(tab, "1")
     }
     :deal_octavo => {
       open_size(tab, "Octavo")

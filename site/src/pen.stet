@@ -5,12 +5,13 @@ import ./rules/sheet { Sheet }
 import ./rules/shelf { SheetId, Work }
 import ./rules/strokes { Stroke, make_stroke }
 
-// Why the last thing that was tried on the sheet wasn't done.
+// Why the last thing that was tried wasn't done.
 pub type Refusal =
   | printed_page
   | printed_way
   | printed_elsewhere(page: Int)
   | no_such_page(page: Int)
+  | no_such_sheet
 
 var chosen: Panel? = none
 
@@ -44,7 +45,7 @@ fn first_open_panel(sheet: Sheet) -> Panel {
 
 pub fn choose(panel: Panel?) { @chosen = panel }
 pub fn forget_refusal() { @refused = none }
-fn refuse(reason: Refusal) { @refused = (@situation, reason) }
+pub fn refuse(reason: Refusal) { @refused = (@situation, reason) }
 
 pub fn write(page: Int) {
   if make(:write(page)) { return }

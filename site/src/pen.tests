@@ -1,6 +1,7 @@
 import test_tabs { css, open_tab, wait }
 import ./player {
-  bind_first_quarto, drawn_on, on_table, open_size, open_work, remark, square, write_on,
+  bind_first_quarto, drawn_on, enter_number, on_table, open_size, open_work, remark, square,
+  write_on,
 }
 
 with test_tabs
@@ -155,9 +156,10 @@ test "however the sheet is replaced, nothing that was typed at the old one reach
   write_on(second, "front A", 2)
   tab.press(each("1", "0"))
   acting = if each(true, false) { tab } else { second }
-  match each("size", "another", "over") {
+  match each("size", "another", "number", "over") {
     "size" => open_size(acting, "Octavo")
     "another" => acting.click("Another sheet")
+    "number" => enter_number(acting, "7")
     else => acting.click("Start over")
   }
 

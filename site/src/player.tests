@@ -33,6 +33,13 @@ pub fn square(name: Str) -> Text { css("#panel-{name.replace(" ", "-")}") }
 
 pub fn open_size(tab: BrowserTab, title: Str) { tab.click(css("[role=tab] span", text: title)) }
 
+pub const number_field = "Sheet number, 1 to 999999"
+
+pub fn enter_number(tab: BrowserTab, entered: Str) {
+  tab.type(number_field, entered)
+  tab.press_in(number_field, "enter")
+}
+
 pub fn write_on(tab: BrowserTab, name: Str, page: Int) {
   tab.click(square(name))
   tab.click("Write {page}")

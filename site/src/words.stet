@@ -7,6 +7,7 @@ import ./rules/packet { Move }
 import ./rules/paper { Panel }
 import ./rules/puzzle { fits }
 import ./rules/sheet { Sheet }
+import ./rules/shelf { last_number }
 import ./rules/slips { Slip }
 
 pub type Mood = fretful | alarmed | hopeful | delighted
@@ -18,6 +19,7 @@ pub fn about_refusal(sheet: Sheet, refusal: Refusal) -> Remark {
     :printed_way => "That hat is printed on me. It won’t turn."
     :printed_elsewhere(page) => "Page {page} is already printed on me, and I only have one."
     :no_such_page(page) => "I have no page {page}. Mine go from 1 to {sheet.format().page_count()}."
+    :no_such_sheet => "I have no such sheet. Mine are numbered from 1 to {last_number}."
   }
 
   Remark { mood: :alarmed, text }

@@ -12,6 +12,17 @@ pub data Mark { panel: Panel, page: Int?, way: Way? }
 // The sheets of each size are numbered from 1 to this.
 pub const last_number = 999_999
 
+// The sheet's number that a player has entered, if it's one.
+pub fn read_number(entered: Str) -> u32? {
+  claim every number: u32 {
+    (result == number)
+      == (entered.trim().parse_digits(10) == Int(number) and 1 <= number <= 999_999)
+  }
+
+  number = try entered.trim().parse_digits(10)
+  if 1 <= number <= last_number { u32(number) } else { none }
+}
+
 // Which puzzle a sheet is.
 pub data SheetId { format: Format, number: u32 }
 

@@ -36,3 +36,18 @@ test "the next clean sheet is the next number up with no work, and after the las
     each((u32(1), u32(2)), (2, 5), (5, 6), (999_997, 999_999), (999_999, 2), (4294967295, 2))
   expect shelf.next_clean(quarto(from)) == quarto(to)
 }
+
+test read_number {
+  "1"                       => some(1)
+  "999999"                  => some(999_999)
+  " 007 "                   => some(7)
+  ""                        => none
+  "0"                       => none
+  "-3"                      => none
+  "2.5"                     => none
+  "1e3"                     => none
+  "1 2"                     => none
+  "1000000"                 => none
+  "4294967297"              => none
+  "99999999999999999999999" => none
+}

@@ -1,5 +1,5 @@
 import test_tabs { css, open_tab }
-import ../player { bind_first_quarto, drawn_on, fold, remark }
+import ../player { bind_by_hints, bind_first_quarto, drawn_on, enter_number, fold, remark }
 
 with test_tabs
 
@@ -43,4 +43,14 @@ test "a bound book leads on to the next size" {
   bind_first_quarto(tab)
   tab.click("On to the sexto")
   expect tab.count(css(".square")) == 12
+}
+
+test "each bound book opens at its cover" {
+  tab = open_tab("/")
+  bind_first_quarto(tab)
+  tab.click("Another sheet")
+  bind_by_hints(tab)
+  tab.click("Next page")
+  enter_number(tab, "1")
+  expect tab.texts(css("#opening")) == ["Front cover"]
 }

@@ -12,8 +12,8 @@ live remark = choose_remark()
 // It speaks of whatever is most pressing.
 fn choose_remark() -> Remark {
   sheet = game.sheet
-  if game.book is some(book) { return words.about_binding(book) }
   if pen.refusal is some(refusal) { return words.about_refusal(sheet, refusal) }
+  if game.book is some(book) { return words.about_binding(book) }
   if hinting.hint is some(hint) { return words.about_hint(sheet, hint) }
   slip = game.slips.first_where(it => it.panel == pen.cursor) else game.slips.first()
   if slip is some(found) { return words.about_slip(sheet, found) }
