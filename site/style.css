@@ -120,10 +120,14 @@
     min-height: 2rem;
   }
 
+
+  /* Its width doesn't follow its words, so the sheet stays still as pages are placed. */
+  .sheet-name { display: flex; flex: 1 1 25rem; align-items: center; gap: 0.7rem }
+  .sheet-name h2 { margin: 0; line-height: 1.1 }
+  .sheet-actions { display: flex; flex-wrap: wrap; gap: 0 0.3rem; margin-inline-start: auto }
   .actions { --gap: 0.4rem; justify-content: center; padding-top: 0.6rem }
   h2 { margin: 0 auto 0 0; font-size: 1.05rem; font-weight: 500; letter-spacing: 0; color: var(--gold) }
-  h2:has(+ form) { margin-inline-end: 0.6rem }
-  h2 small { margin-inline-start: 0.5rem; font-size: 0.85rem; color: var(--dusk) }
+  h2 small { display: inline-block; margin-inline-start: 0.5rem; font-size: 0.85rem; color: var(--dusk) }
 }
 
 @media screen and (max-width: 60rem) {
@@ -139,6 +143,8 @@
   .bench h2 { font-size: 0.95rem; line-height: 1.1 }
   .bench h2 small { display: block; margin: 0; font-size: 0.78rem }
   .bench > header { padding: 0 0 0.3rem 0.3rem }
+  .bench .sheet-name { justify-content: space-between }
+  .bench .sheet-actions { justify-content: space-between; width: 100%; padding-top: 0.3rem }
   .bench > header button { padding-inline: 0.35rem; font-size: 0.85rem }
 }
 

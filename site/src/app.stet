@@ -7,7 +7,7 @@ import ./motion
 import ./rules/paper { Format }
 import ./views/board { Board }
 import ./views/bound { BookBench }
-import ./views/chooser { NumberField }
+import ./views/chooser { NumberField, SheetList }
 import ./views/face { Shading }
 import ./views/lore { Lore }
 import ./views/printout { Printout, Proofs }
@@ -79,15 +79,20 @@ view SheetBench() {
 
   <section class="bench">
     <header>
-      <h2>
-        "{game.format.title} no. {game.number} "
-        if blanks > 0 {
-          <small id="to-go">"{blanks.with_noun("page", "pages")} to place"</small>
-        }
-      </h2>
-      <NumberField/>
-      <button class="ghost small" on.click={run(:start_over)}>"Start over"</button>
-      <button class="ghost small" on.click={run(:deal_another)}>"Another sheet"</button>
+      <div class="sheet-name">
+        <h2>
+          "{game.format.title} no. {game.number} "
+          if blanks > 0 {
+            <small id="to-go">"{blanks.with_noun("page", "pages")} to place"</small>
+          }
+        </h2>
+        <NumberField/>
+      </div>
+      <div class="sheet-actions">
+        <SheetList/>
+        <button class="ghost small" on.click={run(:start_over)}>"Start over"</button>
+        <button class="ghost small" on.click={run(:deal_another)}>"Another sheet"</button>
+      </div>
     </header>
     if @shown_book is some(book) {
       <Proofs book={book}/>

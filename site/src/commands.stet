@@ -26,6 +26,7 @@ pub type Order =
   | redo
   | start_over
   | deal_another
+  | open_sheet(number: u32)
   | enter_number(Text)
 
 pub const keys: List<Command<Order>> = [
@@ -71,7 +72,12 @@ fn carry_out(order: Order) {
     :redo => game.redo_step()
     :start_over => game.start_over()
     :deal_another => game.deal_another()
-    :enter_number(entered) => if read_number(entered) is some(number) { game.open_sheet(number) } else { pen.refuse(:no_such_sheet) }
+    :open_sheet(number) => game.open_sheet(number)
+    :enter_number(entered) => if read_number(entered) is some(number) {
+      game.open_sheet(number)
+    } else {
+      pen.refuse(:no_such_sheet)
+    }
   }
 }
 

@@ -37,6 +37,8 @@ pub live steps = steps_to(@sheet, @packet)
 pub live reading = best_reading(@puzzle, @packet)
 pub live book = bound_book(@sheet, @packet)
 pub live slips = slips_on(@sheet)
+pub live has_listed = not @saved.value.numbers_with_work(@format).is_empty()
+pub live listing = @saved.value.listing(@format)
 pub live can_undo = @history.can_undo()
 pub live can_redo = @history.can_redo()
 

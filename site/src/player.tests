@@ -1,6 +1,6 @@
 // What the page tests do at the sheet, and what they read back from it.
 import json
-import test_tabs { BrowserTab, css, open_blank_tab, wait }
+import test_tabs { BrowserTab, css, open_blank_tab, role, wait }
 import ./rules/examples { filled_as }
 import ./rules/paper { Format }
 import ./rules/puzzle { deal }
@@ -38,6 +38,20 @@ pub const number_field = "Sheet number, 1 to 999999"
 pub fn enter_number(tab: BrowserTab, entered: Str) {
   tab.type(number_field, entered)
   tab.press_in(number_field, "enter")
+}
+
+// The sheets in the list, such as "2 begun".
+pub fn listed(tab: BrowserTab) -> List<Text> {
+  if tab.is_disabled("Your sheets") { return [] }
+  tab.click("Your sheets")
+  rows = tab.texts(role(:menuitemradio))
+  tab.press("escape")
+  rows
+}
+
+pub fn open_listed(tab: BrowserTab, row: Str) {
+  tab.click("Your sheets")
+  tab.click(css("[role=menuitemradio]", text: row))
 }
 
 pub fn write_on(tab: BrowserTab, name: Str, page: Int) {

@@ -56,8 +56,19 @@ pub fn deal(format: Format, number: Int) -> Puzzle {
     if fits(book, result.clues) { book == result.answer }
   }
 
-  var rng = random.stream(number, Int(format))
+  deal_from(all_books(format), format, number)
+}
+
+// Listing a size's books is most of the work of dealing, so this does it once for all the numbers.
+pub fn deal_each(format: Format, numbers: [u32]) -> List<Puzzle> {
+  claim result == numbers.map(number => deal(format, number))
+
   books = all_books(format)
+  numbers.map(number => deal_from(books, format, number))
+}
+
+fn deal_from(books: [Book], format: Format, number: Int) -> Puzzle {
+  var rng = random.stream(number, Int(format))
   answer = rng.choice(books) else panic("every sheet makes some book")
   opening = opening_clues(answer, edit rng)
   Puzzle { answer, clues: with_one_answer(answer, books, opening, edit rng) }

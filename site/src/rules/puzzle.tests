@@ -100,3 +100,9 @@ test "the later sheets are too" {
 
   expect fingerprint(format) == expected
 }
+
+test "sheets that are dealt together are the ones that are dealt alone" {
+  format = each(Format.all)
+  expect deal_each(format, [3, 999_999, 1])
+    == [deal(format, 3), deal(format, 999_999), deal(format, 1)]
+}

@@ -2,10 +2,11 @@
 // read, so nothing that's been tampered with can get round them.
 import json { Json }
 import ./old_shelf { OldShelf }
-import ./packet { Move }
+import ./packet { Move, folded }
 import ./paper { Format, Panel, Way }
-import ./puzzle { Puzzle }
+import ./puzzle { Puzzle, deal, deal_each }
 import ./sheet { Sheet }
+import ./verdict { bound_book }
 
 pub data Mark { panel: Panel, page: Int?, way: Way? }
 
@@ -56,6 +57,37 @@ pub fn Shelf.has_work(self, id: SheetId) -> Bool {
   claim result == not (@work_on(id).marks.is_empty() and @work_on(id).moves.is_empty())
 
   @work_on(id) != Work {}
+}
+
+// The numbers of the sheets of one size that have work.
+pub fn Shelf.numbers_with_work(self, format: Format) -> List<u32> {
+  claim every number: u32 { result.has(number) == @has_work(SheetId { format, number }) }
+  claim every at in 1..result.size { result[at - 1] < result[at] }
+
+  @works.keys().filter(id => id.format == format and @has_work(id)).map(id => id.number).sorted()
+}
+
+// A sheet in the list of those that have work.
+pub data Listed { key number: u32, is_bound: Bool }
+
+pub fn Shelf.listing(self, format: Format) -> List<Listed> {
+  claim result.map(it => it.number) == @numbers_with_work(format)
+
+  // A sheet is marked as bound just when opening it would show the book.
+  claim every it in result {
+    it.is_bound == @work_on(SheetId { format, number: it.number }).binds(deal(format, it.number))
+  }
+
+  numbers = @numbers_with_work(format)
+  puzzles = deal_each(format, numbers)
+  List.filled_by(numbers.size, at => Listed {
+    number: numbers[at],
+    is_bound: @work_on(SheetId { format, number: numbers[at] }).binds(puzzles[at]),
+  })
+}
+
+fn Work.binds(self, puzzle: Puzzle) -> Bool {
+  bound_book(marked(puzzle, @marks), folded(puzzle.format(), @moves)) is not none
 }
 
 // The next sheet up that has no work, going round from the last to the first.

@@ -1,8 +1,11 @@
-import test_tabs { css, open_tab, wait }
+import json
+import test_tabs { BrowserTab, css, open_tab, role, wait }
 import ../player {
-  bind_first_quarto, drawn_on, enter_number, fold, number_field, on_table, open_size, remark,
-  sheet_name, square, write_on,
+  bind_first_quarto, drawn_on, enter_number, fold, listed, number_field, on_table, open_listed,
+  open_save, open_size, remark, save_key, sheet_name, square, write_on,
 }
+import ../rules/paper { Format }
+import ../rules/shelf { SheetId, Shelf, Work }
 
 with test_tabs
 
@@ -17,6 +20,7 @@ test "a number opens that sheet of this size, and isn't written on it" {
   expect tab.name_of(square("front O")).starts_with("front O: page 31, printed")
   expect tab.name_of(square("back D")).starts_with("back D: page 14, printed")
   expect tab.count(css(".board .numeral:not(.printed)")) == 0
+  expect listed(tab) == []
   for entered in ["0", "2.5", "1000000", ""] {
     enter_number(tab, entered)
     expect sheet_name(tab) == "Sextodecimo no. 3" and remark(tab) == which_numbers
@@ -72,4 +76,107 @@ test "a first digit is written on the sheet where it was typed, and not on the o
   expect tab.count(css(".board .numeral:not(.printed)")) == 0
   enter_number(tab, "1")
   expect drawn_on(tab, "front A") == "1"
+}
+
+test "a sheet is listed while anything is written or turned on it, or it isn't flat and face up" {
+  tab = open_tab("/")
+  (doing, undoing) = each(
+    ("Write 4", "Erase"),
+    ("Turn", "Erase"),
+    ("Turn over", "Turn over"),
+    ("Fold the top row down", "Lay flat"),
+  )
+
+  fold(tab, ["Another sheet", "Hint", "Ink soaks through"])
+  expect listed(tab) == []
+  enter_number(tab, "1")
+  fold(tab, [doing])
+  expect listed(tab) == ["1 begun"]
+  fold(tab, [undoing])
+  expect listed(tab) == []
+}
+
+test "the list has this size's sheets in order of number, and marks just the bound one as bound" {
+  tab = open_tab("/")
+  for number in ["10", "9", "100"] {
+    enter_number(tab, number)
+    tab.click("Turn over")
+  }
+
+  enter_number(tab, "1")
+  bind_first_quarto(tab)
+  open_size(tab, "Sexto")
+  expect listed(tab) == []
+  enter_number(tab, "5")
+  tab.click("Turn over")
+  open_size(tab, "Quarto")
+  expect listed(tab) == ["1 bound", "9 begun", "10 begun", "100 begun"]
+
+  // It's now full and shut, but isn't the book.
+  fold(tab, ["Unfold", "Turn over", "Fold the left column over"])
+  expect listed(tab)[0] == "1 begun"
+}
+
+// A hundred sheets that have been turned over, with the first of them open.
+fn open_hundred(format: Format) -> BrowserTab {
+  var shelf = Shelf {}
+  for number in reverse u32(1)..=100 {
+    shelf.save_step(SheetId { format, number }, Work {}, Work { moves: [:turn_over] })
+  }
+
+  open_save(save_key, json.encode(shelf))
+}
+
+test "the keys open a listed sheet, and a number that's typed in the list isn't written" {
+  tab = open_hundred(:quarto)
+  write_on(tab, "front A", 4)
+  if each(true, false) { tab.press_in("Your sheets", "enter") } else { tab.click("Your sheets") }
+
+  for key in ["x", "backspace", "7", "3", "backspace", "delete", "down", "enter"] {
+    if key == "7" { wait(2s) }
+    tab.press(key)
+  }
+
+  expect sheet_name(tab) == "Quarto no. 74" and tab.is_focused("Your sheets")
+  enter_number(tab, "1")
+  expect tab.texts(css(".board .page")) == ["4", "5"]
+}
+
+test "the sheet's own keys work again once one is picked, even if that empties the list" {
+  tab = open_tab("/")
+  tab.set_reduced_motion(true)  // This runs the test in Chromium, for its handling of the focus.
+  write_on(tab, "front A", 4)
+  tab.click("Another sheet")
+  open_listed(tab, "1 begun")
+  tab.press("ctrl+z")
+  expect drawn_on(tab, "front A") == "" and tab.is_disabled("Your sheets")
+  wait(100ms)
+  tab.press("ctrl+shift+z")
+  expect drawn_on(tab, "front A") == "4"
+}
+
+test "a hundred listed sheets take no room from the puzzle, and the last is in reach" {
+  set_time_limit(120s)
+  (width, height) = each((360, 740), (740, 360), (1280, 800))
+  (tab, empty) = (open_hundred(:sextodecimo), open_tab("/", browser: "phone"))
+  open_size(empty, "Sextodecimo")
+  for it in [tab, empty] { it.resize(width, height) }
+  expect tab.bounding_box(css(".board")) == empty.bounding_box(css(".board"))
+  tab.click("Your sheets")
+  list = tab.bounding_box(role(:menu))
+  expect list.x >= 0.0 and list.x + list.width <= F64(width)
+  expect list.y >= 0.0 and list.y + list.height <= F64(height)
+  tab.tap(css("[role=menuitemradio]", text: "100 begun"))
+  expect sheet_name(tab) == "Sextodecimo no. 100"
+  enter_number(tab, "999999")
+  expect not tab.overflows_horizontally(css("html"))
+}
+
+test "neither the field nor the list is printed, even while it's open" {
+  tab = open_hundred(:quarto)
+  tab.click("Your sheets")
+  parts = [number_field, "Your sheets", role(:menu)]
+  expect parts.all(it => tab.is_visible(it))
+  tab.set_printing(true)
+  expect not parts.any(it => tab.is_visible(it))
 }
