@@ -1,7 +1,7 @@
 import test_tabs { BrowserTab, css, open_tab }
 import ./player {
-  drawn_on, enter_number, fold, on_table, open_save, open_size, open_work, remark, save_key,
-  sheet_name, write_on,
+  bind_first_quarto, drawn_on, enter_number, fold, listed, open_listed, on_table, open_save,
+  open_size, open_work, remark, save_key, sheet_name, write_on,
 }
 
 with test_tabs
@@ -9,6 +9,9 @@ with test_tabs
 // The page's first release saved this: a bound sexto, and two marks on a quarto.
 const old_key = "loose-sheet"
 const first_save: Str = embed "golden/first_release_save.json"
+
+// And this: a 7 on back E of octavo no. 3, after a look at quarto no. 2.
+const octavo_save: Str = embed "golden/first_release_octavo.json"
 
 test "each size keeps its own work, through a reload" {
   tab = open_tab("/")
@@ -210,4 +213,116 @@ test "after the last sheet comes the first" {
   tab = open_work(:sextodecimo, 999_999)
   tab.click("Another sheet")
   expect sheet_name(tab) == "Sextodecimo no. 1"
+}
+
+// Leaves a 4 on front A of quarto no. 1, and no. 2 open with a 5 on back B.
+fn begin_two_quartos() -> BrowserTab {
+  tab = open_tab("/")
+  write_on(tab, "front A", 4)
+  tab.click("Another sheet")
+  write_on(tab, "back B", 5)
+  tab
+}
+
+test "every sheet keeps its own pages through a reload" {
+  tab = begin_two_quartos()
+  tab.reload()
+  expect sheet_name(tab) == "Quarto no. 2" and drawn_on(tab, "back B") == "5v"
+  expect listed(tab) == ["1 begun", "2 begun"]
+  enter_number(tab, "1")
+  expect drawn_on(tab, "front A") == "4" and drawn_on(tab, "back B") == ""
+  tab.click("Another sheet")
+  expect sheet_name(tab) == "Quarto no. 3" and listed(tab) == ["1 begun", "2 begun"]
+}
+
+test "a bound book comes back bound, and prints as it did" {
+  tab = open_tab("/")
+  bind_first_quarto(tab)
+  before = printed(tab)
+  tab.click("Another sheet")
+  tab.reload()
+  expect listed(tab) == ["1 bound"] and printed(tab) != before
+  open_listed(tab, "1 bound")
+  expect tab.texts(css(".bench h2")) == ["Quarto no. 1", "Your book"] and printed(tab) == before
+}
+
+// All the words on the paper, and where each page is put.
+fn printed(tab: BrowserTab) -> (Text, List<Text?>) {
+  tab.set_printing(true)
+  var places = List<Text?>()
+  for side in ["front", "back"] {
+    for at in 1..=4 {
+      places.push(tab.attribute(css(".printout .{side} .forme > g:nth-of-type({at})"), "transform"))
+    }
+  }
+
+  words = tab.screen()
+  tab.set_printing(false)
+  (words, places)
+}
+
+test "each sheet has its own Undo and Redo" {
+  tab = open_tab("/")
+  write_on(tab, "front A", 4)
+  enter_number(tab, "2")
+  expect tab.is_disabled("Undo")
+  write_on(tab, "back B", 5)
+  enter_number(tab, "1")
+  tab.click("Undo")
+  expect drawn_on(tab, "front A") == "" and listed(tab) == ["2 begun"]
+  enter_number(tab, "2")
+  expect drawn_on(tab, "back B") == "5v"
+  tab.click("Undo")
+  expect drawn_on(tab, "back B") == "v"
+  enter_number(tab, "1")
+  tab.click("Redo")
+  expect drawn_on(tab, "front A") == "4"
+}
+
+test "starting over clears the open sheet alone" {
+  tab = begin_two_quartos()
+  enter_number(tab, "1")
+  tab.click("Start over")
+  tab.reload()
+  expect sheet_name(tab) == "Quarto no. 1" and tab.texts(css(".board .page")) == ["5"]
+  expect listed(tab) == ["2 begun"]
+  open_listed(tab, "2 begun")
+  expect drawn_on(tab, "back B") == "5v"
+}
+
+test "starting a bound book over takes it off the list, and leaves its size's star" {
+  tab = open_tab("/")
+  bind_first_quarto(tab)
+  tab.click("Start over")
+  expect listed(tab) == [] and tab.texts(css("[role=tab] small"))[0] == "★ 8 pages"
+  tab.click("Undo")
+  expect listed(tab) == ["1 bound"]
+}
+
+test "a sheet that the first release saved is listed, and can be gone back to" {
+  tab = open_save(old_key, octavo_save)
+  expect sheet_name(tab) == "Octavo no. 3" and drawn_on(tab, "back E").starts_with("7")
+  expect listed(tab) == ["3 begun"]
+  enter_number(tab, "1")
+  tab.reload()
+  expect sheet_name(tab) == "Octavo no. 1" and not drawn_on(tab, "back E").starts_with("7")
+  enter_number(tab, "3")
+  expect drawn_on(tab, "back E").starts_with("7")
+  open_size(tab, "Quarto")
+  expect sheet_name(tab) == "Quarto no. 2" and listed(tab) == []
+}
+
+test "a tab that has fallen behind keeps what was done on other sheets, and on the one it opens" {
+  (tab, elsewhere) = (open_tab("/"), open_tab("/", browser: "phone"))
+  enter_number(elsewhere, "2")
+  write_on(elsewhere, "back B", 5)
+  tab.store(:local, save_key, elsewhere.stored(:local, save_key), is_heard: false)
+  if each(true, false) {
+    write_on(tab, "front A", 4)
+    expect sheet_name(tab) == "Quarto no. 1" and drawn_on(tab, "front A") == "4"
+  }
+
+  enter_number(tab, "2")
+  tab.reload()
+  expect drawn_on(tab, "back B") == "5v"
 }
