@@ -326,3 +326,13 @@ test "a tab that has fallen behind keeps what was done on other sheets, and on t
   tab.reload()
   expect drawn_on(tab, "back B") == "5v"
 }
+
+test "a tab that has fallen behind doesn't start over newer work, though a digit was waiting" {
+  (tab, elsewhere) = (open_work(:sexto), open_tab("/", browser: "phone"))
+  open_size(elsewhere, "Sexto")
+  write_on(elsewhere, "front A", 2)
+  tab.store(:local, save_key, elsewhere.stored(:local, save_key), is_heard: false)
+  tab.press("1")
+  tab.click("Start over")
+  expect drawn_on(tab, "front A") == "2"
+}
