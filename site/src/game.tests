@@ -1,8 +1,10 @@
-import test_tabs { BrowserTab, css, open_tab }
+import json
+import test_tabs { BrowserTab, css, open_tab, wait }
 import ./player {
   bind_first_quarto, drawn_on, enter_number, fold, listed, open_listed, on_table, open_save,
   open_size, open_work, remark, save_key, sheet_name, write_on,
 }
+import ./rules/shelf { Shelf }
 
 with test_tabs
 
@@ -335,4 +337,37 @@ test "a tab that has fallen behind doesn't start over newer work, though a digit
   tab.press("1")
   tab.click("Start over")
   expect drawn_on(tab, "front A") == "2"
+}
+
+// On the first sexto, a 1 waits for a second digit, and a 0 is refused at once.
+test "whatever was typed in a tab that's behind, its next press leaves the newer work alone" {
+  set_time_limit(120s)
+  (tab, elsewhere) = (open_work(:sexto), open_tab("/", browser: "phone"))
+  fold(tab, ["Write 3", "Turn over", "Turn", "Undo"])
+  open_size(elsewhere, "Sexto")
+  fold(elsewhere, ["Write 2", "Fold the top row down"])
+  newer = elsewhere.stored(:local, save_key)
+  tab.store(:local, save_key, newer, is_heard: false)
+  tab.press(each("1", "0"))
+  tab.click(
+    each(
+      "Write 4",
+      "Turn",
+      "Erase",
+      "Undo",
+      "Redo",
+      "Start over",
+      "Turn over",
+      "Unfold",
+      "Lay flat",
+      "Fold the left column over",
+    )
+  )
+
+  wait(2s)
+  expect works_in(tab.stored(:local, save_key)) == works_in(newer)
+}
+
+fn works_in(save: Text?) -> Map<SheetId, Work> {
+  json.try_decode<Shelf>(save else "")?.works else panic("it was saved")
 }
