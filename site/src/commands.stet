@@ -43,7 +43,11 @@ pub fn run(order: Order) {
   if game.book is not none and order is :write(_) | :digit(_) | :turn | :erase { return }
   pen.forget_refusal()
   if order == :erase and pen.first_digit is not none { return pen.drop_typing() }
+  dropped = game.dropped_steps
   if order is not :digit(_) { pen.finish_typing() }
+
+  // If that brought in another tab's work, the player hasn't seen what this order would act on.
+  if game.dropped_steps != dropped { return }
 
   // If that digit was refused, saying so would talk over the hint.
   if order is :hint | :follow_hint { pen.forget_refusal() }

@@ -24,6 +24,9 @@ live history = match @histories.get(@sheet_id) {
   else => undo.History<Work>.new()
 }
 
+// A step is dropped if this tab had fallen behind, and the tab then has the newer work.
+pub var dropped_steps = 0
+
 pub live sheet_id = @saved.value.open_sheet()
 pub live format = @sheet_id.format
 pub live number = @sheet_id.number
@@ -88,8 +91,12 @@ fn take_step(next: Work) {
 
 fn save(next: Work, next_history: undo.History<Work>) {
   (open, seen) = (copy @sheet_id, copy @work)
-  @histories[open] = (next_history, next)
-  @saved.change(it => it.save_step(open, seen, next))
+  if @saved.change(it => it.save_step(open, seen, next)) {
+    @histories[open] = (next_history, next)
+  } else {
+    @dropped_steps += 1
+  }
+
   if @book is not none and not @ever_bound.has(open.format) {
     @saved.change(it => it.ever_bound.push(open.format))
   }

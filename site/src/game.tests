@@ -1,5 +1,5 @@
 import json
-import test_tabs { BrowserTab, css, open_tab, wait }
+import test_tabs { BrowserTab, css, open_tab, role, wait }
 import ./player {
   bind_first_quarto, drawn_on, enter_number, fold, listed, open_listed, on_table, open_save,
   open_size, open_work, remark, save_key, sheet_name, write_on,
@@ -349,21 +349,20 @@ test "whatever was typed in a tab that's behind, its next press leaves the newer
   newer = elsewhere.stored(:local, save_key)
   tab.store(:local, save_key, newer, is_heard: false)
   tab.press(each("1", "0"))
-  tab.click(
-    each(
-      "Write 4",
-      "Turn",
-      "Erase",
-      "Undo",
-      "Redo",
-      "Start over",
-      "Turn over",
-      "Unfold",
-      "Lay flat",
-      "Fold the left column over",
-    )
+  button = each(
+    "Write 4",
+    "Turn",
+    "Erase",
+    "Undo",
+    "Redo",
+    "Start over",
+    "Turn over",
+    "Unfold",
+    "Lay flat",
+    "Fold the left column over",
   )
 
+  tab.click(role(:button, button))
   wait(2s)
   expect works_in(tab.stored(:local, save_key)) == works_in(newer)
 }

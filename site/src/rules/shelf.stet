@@ -138,10 +138,11 @@ pub fn Shelf.open(edit self, id: SheetId) {
 }
 
 // Saves a step that the player took from the work `seen`. A tab that's been asleep may have seen
-// less than is saved.
-pub fn Shelf.save_step(edit self, id: SheetId, seen: Work, next: Work) {
+// less than is saved, and then this returns false.
+pub fn Shelf.save_step(edit self, id: SheetId, seen: Work, next: Work) -> ignorable Bool {
   spec before = old self
-  claim if before.work_on(id) == seen { @work_on(id) == next }
+  claim result == (before.work_on(id) == seen)
+  claim if result { @work_on(id) == next }
 
   // No work is replaced but what the player was looking at.
   claim every other: SheetId {
@@ -151,11 +152,13 @@ pub fn Shelf.save_step(edit self, id: SheetId, seen: Work, next: Work) {
   // The player stays on that sheet, and finds either the step or the newer work.
   claim @open_sheet() == id and @ever_bound == before.ever_bound
 
-  if @work_on(id) == seen {
+  is_newest = @work_on(id) == seen
+  if is_newest {
     if next == Work {} { _ = @works.swap_remove(id) } else { @works[id] = next }
   }
 
   @open(id)
+  is_newest
 }
 
 pub fn marks_on(sheet: Sheet) -> List<Mark> {
