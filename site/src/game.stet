@@ -13,7 +13,7 @@ import ./rules/verdict { best_reading, bound_book }
 // The first release's save stands in until there's a new one. That has another key, since a tab
 // which still has the first release would save over every sheet that it doesn't know of.
 live old_save = storage.slot("loose-sheet", Shelf {})
-live saved = storage.slot("loose-sheets", @old_save.value)
+live saved = storage.slot("loose-sheets", @old_save.value, on.outside_change: forget_overtaken())
 
 // Each sheet has its own steps, which are kept with the work that they led to.
 var histories = Map<SheetId, (undo.History<Work>, Work)>()
@@ -22,6 +22,11 @@ var histories = Map<SheetId, (undo.History<Work>, Work)>()
 live history = match @histories.get(@sheet_id) {
   some((kept, latest)) if latest == @work => kept
   else => undo.History<Work>.new()
+}
+
+// Otherwise those steps would return if the other tab put the work back as it was.
+fn forget_overtaken() {
+  @histories.retain((id, kept) => kept.1 == @saved.value.work_on(id))
 }
 
 // A step is dropped if this tab had fallen behind, and the tab then has the newer work.

@@ -370,3 +370,11 @@ test "whatever was typed in a tab that's behind, its next press leaves the newer
 fn works_in(save: Text?) -> Map<SheetId, Work> {
   json.try_decode<Shelf>(save else "")?.works else panic("it was saved")
 }
+
+test "a sheet's Undo ends when another tab changes it, even if that tab then changes it back" {
+  (tab, second) = (begin_two_quartos(), open_tab("/"))
+  fold(second, ["Turn over", "Undo"])
+  expect sheet_name(tab) == "Quarto no. 2" and tab.is_disabled("Undo")
+  enter_number(tab, "1")
+  expect tab.is_enabled("Undo")
+}
