@@ -21,14 +21,18 @@ pub fn OldShelf.upgraded(self) -> Shelf {
 
   // Each size opens on the same puzzle, with the same work, and no other sheet has any.
   claim every format: Format { result.open_in(format).number == @work_in(format).number }
-  claim every id: SheetId {
-    spec was = @work_in(id.format)
-    result.work_on(id)
-      == if id.number == was.number { Work { marks: was.marks, moves: was.moves } } else { Work {} }
-  }
+  claim every id: SheetId { result.work_on(id) == @work_on(id) }
 
   var shelf = Shelf { format: @format, ever_bound: @ever_bound, soaks_through: @soaks_through }
   for format, work in @works {
+    invariant every it: Format {
+      shelf.open_in(it).number == if _rest.has(it) { 1 } else { @work_in(it).number }
+    }
+
+    invariant every id: SheetId {
+      shelf.work_on(id) == if _rest.has(id.format) { Work {} } else { @work_on(id) }
+    }
+
     shelf.last_open[format] = work.number
     shelf.works[SheetId { format, number: work.number }] = Work {
       marks: work.marks,
@@ -40,3 +44,8 @@ pub fn OldShelf.upgraded(self) -> Shelf {
 }
 
 spec fn OldShelf.work_in(self, format: Format) -> OldWork { @works.get(format) else OldWork {} }
+
+spec fn OldShelf.work_on(self, id: SheetId) -> Work {
+  work = @work_in(id.format)
+  if id.number == work.number { Work { marks: work.marks, moves: work.moves } } else { Work {} }
+}

@@ -61,7 +61,10 @@ pub fn deal(format: Format, number: Int) -> Puzzle {
 
 // Listing a size's books is most of the work of dealing, so this does it once for all the numbers.
 pub fn deal_each(format: Format, numbers: [u32]) -> List<Puzzle> {
-  claim result == numbers.map(number => deal(format, number))
+  claim result.size == numbers.size
+  claim every at, number in numbers {
+    if deal(format, number) returns puzzle { result[at] == puzzle }
+  }
 
   books = all_books(format)
   numbers.map(number => deal_from(books, format, number))

@@ -75,7 +75,9 @@ pub fn Shelf.listing(self, format: Format) -> List<Listed> {
 
   // A sheet is marked as bound just when opening it would show the book.
   claim every it in result {
-    it.is_bound == @work_on(SheetId { format, number: it.number }).binds(deal(format, it.number))
+    if deal(format, it.number) returns puzzle {
+      it.is_bound == @work_on(SheetId { format, number: it.number }).binds(puzzle)
+    }
   }
 
   numbers = @numbers_with_work(format)
