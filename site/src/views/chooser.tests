@@ -180,3 +180,81 @@ test "neither the field nor the list is printed, even while it's open" {
   tab.set_printing(true)
   expect not parts.any(it => tab.is_visible(it))
 }
+
+type Visit =
+  | write
+  | turn
+  | turn_over
+  | undo
+  | redo
+  | start_over
+  | first
+  | second
+  | last
+  | another
+  | quarto
+  | sexto
+  | reload
+
+type Visits = List<(Visit, Bool)> where it.size <= 10
+
+// What each sheet looked like when it was first opened, and when it was last left.
+type Looks = Map<(Text, Int), (Text, Text)>
+
+// Each visit is made in one of two tabs, which share what's saved.
+test "each sheet is found as it was left, and is listed if that isn't how it began" (
+  visits: Visits,
+) {
+  set_time_limit(120s)
+  tabs = [open_tab("/"), open_tab("/")]
+  var size = "Quarto", numbers = Map<Text, Int>(), looks = Looks()
+  looks[(size, 1)] = (look_of(tabs[0]), look_of(tabs[0]))
+  for (visit, is_second) in visits {
+    tab = tabs[Int(is_second)]
+    match visit {
+      :write => tab.press("4")
+      :turn => tab.press("t")
+      :turn_over => fold(tab, ["Turn over"])
+      :undo => tab.press("ctrl+z")
+      :redo => tab.press("ctrl+shift+z")
+      :start_over => tab.click("Start over")
+      :first | :second | :last => {
+        numbers[size] = if visit == :first { 1 } else if visit == :second { 2 } else { 999_999 }
+        enter_number(tab, "{numbers.get(size) else 1}")
+        tab.focus("Hint")
+      }
+      :another => {
+        var next = (numbers.get(size) else 1) % 999_999 + 1
+        while worked_on(looks, size).has(next) { next = next % 999_999 + 1 }
+        numbers[size] = next
+        tab.click("Another sheet")
+      }
+      :quarto | :sexto => {
+        size = if visit == :quarto { "Quarto" } else { "Sexto" }
+        open_size(tab, size)
+      }
+      :reload => tab.reload()
+    }
+
+    wait(700ms)
+    (number, look) = (numbers.get(size) else 1, look_of(tab))
+    edit known = looks.get_or_insert((size, number), (look, look))
+    if visit is :write | :turn | :turn_over | :undo | :redo | :start_over { known.1 = look }
+    expect sheet_name(tab) == "{size} no. {number}" and look == known.1
+    expect listed(tab) == worked_on(looks, size).map(it => "{it} begun")
+  }
+}
+
+fn look_of(tab: BrowserTab) -> Text {
+  hats = [tab.count(css(".board .ink")), tab.count(css(".board .upside-down"))]
+  "{tab.texts(css(".square")).join("|")} {hats[0]} {hats[1]} {on_table(tab).join("")}"
+}
+
+fn worked_on(looks: Looks, size: Str) -> List<Int> {
+  var numbers = List<Int>()
+  for sheet, (began, left) in looks {
+    if sheet.0 == size and left != began { numbers.push(sheet.1) }
+  }
+
+  numbers.sorted()
+}
