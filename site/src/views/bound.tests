@@ -1,4 +1,4 @@
-import test_tabs { css, open_tab }
+import test_tabs { css, open_tab, wait }
 import ../player { bind_by_hints, bind_first_quarto, drawn_on, enter_number, fold, remark }
 
 with test_tabs
@@ -53,4 +53,16 @@ test "each bound book opens at its cover" {
   tab.click("Next page")
   enter_number(tab, "1")
   expect tab.texts(css("#opening")) == ["Front cover"]
+}
+
+test "no opening of the book makes the page scroll sideways" {
+  set_time_limit(120s)
+  tab = open_tab("/")
+  tab.resize(each(360, 1280), 800)
+  bind_first_quarto(tab)
+  for _ in 0..4 {
+    tab.click("Next page")
+    wait(1s)
+    expect not tab.overflows_horizontally(css("html"))
+  }
 }
