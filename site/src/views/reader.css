@@ -1,4 +1,5 @@
-.reader { display: flex; flex: 1; flex-direction: column; gap: 0.5rem }
+/* A shut book is moved to the middle, which puts its empty half past the edge. */
+.reader { display: flex; flex: 1; flex-direction: column; gap: 0.5rem; overflow-x: clip }
 .lectern { display: grid; flex: 1; place-items: center; min-height: 17rem; container-type: size; perspective: 90rem }
 
 .book {
