@@ -13,12 +13,6 @@ been tried only in Chromium.
     stet prove
     stet release        # writes the site to site/dist
 
-## Open questions
-
-- **Should a player be able to go back to an earlier sheet?** Start over and Another sheet ask
-  nothing, and Undo doesn't outlast a reload. After one, the old work is gone, and a sheet can't be
-  chosen by its number. The page could keep each sheet's work, or ask first.
-
 ## How to play
 
 - **Write.** Choose a panel, and then pick or type a number. Turn stands it on its head. A page that
@@ -30,10 +24,30 @@ been tried only in Chromium.
 - **Print.** Use both sides of A4 or Letter, flipping on the long edge. The directions are printed
   under the sheet. Before it's solved, the browser's own Print gives the puzzle.
 
-There are five sizes, from 8 pages to 32. Each deals numbered sheets, which are the same for
-everyone. The smallest can only be folded into eight different books, so those soon repeat. Your
-work on one sheet of each size is saved in the browser. Each size has its own Undo, which lasts
-until the page is reloaded or another tab changes that sheet.
+There are five sizes, from 8 pages to 32. Each deals sheets numbered from 1 to 999999, which are the
+same for everyone. The smallest can only be folded into eight different books, so those soon repeat.
+
+## Going back to a sheet
+
+Every sheet keeps its own pages, hats and folds in the browser, and a bound one comes back bound.
+Each size opens on the sheet that was last open in it, and all of a browser's tabs show the same one.
+
+- **Enter a number** beside the sheet's name to open that sheet. Spaces round it and zeros before it
+  are ignored. For anything else, the spellbook says which numbers there are.
+- **Your sheets** lists those of this size that have work, in order, as begun or bound. A sheet has
+  work if it has a page or a hat of yours, or isn't lying flat and face up.
+- **Another sheet** opens the next number up that has no work. After 999999 comes 1.
+- **Start over** clears the open sheet alone, and can be undone. A size keeps its star.
+- **Undo and Redo** belong to each sheet, and last until the page is reloaded or another tab changes
+  that sheet. Opening a sheet isn't a step to undo.
+
+A tab that has fallen behind on a sheet drops the press that would change it, and shows the newer
+work. A browser gives a site about 5 MB, and a bound sextodecimo takes 2.6 KB. If that fills up, the
+page says that it can't save, and play goes on.
+
+The first release saved one sheet of each size, under the key `loose-sheet`. That save is read until
+there's one under `loose-sheets`, and is never written. So a tab that still runs the first release
+can't spoil newer work, but what's done in it from then on isn't carried over.
 
 ## The rules that it keeps
 
@@ -54,7 +68,10 @@ tucked into itself. The table can't make those, and a hint calls them mistakes.
 | A numbered sheet is the same for everyone, and never changes. | | 104 sheets of each size are compared with what the first release dealt, and one of its saves is opened. |
 | Clues stay put. | Every sheet has all of its printed numbers and hats, whatever has been done to it. A new one has nothing else. | |
 | Writing, turning and erasing do their job, and no more. | Each changes the chosen panel as asked, unless the print forbids it or there's no such page. No other panel changes, but that a page leaves the one where it was. Ink that soaks through does the same to the panel behind, and a turn never moves a page. | Which way up a page goes on a panel with no hat. |
-| Saved work comes back. | A sheet that's rebuilt from its marks is the same on every panel. A step replaces the saved work that it was taken from, and never any other, such as newer work from another tab. | Storing the marks and the folds in the browser, also when the page goes in the middle of a number. |
+| Saved work comes back. | A sheet that's rebuilt from its marks is the same on every panel. A first-release save is upgraded to the same open sheets, marks, folds and stars, and no other work. | Storing the marks and the folds in the browser, also when the page goes in the middle of a number, and reading two real saves from the first release. |
+| No sheet's work changes another's. | Opening a sheet changes no work. A step replaces the saved work that it was taken from, and never any other, such as another sheet's or newer work from another tab. | That each press passes on the sheet and the work that the player saw, and each sheet's Undo. |
+| Any sheet can be found again. | A number is accepted exactly when it's digits for 1 to 999999. The list has just the sheets of its size that have saved marks or folds, in order, and marks as bound just those that are accepted. Another sheet's choice is the next number up with neither. | That a sheet has saved marks or folds just when it isn't clean, flat and face up. The field and the menu, by keyboard and on a phone, and that neither is printed. |
+| Show me never acts on a hint that wasn't said. | | After drawn runs of digits, moves, pauses and hints, it's offered just when the spellbook is saying a hint. |
 | Hints about pages are true. | A mistake is pointed out exactly when there is one, and on a panel that has it. Otherwise a page hint joins a blank panel to a filled one that it meets in the answer. Show me leaves no mistake on its panel, and spoils no page that's right, even when ink soaks through. | That there's always a hint until the book is bound, and that following them finishes it. |
 | Hints about folds are true. | They come only once the sheet is right. "No folds from here will make me" is said only if no run of the folds that the search tries makes the book. | That no fold which the search skips could lead to a book, from any packet of any size. The hint itself is compared with the model of paper after every sequence of moves, on three puzzles of each size. |
 | What's right isn't called wrong. | While the sheet has no mistake, two panels that get a tick face each other in the answer, and two that get a cross don't. A printed number is never listed as a slip. If a shut packet can be held so that it agrees with the clues, the folding table reads it that way. | Which panels a fold brings together. That a wrongly shut packet is held with its printed hats upright. That no part of a right answer is a slip, and the slips for stitches, hats and seals. |
@@ -76,7 +93,8 @@ A save holds a sheet's number and not its clues. So a change to `deal`, or to th
 - site/src/views/ has the views, most with a style sheet beside them.
 - site/test/printout.mjs checks the PDFs. It's a script because a page test has no sheets of paper.
 
-The page uses Stet's look, tabs, tooltips, shortcuts, icons and undo. It leaves extra/data_table,
-because the sheet is a drawing and not rows of records, and extra/zoomable, because the whole sheet
-fits a phone. It leaves toasts and dialogs, because the spellbook does the talking, and Start over
-can be undone.
+The page uses Stet's look, tabs, menus, tooltips, shortcuts, icons and undo. It leaves
+extra/data_table, because the sheet is a drawing and the list of sheets is a menu to pick from, and
+extra/zoomable, because the whole sheet fits a phone. It leaves the combobox, because the number
+field takes any number, and not just one that's listed. It leaves toasts and dialogs, because the
+spellbook does the talking, and Start over can be undone.
