@@ -120,7 +120,6 @@
     min-height: 2rem;
   }
 
-
   /* Its width doesn't follow its words, so the sheet stays still as pages are placed. */
   .sheet-name { display: flex; flex: 1 1 25rem; align-items: center; gap: 0.7rem }
   .sheet-name h2 { margin: 0; line-height: 1.1 }
