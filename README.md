@@ -16,16 +16,47 @@ been tried only in Chromium.
 ## How to play
 
 - **Write.** Choose a panel, and then pick or type a number. Turn stands it on its head. A page that
-  breaks a rule goes red, and the spellbook says why. The rules are under the desk.
-- **Fold.** Each arrow on the folding table folds one crease, through every layer. To fold away
-  from you, turn the sheet over first. The table lists the panels that meet.
-- **Ask.** Hint threads together two panels that must meet, or points out a mistake. Show me acts
-  on it, and is offered only while the spellbook is saying the hint.
+  breaks a rule goes red, and the spellbook says why. The rules are under the desk. A quarto opens
+  on the panel that the spellbook suggests.
+- **Fold.** Each arrow on the folding table folds one crease, through every layer, and pictures the
+  part that it lifts. To fold away from you, turn the sheet over first. The table lists the panels
+  that meet.
+- **Pencil.** Switch it on to see what your ink and your folds would mean, and then ink that in.
+- **Ask.** Hint says what to do next. Show me acts on it, and is offered only while the spellbook is
+  saying the hint.
 - **Print.** Use both sides of A4 or Letter, flipping on the long edge. The directions are printed
   under the sheet. Before it's solved, the browser's own Print gives the puzzle.
 
 There are five sizes, from 8 pages to 32. Each deals sheets numbered from 1 to 999999, which are the
 same for everyone. The smallest can only be folded into eight different books, so those soon repeat.
+
+## The pencil
+
+Pencil is off at first. It's one switch for all sheets, and is remembered between visits.
+
+- **What's pencilled.** Each blank panel shows any page that follows from a printed or inked one, by
+  any number of steps. A step goes back to back, across the stitches, between matching seals, or
+  between two panels that a fold on the table has pressed together. The page stands as the printed
+  hats say its row does. While a panel is red, nothing is pencilled.
+- **A clash** is when the steps give a panel two pages or a page two panels, have a cover face
+  another page, or press a seal against anything but its twin. The pencil stops before the first fold
+  that clashes, and shows nothing if the ink clashes by itself. Turning over isn't counted as a fold.
+- **The spellbook** speaks first of refusals, hints and red panels, and then of a clash. Choosing a
+  pencilled panel gets the last step of a shortest way there. During a clash, that's followed by
+  which fold clashes, and the whole clash is said again after the next press.
+- **Pencil isn't work.** It places no page, lists no sheet, binds no book, changes no tick or cross,
+  and isn't printed. **Ink them in** writes all of it, as one step to undo.
+
+## Hints
+
+Hint gives the first of these that applies.
+
+1. A mistake.
+2. That no folds from here will make the book.
+3. With Pencil off, a blank that's one step from a printed or inked page, and why. The chosen panel
+   comes first.
+4. Two panels that must meet next.
+5. With Pencil on and the folds done, that the pages only need inking in.
 
 ## Going back to a sheet
 
@@ -33,7 +64,8 @@ Every sheet keeps its own pages, hats and folds in the browser, and a bound one 
 Each size opens on the sheet that was last open in it, and all of a browser's tabs show the same one.
 
 - **Enter a number** beside the sheet's name to open that sheet. Spaces round it and zeros before it
-  are ignored. For anything else, the spellbook says which numbers there are.
+  are ignored. For anything else, the spellbook says which numbers there are. Once a sheet opens,
+  the keys go to it.
 - **Your sheets** lists those of this size that have work, in order, as begun or bound. A sheet has
   work if it has a page or a hat of yours, or isn't lying flat and face up.
 - **Another sheet** opens the next number up that has no work. After 999999 comes 1.
