@@ -76,6 +76,7 @@ test "a hint doesn't follow the player to another sheet" {
 
 test "choosing another panel puts a hint away, so that the next can be about that one" {
   tab = open_tab("/")
+  tab.click(square("front A"))
   tab.click("Hint")
   expect remark(tab).starts_with("Front A meets page 5 at the stitches, so the two add up to 9.")
   tab.click(square("back B"))
@@ -146,5 +147,5 @@ test "a refusal that follows a hint takes Show me away with the hint's words" {
   for key in ["h", "5"] { tab.press(key) }
   expect remark(tab).starts_with("Page 5 is already printed") and not tab.is_visible("Show me")
   tab.click("Hint")
-  expect remark(tab).starts_with("Front A meets page 5") and tab.is_visible("Show me")
+  expect remark(tab).starts_with("Back B meets page 5") and tab.is_visible("Show me")
 }

@@ -35,10 +35,12 @@ pub live refusal: Refusal? = match @refused {
 
 pub live cursor = match @chosen {
   some(panel) if game.format.has(panel.leaf) => panel
-  else => first_open_panel(game.sheet)
+  else => starting_panel(game.sheet)
 }
 
-fn first_open_panel(sheet: Sheet) -> Panel {
+// On a quarto, it's the one that the spellbook tells a new player to try.
+fn starting_panel(sheet: Sheet) -> Panel {
+  if sheet.format() == :quarto { return sheet.puzzle.first_printed().0.behind() }
   sheet.format().panels().first_where(panel => not sheet.is_printed(panel))
     else panic("a puzzle hides most of its numbers")
 }

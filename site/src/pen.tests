@@ -12,7 +12,7 @@ const sexto_with_a_one: u32 = 19
 test "a number from the tray goes on the chosen panel, and moves if it's used again" {
   tab = open_tab("/")
   expect tab.texts(css("#to-go")) == ["7 pages to place"]
-  tab.click("Write 4")
+  write_on(tab, "front A", 4)
   expect drawn_on(tab, "front A") == "4"
   write_on(tab, "back D", 4)
   expect drawn_on(tab, "front A") == "" and drawn_on(tab, "back D") == "4v"
@@ -24,7 +24,7 @@ test "a number from the tray goes on the chosen panel, and moves if it's used ag
 test "a page can be turned and erased, and each step undone and redone" {
   tab = open_tab("/")
   expect tab.is_disabled("Undo")
-  tab.click("Write 4")
+  write_on(tab, "front A", 4)
   tab.click("Turn")
   expect drawn_on(tab, "front A") == "4v"
   tab.click("Erase")

@@ -1,9 +1,19 @@
 import test_tabs { css, open_tab }
-import ./player { fold, open_size, remark, square, write_on }
+import ./player { fold, open_size, open_work, remark, square, write_on }
 import ./rules/foldings { all_books }
 import ./rules/puzzle { deal }
 
 with test_tabs
+
+test "a new quarto has the panel chosen that the spellbook says to try" {
+  tab = open_work(:quarto, number: u32(each(1..=12)))
+  suggested = remark(tab).cut_text("Try the back of page ").1 else panic("it suggests a panel")
+  page = suggested.replace(".", "").to_int() else panic("by its page")
+  tab.press("{if page % 2 == 1 { page + 1 } else { page - 1 }}")
+  expect remark(tab).starts_with("Still 6 pages missing.")
+  tab.press("h")
+  expect not remark(tab).contains("isn’t how I remember")
+}
 
 test "a slip is marked and explained until it's mended" {
   tab = open_tab("/")

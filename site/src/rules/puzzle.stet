@@ -182,6 +182,12 @@ pub fn Puzzle.printed_page(self, panel: Panel) -> Int? {
   none
 }
 
+// The first panel that has a printed number, and that number.
+pub fn Puzzle.first_printed(self) -> (Panel, Int) {
+  @format().panels().filter_map(panel => (panel, try @printed_page(panel))).first()
+    else panic("every puzzle has a printed number")
+}
+
 pub fn Puzzle.printed_way(self, panel: Panel) -> Way? {
   claim if result is some(way) {
     @format().has(panel.leaf) and @answer.way_of(panel.leaf) == way
