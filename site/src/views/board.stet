@@ -132,6 +132,11 @@ fn step(across: Int, down: Int) {
   Window.scroll_into_view(id_of(format, panel))
 }
 
+// Gives the keys to the sheet. A bound one has no panels to choose, so its proofs take them.
+pub fn focus_sheet() {
+  if game.book is none { Window.focus(id_of(game.format, pen.cursor)) } else { Window.focus("proofs") }
+}
+
 fn has_slip(panel: Panel) -> Bool { game.slips.any(slip => slip.panel == panel) }
 
 fn id_of(format: Format, panel: Panel) -> HtmlName {

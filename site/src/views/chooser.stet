@@ -3,7 +3,8 @@ import icons { Icon }
 import widgets/menus
 import ../commands { run }
 import ../game
-import ../rules/shelf { last_number }
+import ../rules/shelf { last_number, read_number }
+import ./board { focus_sheet }
 
 // A phone's number pad may have no Enter key, so there's a button too.
 pub view NumberField() {
@@ -13,6 +14,7 @@ pub view NumberField() {
     class="number-field"
     on.submit={
       run(:enter_number(@entered))
+      if read_number(@entered) is not none { focus_sheet() }
       @entered = ""
     }
   >

@@ -33,6 +33,30 @@ test "a number opens that sheet of this size, and isn't written on it" {
   expect sheet_name(tab) == "Sextodecimo no. 1"
 }
 
+test "once a number has opened a sheet, the keys reach that sheet" {
+  tab = open_tab("/")
+  tab.set_reduced_motion(true)  // This runs the test in Chromium, for its handling of the focus.
+  tab.type(number_field, "2")
+  if each(true, false) { tab.press("enter") } else { tab.click("Open") }
+  tab.press("h")
+  expect sheet_name(tab) == "Quarto no. 2" and tab.is_visible("Show me")
+  expect remark(tab).contains(" meets page ") and tab.value(number_field) == ""
+  for key in ["right", "5"] { tab.press(key) }
+  expect tab.texts(css(".square:focus .page")) == ["5"] and tab.value(number_field) == ""
+}
+
+test "the keys reach a bound book that's opened by its number, and stay in a field that's refused" {
+  tab = open_tab("/")
+  tab.set_reduced_motion(true)
+  bind_first_quarto(tab)
+  tab.click("Another sheet")
+  enter_number(tab, "0")
+  expect tab.is_focused(number_field)
+  enter_number(tab, "1")
+  tab.press("u")
+  expect tab.is_visible("Folding table") and tab.value(number_field) == ""
+}
+
 test "keys that are pressed in the field do nothing to the sheet or the table" {
   tab = open_tab("/")
   write_on(tab, "front A", 4)
@@ -221,7 +245,6 @@ test "each sheet is found as it was left, and is listed if that isn't how it beg
       :first | :second | :last => {
         numbers[size] = if visit == :first { 1 } else if visit == :second { 2 } else { 999_999 }
         enter_number(tab, "{numbers.get(size) else 1}")
-        tab.focus("Hint")
       }
       :another => {
         var next = (numbers.get(size) else 1) % 999_999 + 1

@@ -2,7 +2,7 @@
 .crease { stroke: var(--crease); stroke-width: 0.4; stroke-dasharray: 2 2 }
 .outline { fill: none; stroke: var(--print); stroke-width: 0.4 }
 
-.proofs { display: flex; flex: 1; align-items: center; justify-content: center; gap: 1rem }
+.proofs { display: flex; flex: 1; align-items: center; justify-content: center; gap: 1rem; outline: none }
 .proofs figure { display: block; flex: 0 1 auto; min-width: 0; margin: 0 }
 .proofs .forme { width: calc(max(19rem, 100dvh - 23rem) * var(--shape)); max-width: 100% }
 

@@ -8,7 +8,7 @@ import ./printed_page { PrintedPage }
 
 // Both sides, as they'll be printed.
 pub view Proofs(book: Book) {
-  <div class="proofs">
+  <div id="proofs" class="proofs" tabindex="-1">
     for side in Side.all {
       <figure>
         <figcaption>{side.name}</figcaption>
