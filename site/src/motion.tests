@@ -1,4 +1,4 @@
-import test_tabs { css, open_tab, wait }
+import test_tabs { BrowserTab, css, open_tab, wait }
 import ./player { fold, on_table, open_size }
 
 with test_tabs
@@ -79,6 +79,35 @@ test "each arrow is at the end of the crease that it folds" {
     arrow = tab.bounding_box("Fold the {name}")
     expect (arrow.y + arrow.height / 2.0 - paper.y - paper.height * crease / 4.0).abs() < 1.0
   }
+}
+
+test "each arrow pictures the part that it lifts, and points away from it" {
+  tab = open_tab("/")
+  open_size(tab, "Sextodecimo")
+
+  // These are the edges of that part, in quarters of the picture: left, top, right and bottom.
+  for (name, expected) in [
+    ("left column over", [0, 0, 1, 4]), ("left 2 columns over", [0, 0, 2, 4]),
+    ("right column over", [3, 0, 4, 4]), ("right 2 columns over", [2, 0, 4, 4]),
+    ("top row down", [0, 0, 4, 1]), ("top 2 rows down", [0, 0, 4, 2]),
+    ("bottom row up", [0, 3, 4, 4]), ("bottom 2 rows up", [0, 2, 4, 4]),
+  ] {
+    arrow = "[aria-label='Fold the {name}']"
+    (lifted, pointer) = (quarters(tab, arrow, ".lifted"), quarters(tab, arrow, ".pointer"))
+    expect lifted == expected
+    expect [0, 1, 2, 3].any(edge => pointer[edge] == lifted[(edge + 2) % 4])
+  }
+}
+
+fn quarters(tab: BrowserTab, arrow: Str, part: Str) -> List<Int> {
+  (whole, boxes) = (tab.bounding_box(css("{arrow} svg")), tab.bounding_boxes(css("{arrow} {part}")))
+  (first, last) = (boxes[0], boxes[boxes.size - 1])
+  [
+    first.x - whole.x,
+    first.y - whole.y,
+    last.x + last.width - whole.x,
+    last.y + last.height - whole.y,
+  ].map(it => (4.0 * it / whole.width).round().to_int() else panic("the picture has a size"))
 }
 
 test "taking another sheet isn't shown as an unfolding, and ends the fold that's in motion" {

@@ -78,21 +78,23 @@
   display: flex;
   align-items: center;
   justify-content: center;
-  width: 2rem;
-  height: 2rem;
-  margin: -1rem;
+  width: 2.1rem;
+  height: 2.1rem;
+  margin: -1.05rem;
   padding: 0;
   min-height: 0;
-  border: 1px solid var(--gold);
-  border-radius: 50%;
+  border: 1px solid var(--dusk);
+  border-radius: 5px;
   background: var(--night);
-  color: var(--gold);
   font-size: inherit;
 }
 
-.arrow :global(svg) { width: 1.15rem; height: 1.15rem; margin: 0 }
-.arrow:hover { background: var(--gold); color: var(--night) }
+.arrow svg { width: 1.7rem; height: 1.7rem; margin: 0 }
+.part { fill: #4a3a5e; stroke: var(--night); stroke-width: 0.5 }
+.lifted { fill: var(--gold) }
+.pointer { fill: none; stroke: var(--candle); stroke-width: 2; stroke-linecap: round; stroke-linejoin: round }
+.arrow:hover { border-color: var(--gold); box-shadow: 0 0 0 2px var(--gold) }
 .arrow[data-move="left"] { top: -1.35rem; left: calc(var(--crease-at) * 3em) }
-.arrow[data-move="right"] { top: calc(100% + 1.45rem); left: calc(var(--crease-at) * 3em); rotate: 180deg }
-.arrow[data-move="top"] { top: calc(var(--crease-at) * 4em); left: calc(100% + 1.45rem); rotate: 90deg }
-.arrow[data-move="bottom"] { top: calc(var(--crease-at) * 4em); left: -1.35rem; rotate: -90deg }
+.arrow[data-move="right"] { top: calc(100% + 1.45rem); left: calc(var(--crease-at) * 3em) }
+.arrow[data-move="top"] { top: calc(var(--crease-at) * 4em); left: calc(100% + 1.45rem) }
+.arrow[data-move="bottom"] { top: calc(var(--crease-at) * 4em); left: -1.35rem }

@@ -1,10 +1,9 @@
 // The sheet on the folding table, with an arrow at the end of each crease.
-import icons { Icon }
 import ../commands { run }
 import ../game
 import ../hinting
 import ../motion
-import ../rules/packet { Cell, Layer, Move, Packet }
+import ../rules/packet { Cell, Edge, Layer, Move, Packet }
 import ../words
 import ./face { Face, panel_height, panel_width, rotation }
 
@@ -112,6 +111,35 @@ view Arrow(fold: Move, edit eyed: Move?) {
       run(:move(fold))
     }
   >
-    <Icon name={icons.redo}/>
+    <Diagram packet={game.packet} fold={fold}/>
   </button>
+}
+
+// The packet in small. What the fold lifts is solid, and an arrow points from the crease to where
+// that lands.
+view Diagram(packet: Packet, fold: Move) {
+  :fold(edge, depth) = fold else return
+  (width, height) = (24 / packet.columns, 24 / packet.rows)
+  crease = depth * if edge.is_side() { width } else { height }
+
+  <svg viewBox="0 0 24 24" aria-hidden="true">
+    for cell in packet.cells() key "{cell.column} {cell.row}" {
+      <rect
+        class="part"
+        class.lifted={packet.lifts(fold, cell)}
+        x={cell.column * width}
+        y={cell.row * height}
+        width={width}
+        height={height}
+      />
+    }
+    <path class="pointer" d="M{crease} 12h10m-4-4l4 4l-4 4" transform="rotate({bearing(edge)} 12 12)"/>
+  </svg>
+}
+
+table bearing(from: Edge) -> Int {
+  :left   => 0
+  :top    => 90
+  :right  => 180
+  :bottom => 270
 }
