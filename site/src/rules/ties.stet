@@ -1,0 +1,52 @@
+// The steps by which one panel's page gives away another's. They come from the print and the folds,
+// and never from the answer.
+import ./book { page_behind, page_facing }
+import ./packet { Packet }
+import ./paper { Format, Panel }
+import ./puzzle { Puzzle, Seal }
+
+// The ways in which two panels meet. Folds are counted from 1, and turning over isn't one.
+pub type Link = back_to_back | stitched | sealed(Seal) | pressed(fold: Int)
+
+// Two panels that meet have a tie each way.
+pub data Tie { link: Link, from: Panel, to: Panel }
+
+// The page at the other end of a link. What would face a cover is just outside the book.
+pub fn Link.page_across(self, format: Format, page: Int) -> Int {
+  match self {
+    :back_to_back => page_behind(page)
+    :stitched => format.page_count() + 1 - page
+    :sealed(_) | :pressed(_) => page_facing(page)
+  }
+}
+
+// The ties that need no fold, from the easiest to see.
+pub fn flat_ties(puzzle: Puzzle) -> List<Tie> {
+  panels = puzzle.format().panels()
+  backs = panels.map(to => Tie { link: :back_to_back, from: to.behind(), to })
+  stitches = panels.map(to => Tie { link: :stitched, from: to.stitched_to(), to })
+  backs + stitches + panels.filter_map(to => seal_tie(puzzle, to))
+}
+
+fn seal_tie(puzzle: Puzzle, to: Panel) -> Tie? {
+  Tie { link: :sealed(try puzzle.seal_on(to)), from: try puzzle.facing_partner(to), to }
+}
+
+// The ties that each of a packet's folds has made, in order.
+pub fn fold_ties(packet: Packet) -> List<List<Tie>> {
+  var folds = List<List<Tie>>(), so_far = Packet(packet.format)
+  for move in packet.moves {
+    if move != :turn_over {
+      folds.push(both_ways(:pressed(folds.size + 1), so_far.meetings(move)))
+    }
+
+    so_far = so_far.after(move)
+  }
+
+  folds
+}
+
+fn both_ways(link: Link, pairs: [(Panel, Panel)]) -> List<Tie> {
+  pairs.map(((from, to)) => Tie { link, from, to })
+    + pairs.map(((to, from)) => Tie { link, from, to })
+}
