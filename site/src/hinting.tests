@@ -26,7 +26,7 @@ test "a hint shows a panel that faces a filled one" {
   write_on(tab, "back B", 6)
   tab.click(square("back D"))
   tab.press("h")
-  expect remark(tab).starts_with("Back D must meet page 6 face to face")
+  expect remark(tab).starts_with("Back D shares a seal with page 6, the moon.")
   tab.click("Show me")
   expect drawn_on(tab, "back D") == "7v"
 }
@@ -50,6 +50,32 @@ test "once the sheet is full, hints are about the folds" {
   expect remark(tab) == "Page 6 and page 7 must meet next, and they’re underneath. Turn me over."
   fold(tab, ["Show me", "Hint"])
   expect tab.texts(css(".tile.wanted .page")) == ["6", "7"]
+}
+
+test "folds that can't make the book are pointed out before any page is written" {
+  tab = open_work(:sexto)
+  fold(tab, ["Fold the bottom row up", "Hint"])
+  expect remark(tab).starts_with("No folds from here will make me.")
+  fold(tab, ["Show me"])
+  expect tab.is_disabled("Unfold")
+}
+
+test "when the rules run dry a hint asks for a fold, and a page's hint names its fold or its seal" {
+  tab = open_work(:sexto)
+  for (name, page) in [("front A", 2), ("back A", 1), ("back B", 12)] { write_on(tab, name, page) }
+  tab.click("Hint")
+  expect remark(tab).starts_with("Page 2 and front C must meet next.")
+  fold(tab, ["Show me"])
+  expect tab.is_enabled("Unfold") and tab.texts(css("#to-go")) == ["8 pages to place"]
+  fold(tab, ["Lay flat", "Fold the top row down", square("front C"), "Hint"])
+  expect remark(tab).starts_with("Fold 1 presses front C against page 2.")
+  tab.click("Show me")
+  expect drawn_on(tab, "front C") == "3v"
+  write_on(tab, "back F", 8)
+  fold(tab, [square("back D"), "Hint"])
+  expect remark(tab).starts_with("Back D shares a seal with page 8, the moon.")
+  tab.click("Show me")
+  expect drawn_on(tab, "back D") == "9v"
 }
 
 test "hints carry on from a route of the player's own, and no fold on it is called wrong" {
@@ -135,8 +161,9 @@ test "Hint always gets a hint's words, and Show me is only offered beside them" 
       :hint_button => tab.click(css(".bubble button"))
     }
 
-    is_hint =
-      [" meets page ", " must meet ", "isn’t how I remember"].any(it => remark(tab).contains(it))
+    is_hint = [" meets page ", ". They face each other", " must meet ", "isn’t how I remember"].any(
+      it => remark(tab).contains(it)
+    )
     expect tab.is_visible("Show me") == is_hint
     expect is_hint or not is_asking
   }

@@ -47,8 +47,8 @@ pub fn about_hint(sheet: Sheet, hint: Hint) -> Remark {
         :back_to_back =>
           "{here} meets {there} back to back. They’re one leaf, as 1 and 2 are, or 3 and 4."
         :stitched => "{here} meets {there} at the stitches, so the two add up to {sheet.format().page_count() + 1}."
-        :face_to_face =>
-          "{here} must meet {there} face to face when I’m folded, as 2 meets 3, or 4 meets 5."
+        :sealed(seal) => "{here} shares a seal with {there}, the {seal.name}. They face each other, as 2 and 3 do, or 4 and 5."
+        :pressed(fold) => "Fold {fold} presses {name(sheet, blank)} against {there}. They face each other, as 2 and 3 do, or 4 and 5."
       }
     }
     :fold(next, a, b) => {

@@ -1,12 +1,10 @@
 // Hints, which show two panels that have to meet in the finished book.
-import ./book { Book, are_facing, books_from, page_facing }
+import ./book { Book, are_facing, books_from }
 import ./foldings { next_packets }
 import ./packet { Move, Packet }
 import ./paper { Panel }
 import ./sheet { Sheet }
-
-// The ways in which two panels meet, from the easiest to see.
-pub type Link = back_to_back | stitched | face_to_face
+import ./ties { Link, flat_ties, fold_ties }
 
 pub type Hint =
   | mistake(Panel)
@@ -19,7 +17,7 @@ pub fn Hint.pair(self) -> (Panel, Panel)? {
   if self is :page(_, a, b) | :fold(_, a, b) { (a, b) } else { none }
 }
 
-// A hint is about the chosen panel if that's blank and meets a filled one.
+// What's wrong comes before what to do next, and a page comes before a fold.
 pub fn hint_for(sheet: Sheet, packet: Packet, chosen: Panel) -> Hint? {
   claim if result is some(:mistake(panel)) { sheet.contradicts(sheet.puzzle.answer, panel) }
   claim (result is some(:mistake(_))) == not sheet.is_right_so_far()
@@ -29,7 +27,6 @@ pub fn hint_for(sheet: Sheet, packet: Packet, chosen: Panel) -> Hint? {
       and sheet.page_on(blank) is none
   }
 
-  claim if result is some(:fold(_, _, _) | :unfold) { sheet.shows(sheet.puzzle.answer) }
   claim if result == :unfold { is_dead_end(packet, sheet.puzzle.answer) }
 
   answer = sheet.puzzle.answer
@@ -38,43 +35,36 @@ pub fn hint_for(sheet: Sheet, packet: Packet, chosen: Panel) -> Hint? {
     return :mistake(wrong)
   }
 
-  blanks = panels.filter(panel => sheet.page_on(panel) is none)
-  if blanks.is_empty() { return fold_hint(packet, answer) }
-  page_hint(sheet, blanks.filter(panel => panel == chosen)) else page_hint(sheet, blanks)
+  folding = fold_hint(packet, answer)
+  if folding == :unfold { return folding }
+  page_hint(sheet, packet, chosen) else folding
 }
 
 spec fn meet_in(book: Book, link: Link, a: Panel, b: Panel) -> Bool {
   match link {
     :back_to_back => a.leaf == b.leaf and a.side != b.side
     :stitched => a == b.stitched_to()
-    :face_to_face => are_facing(book.page_on(a), book.page_on(b))
+    :sealed(_) | :pressed(_) => are_facing(book.page_on(a), book.page_on(b))
   }
 }
 
-fn page_hint(sheet: Sheet, blanks: [Panel]) -> Hint? {
+// A blank that's one step from a filled panel, by the easiest link. The chosen panel comes first.
+fn page_hint(sheet: Sheet, packet: Packet, chosen: Panel) -> Hint? {
   claim result is none
     or (result is some(:page(link, known, blank))
       and meet_in(sheet.puzzle.answer, link, known, blank)
       and sheet.page_on(known) is not none
-      and blanks.has(blank))
+      and sheet.page_on(blank) is none)
 
-  for link in Link.all {
-    for blank in blanks {
-      known = linked(sheet.puzzle.answer, link, blank) else continue
-      if sheet.page_on(known) is not none { return :page(link, known, blank) }
-    }
+  ties = flat_ties(sheet.puzzle) + fold_ties(packet).flat_map(it => it)
+  open = ties.filter(it => sheet.page_on(it.from) is not none and sheet.page_on(it.to) is none)
+  tie = try (open.first_where(it => it.to == chosen) else open.first())
+  answer = sheet.puzzle.answer
+  if tie.link is :pressed(_) and not are_facing(answer.page_on(tie.from), answer.page_on(tie.to)) {
+    panic("folds that can make the book only press its facing pages together")
   }
 
-  none
-}
-
-fn linked(book: Book, link: Link, panel: Panel) -> Panel? {
-  claim if result is some(other) { meet_in(book, link, other, panel) }
-
-  if link == :back_to_back { return panel.behind() }
-  if link == :stitched { return panel.stitched_to() }
-  page = page_facing(book.page_on(panel))
-  if 1 <= page <= book.format.page_count() { book.panel_of(page) } else { none }
+  :page(tie.link, tie.from, tie.to)
 }
 
 // It carries on from the player's own folds if there's any way to, and is none once they're done.

@@ -44,7 +44,12 @@ test "following the hints binds the book, from any mess" (
 
   for _ in 0..2 * panels.size + 16 {
     match hint_for(sheet, packet, panels[0]) else break {
-      :mistake(panel) | :page(_, _, panel) => put_right(edit sheet, panel, soaks_through)
+      :mistake(panel) => put_right(edit sheet, panel, soaks_through)
+      :page(link, known, blank) => {
+        reasoned = sheet.page_on(known).map(page => link.page_across(format, page))
+        put_right(edit sheet, blank, soaks_through)
+        expect sheet.page_on(blank) == reasoned
+      }
       :unfold => packet = folded(format, packet.moves[..packet.moves.size - 1])
       :fold(next, a, b) => {
         expect are_facing(puzzle.answer.page_on(a), puzzle.answer.page_on(b))
