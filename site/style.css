@@ -21,6 +21,7 @@
   --print: #2b2018;
   --rubric: #a8321f;
   --pen: #24499c;
+  --graphite: #5a5652;
   --leather: #7a2f4f;
   --magic: #0b8a7d;
 }

@@ -17,6 +17,7 @@ pub type Order =
   | turn
   | erase
   | set_soaking(Bool)
+  | switch_pencil
   | move(Move)
   | unfold
   | lay_flat
@@ -32,6 +33,7 @@ pub type Order =
 pub const keys: List<Command<Order>> = [
   Command { id: :turn, label: "Turn the page round", keys: "t" },
   Command { id: :erase, label: "Erase", keys: "backspace" },
+  Command { id: :switch_pencil, label: "Pencil on or off", keys: "p" },
   Command { id: :move(:turn_over), label: "Turn the folded sheet over", keys: "f" },
   Command { id: :unfold, label: "Unfold", keys: "u" },
   Command { id: :hint, label: "Hint", keys: "h" },
@@ -67,6 +69,7 @@ fn carry_out(order: Order) {
     :turn => pen.turn()
     :erase => pen.erase()
     :set_soaking(is_on) => game.set_soaking(is_on)
+    :switch_pencil => game.set_pencil(not game.shows_pencil)
     :move(move) => game.make_move(move)
     :unfold => game.unfold()
     :lay_flat => game.set_moves([])

@@ -4,6 +4,7 @@ import extra/undo
 import ./rules/meetings { steps_to }
 import ./rules/packet { Move, folded }
 import ./rules/paper { Format }
+import ./rules/pencil { Pencil, pencil_for }
 import ./rules/puzzle { deal }
 import ./rules/sheet { Sheet }
 import ./rules/shelf { SheetId, Shelf, Work, marked, marks_on }
@@ -36,6 +37,7 @@ pub live sheet_id = @saved.value.open_sheet()
 pub live format = @sheet_id.format
 pub live number = @sheet_id.number
 pub live soaks_through = @saved.value.soaks_through
+pub live shows_pencil = @saved.value.shows_pencil
 pub live ever_bound = @saved.value.ever_bound
 pub live work = @saved.value.work_on(@sheet_id)
 live puzzle = deal(@format, @number)
@@ -45,6 +47,7 @@ pub live steps = steps_to(@sheet, @packet)
 pub live reading = best_reading(@puzzle, @packet)
 pub live book = bound_book(@sheet, @packet)
 pub live slips = slips_on(@sheet)
+pub live pencil = if @shows_pencil { pencil_for(@sheet, @packet) } else { Pencil {} }
 pub live has_listed = not @saved.value.numbers_with_work(@format).is_empty()
 pub live listing = @saved.value.listing(@format)
 pub live can_undo = @history.can_undo()
@@ -52,6 +55,7 @@ pub live can_redo = @history.can_redo()
 
 pub fn choose_format(chosen: Format) { @saved.change(it => it.format = chosen) }
 pub fn set_soaking(is_on: Bool) { @saved.change(it => it.soaks_through = is_on) }
+pub fn set_pencil(is_on: Bool) { @saved.change(it => it.shows_pencil = is_on) }
 
 pub fn set_sheet(next: Sheet) { take_step(Work { ..@work, marks: marks_on(next) }) }
 

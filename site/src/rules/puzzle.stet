@@ -204,6 +204,13 @@ pub fn Puzzle.printed_way(self, panel: Panel) -> Way? {
   none
 }
 
+// Each row stands the other way from the last, so one printed hat tells them all.
+pub fn Puzzle.way_by_hats(self, panel: Panel) -> Way {
+  (hatted, _) = @first_printed()
+  way = @printed_way(hatted) else panic("a printed number has a hat")
+  if hatted.leaf.row % 2 == panel.leaf.row % 2 { way } else { way.turned() }
+}
+
 // Whether a book agrees with what the player can see: each printed number, hat and seal.
 pub spec fn fits_print(book: Book, puzzle: Puzzle) -> Bool {
   (every panel: Panel {

@@ -36,6 +36,7 @@ pub data Shelf {
   works: Map<SheetId, Work> = Map(),
   ever_bound: List<Format> = [],
   soaks_through: Bool = false,
+  shows_pencil: Bool = false,
 }
 
 pub Shelf is Json {

@@ -68,7 +68,7 @@ view Square(panel: Panel) {
     on.click={run(:choose_panel(panel))}
     on.keydown={press(event)}
   >
-    <Face sheet={game.sheet} panel={panel}/>
+    <Face sheet={game.sheet} panel={panel} pencilled={game.pencil.on(panel)?.page}/>
     if panel == pen.cursor and pen.first_digit is some(digit) {
       <rect class="blotter" x="8" y="38" width="74" height="52" rx="6"/>
       <text class="typing" x="45" y="79">"{digit}_"</text>
@@ -134,7 +134,11 @@ fn step(across: Int, down: Int) {
 
 // Gives the keys to the sheet. A bound one has no panels to choose, so its proofs take them.
 pub fn focus_sheet() {
-  if game.book is none { Window.focus(id_of(game.format, pen.cursor)) } else { Window.focus("proofs") }
+  if game.book is none {
+    Window.focus(id_of(game.format, pen.cursor))
+  } else {
+    Window.focus("proofs")
+  }
 }
 
 fn has_slip(panel: Panel) -> Bool { game.slips.any(slip => slip.panel == panel) }
@@ -145,9 +149,15 @@ fn id_of(format: Format, panel: Panel) -> HtmlName {
 
 // What a screen reader says, such as "front B: page 5, printed, moon seal".
 fn describe(sheet: Sheet, panel: Panel) -> Text {
-  var parts: List<Text> = [if sheet.page_on(panel) is some(page) { "page {page}" } else { "blank" }]
+  (content, way) = match (sheet.page_on(panel), game.pencil.on(panel)) {
+    (some(page), _) => ("page {page}", sheet.way_of(panel))
+    (_, some(it)) => ("pencilled {it.page}", some(sheet.puzzle.way_by_hats(panel)))
+    else => ("blank", sheet.way_of(panel))
+  }
+
+  var parts: List<Text> = [content]
   if sheet.is_printed(panel) { parts.push("printed") }
-  if sheet.way_of(panel) == :upside_down { parts.push("upside down") }
+  if way == :upside_down { parts.push("upside down") }
   if sheet.puzzle.seal_on(panel) is some(seal) { parts.push("{seal.name} seal") }
   if has_slip(panel) { parts.push("breaks a rule") }
   "{sheet.format().name_of(panel)}: {parts.join(", ")}"

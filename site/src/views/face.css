@@ -18,6 +18,14 @@
 .page { fill: currentColor; font-size: 42px; font-style: italic; text-anchor: middle }
 .printed .page { font-style: normal; font-weight: 700 }
 .gloss { fill: #5d4a2b; font-size: 15px; text-anchor: middle }
+
+/* Pencil is smaller and plainer than ink, with a dashed ring and a hollow hat. */
+.pencil text, .pencil-gloss { fill: var(--graphite); font-family: system-ui, sans-serif; text-anchor: middle }
+.pencil text { font-size: 27px }
+.pencil-gloss { font-size: 13px }
+.pencil circle, .pencil .hat { fill: none; stroke: var(--graphite); stroke-width: 1.2 }
+.pencil circle { stroke-dasharray: 4 4 }
+
 .wax { color: #fff6e0 }
 .wax circle { stroke-width: 3; stroke-dasharray: 0.1 5.9; stroke-linecap: round }
 

@@ -19,7 +19,7 @@ pub fn rotation(way: Way) -> Text {
   "rotate({if way == :upright { 0 } else { 180 }} {panel_width / 2} {panel_height / 2})"
 }
 
-pub view Face(sheet: Sheet, panel: Panel) {
+pub view Face(sheet: Sheet, panel: Panel, pencilled: Int? = none) {
   format = sheet.format()
   is_stitched_on_right = format.column_of(panel) % 2 == 0
 
@@ -44,10 +44,18 @@ pub view Face(sheet: Sheet, panel: Panel) {
   }
 
   // An upside-down 6 looks like a 9, so such a page has its number in the corner too.
+  corner = if is_stitched_on_right { panel_width - 14 } else { 14 }
   if sheet.way_of(panel) == :upside_down and sheet.page_on(panel) is some(page) {
-    <text class="gloss" x={if is_stitched_on_right { panel_width - 14 } else { 14 }} y="112">
-      "{page}"
-    </text>
+    <text class="gloss" x={corner} y="112">"{page}"</text>
+  }
+  if pencilled is some(page) {
+    way = sheet.puzzle.way_by_hats(panel)
+    <g class="pencil" transform={rotation(way)}>
+      if sheet.way_of(panel) is none { <g transform="translate(45 29)"><Hat/></g> }
+      <circle cx="45" cy="68" r="23"/>
+      <text x="45" y="78">"{page}"</text>
+    </g>
+    if way == :upside_down { <text class="pencil-gloss" x={corner} y="112">"{page}"</text> }
   }
   if sheet.puzzle.seal_on(panel) is some(seal) {
     <g transform="translate({if is_stitched_on_right { 16 } else { panel_width - 16 }} 104)">

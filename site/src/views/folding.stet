@@ -89,7 +89,7 @@ view Tile(packet: Packet, cell: Cell, layer: Layer, ...svg) {
     style.--layers={packet.pile(cell).size}
     ...
   >
-    <g transform={rotation(layer.way)}><Face sheet={game.sheet} panel={layer.face}/></g>
+    <g transform={rotation(layer.way)}><Face sheet={game.sheet} panel={layer.face} pencilled={game.pencil.on(layer.face)?.page}/></g>
     if is_wanted {
       <rect class="glow" x="2" y="2" width={panel_width - 4} height={panel_height - 4} rx="5"/>
     }

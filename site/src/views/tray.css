@@ -7,7 +7,7 @@
   gap: 0.3rem;
 }
 
-.tools { display: flex; flex-wrap: wrap; align-items: center; justify-content: center; gap: 0.4rem }
+.tools, .aids { display: flex; flex-wrap: wrap; align-items: center; justify-content: center; gap: 0.4rem }
 .tools label { margin-inline-start: 0.6rem; color: var(--dusk) }
 
 .number-tile {

@@ -5,6 +5,7 @@ import ../game
 import ../pen
 
 const soaking_tip = "Writing on a panel also fills in the other side of its leaf"
+const pencil_tip = "Shows the pages that follow from the ink and the folds"
 
 pub view Tray() {
   last = game.format.page_count()
@@ -51,17 +52,34 @@ pub view Tray() {
       >
         <Icon name={icons.redo_2}/>
       </button>
-      // The pointer finds the label's tip, and the keyboard finds the switch's.
-      <label data-tip={soaking_tip}>
-        <input
-          type="checkbox"
-          role="switch"
-          data-tip={soaking_tip}
-          checked={game.soaks_through}
-          on.change={run(:set_soaking(checked))}
+      <div class="aids">
+        <Switch
+          label="Ink soaks through"
+          tip={soaking_tip}
+          is_on={game.soaks_through}
+          on.switch={run(:set_soaking(value))}
         />
-        "Ink soaks through"
-      </label>
+        <Switch
+          label="Pencil"
+          tip={pencil_tip}
+          is_on={game.shows_pencil}
+          on.switch={run(:switch_pencil)}
+        />
+      </div>
     </div>
   </div>
+}
+
+// The pointer finds the label's tip, and the keyboard finds the switch's.
+view Switch(label: Str, tip: Str, is_on: Bool, on.switch: Bool) {
+  <label data-tip={tip}>
+    <input
+      type="checkbox"
+      role="switch"
+      data-tip={tip}
+      checked={is_on}
+      on.change={on.switch(checked)}
+    />
+    {label}
+  </label>
 }
