@@ -41,7 +41,10 @@ pub const keys: List<Command<Order>> = [
   Command { id: :redo, label: "Redo", keys: "mod+shift+z" },
 ]
 
+pub var has_just_chosen = false
+
 pub fn run(order: Order) {
+  @has_just_chosen = order is :choose_panel(_)
   if game.book is not none and order is :write(_) | :digit(_) | :turn | :erase { return }
   pen.forget_refusal()
   if order == :erase and pen.first_digit is not none { return pen.drop_typing() }

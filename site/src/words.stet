@@ -5,6 +5,7 @@ import ./rules/hints { Hint }
 import ./rules/meetings { Step }
 import ./rules/packet { Move }
 import ./rules/paper { Panel }
+import ./rules/pencil { Clash, Inference }
 import ./rules/puzzle { fits }
 import ./rules/sheet { Sheet }
 import ./rules/shelf { last_number }
@@ -63,6 +64,41 @@ pub fn about_hint(sheet: Sheet, hint: Hint) -> Remark {
   }
 
   Remark { mood: :hopeful, text }
+}
+
+pub fn about_pencilled(sheet: Sheet, last: Inference, clash: Clash?) -> Remark {
+  warning = if clash is some(it) { " But fold {it.fold} clashes." } else { "" }
+  Remark {
+    mood: if clash is none { :hopeful } else { :fretful },
+    text: "{reasoning(sheet, last)}.{warning}",
+  }
+}
+
+pub fn about_clash(sheet: Sheet, clash: Clash) -> Remark {
+  how = match clash.trouble {
+    :two_pages(last, other) => "{reasoning(sheet, last)}, but it also has to be {other}"
+    :two_panels(last, other) => "{reasoning(sheet, last)}, but that has to be on {name(sheet, other)}"
+    :faces_cover(last) =>
+      "{premise(sheet, last)}, but my {if last.known == 1 { "first" } else { "last" }} page can’t face another"
+    :stray_seal(seal, tie) => "It presses the {seal.name} seal on {name(sheet, tie.from)} against {name(sheet, tie.to)}, and not against its twin"
+  }
+
+  culprit = if clash.fold == 0 { "The ink" } else { "Fold {clash.fold}" }
+  Remark { mood: :alarmed, text: "{culprit} clashes! {how.replace(culprit, "It")}." }
+}
+
+fn reasoning(sheet: Sheet, last: Inference) -> Text {
+  "{premise(sheet, last)}, so it would be {last.page}"
+}
+
+fn premise(sheet: Sheet, last: Inference) -> Text {
+  (here, there) = (name(sheet, last.tie.to), "page {last.known}")
+  match last.tie.link {
+    :back_to_back => "{upper_first(here)} is back to back with {there}"
+    :stitched => "{upper_first(here)} is stitched to {there}"
+    :sealed(seal) => "{upper_first(here)} shares the {seal.name} seal with {there}"
+    :pressed(fold) => "Fold {fold} presses {here} against {there}"
+  }
 }
 
 pub fn about_flaw(flaw: Flaw) -> Remark? {

@@ -76,3 +76,88 @@ test "a pencilled panel is written on like a blank one, and nothing is pencilled
   tab.click("Write 2")
   expect drawn_on(tab, "front A") == "2" and pencilled(tab) == ["back B 12", "back A 1"]
 }
+
+test "choosing a pencilled panel gives the last step of a shortest way there" {
+  tab = pencil_first_sexto()
+  fold(tab, ["Fold the top row down"])
+  for (name, reason) in [
+    ("front D", "Fold 1 presses front D against page 11, so it would be 10."),
+    ("front A", "Front A is stitched to page 11, so it would be 2."),
+    ("back D", "Back D is back to back with page 10, so it would be 9."),
+  ] {
+    tab.click(square(name))
+    expect remark(tab) == reason
+  }
+
+  tab.press("down")
+  expect remark(tab) == "Back F shares the moon seal with page 9, so it would be 8."
+}
+
+const cover_clash =
+  "Fold 2 clashes! It presses back B against page 1, but my first page can’t face another."
+
+test "the first fold that clashes is named, and the pencil from before it stays and is explained" {
+  tab = pencil_first_sexto()
+  fold(tab, ["Fold the top row down", square("front D"), "Fold the left column over"])
+  expect remark(tab) == cover_clash and pencilled(tab) == all_eleven
+  tab.click(square("front A"))
+  expect remark(tab) == "Front A is stitched to page 11, so it would be 2. But fold 2 clashes."
+  fold(tab, ["Fold the top row down"])
+  expect remark(tab) == cover_clash and pencilled(tab) == all_eleven
+  tab.press("0")
+  expect remark(tab).starts_with("I have no page 0.")
+}
+
+test "the pencil follows a wrong guess, until a fold shows it up" {
+  tab = pencil_first_sexto()
+  write_on(tab, "back F", 4)
+  ten: List<Text> = [
+    "front A 2", "front C 7v", "front D 6v", "front E 10", "front F 3", "back B 12", "back A 1",
+    "back D 5v", "back C 8v", "back E 9",
+  ]
+
+  expect pencilled(tab) == ten and not remark(tab).contains("clashes")
+  fold(tab, ["Fold the top row down"])
+  expect pencilled(tab) == ten
+  expect remark(tab)
+    == "Fold 1 clashes! It presses front C against page 2, so it would be 3, but it also has to be 7."
+  tab.click("Hint")
+  expect remark(tab) == "Something on back F isn’t how I remember it."
+  tab.click("Erase")
+  expect pencilled(tab) == all_eleven
+}
+
+test "ink that clashes by itself gets no pencil, and the spellbook says how" {
+  tab = pencil_first_sexto()
+  (name, page, how) = each(
+    ("back A", 3, "Front A is stitched to page 11, so it would be 2, but it also has to be 4."),
+    (
+      "front E",
+      2,
+      "Front A is stitched to page 11, so it would be 2, but that has to be on front E.",
+    ),
+  )
+
+  write_on(tab, name, page)
+  expect tab.count(css(".slip")) == 0 and pencilled(tab) == []
+  expect remark(tab) == "The ink clashes! {how}"
+}
+
+test "a seal that's pressed against another panel clashes, though neither has a page" {
+  tab = pencil_first_sexto()
+  fold(tab, ["Turn over", "Fold the left column over"])
+  expect pencilled(tab) == first_three
+  expect remark(tab)
+    == "Fold 1 clashes! It presses the moon seal on back D against back C, and not against its twin."
+}
+
+test "on a phone, the clash and the folded paper are in view together" {
+  set_time_limit(120s)
+  tab = pencil_first_sexto()
+  tab.resize(360, 640)
+  fold(tab, ["Fold the top row down", "Fold the left column over"])
+  tab.hover(css(".stage"))  // This scrolls down to the table.
+  (said, paper) = (tab.bounding_box(css("#remark")), tab.bounding_box(css(".still")))
+  expect remark(tab) == cover_clash
+  expect 0.0 <= said.y and said.y + said.height <= paper.y and paper.y + paper.height <= 640.0
+}

@@ -17,10 +17,15 @@ fn choose_remark() -> Remark {
   if hinting.hint is some(hint) { return words.about_hint(sheet, hint) }
   slip = game.slips.first_where(it => it.panel == pen.cursor) else game.slips.first()
   if slip is some(found) { return words.about_slip(sheet, found) }
+
+  // A pencilled panel is explained when it's chosen, and afterward if there's no news of the folds.
+  reason = game.pencil.on(pen.cursor).map(it => words.about_pencilled(sheet, it, game.pencil.clash))
+  if commands.has_just_chosen and reason is some(said) { return said }
+  if game.pencil.clash is some(clash) { return words.about_clash(sheet, clash) }
   if flaw_in(game.packet) is some(flaw) and words.about_flaw(flaw) is some(said) { return said }
   if words.about_folds(sheet, game.steps) is some(said) { return said }
   if game.reading is some(book) { return words.about_reading(sheet, book) }
-  words.about_progress(sheet, game.work.marks.is_empty())
+  reason else words.about_progress(sheet, game.work.marks.is_empty())
 }
 
 pub view Spellbook() {
