@@ -18,6 +18,7 @@ pub type Order =
   | erase
   | set_soaking(Bool)
   | switch_pencil
+  | ink_in
   | move(Move)
   | unfold
   | lay_flat
@@ -34,6 +35,7 @@ pub const keys: List<Command<Order>> = [
   Command { id: :turn, label: "Turn the page round", keys: "t" },
   Command { id: :erase, label: "Erase", keys: "backspace" },
   Command { id: :switch_pencil, label: "Pencil on or off", keys: "p" },
+  Command { id: :ink_in, label: "Ink the pencilled pages in", keys: "i" },
   Command { id: :move(:turn_over), label: "Turn the folded sheet over", keys: "f" },
   Command { id: :unfold, label: "Unfold", keys: "u" },
   Command { id: :hint, label: "Hint", keys: "h" },
@@ -73,6 +75,7 @@ fn carry_out(order: Order) {
     :erase => pen.erase()
     :set_soaking(is_on) => game.set_soaking(is_on)
     :switch_pencil => game.set_pencil(not game.shows_pencil)
+    :ink_in => game.ink_pencil_in()
     :move(move) => game.make_move(move)
     :unfold => game.unfold()
     :lay_flat => game.set_moves([])

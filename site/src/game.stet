@@ -4,7 +4,7 @@ import extra/undo
 import ./rules/meetings { steps_to }
 import ./rules/packet { Move, folded }
 import ./rules/paper { Format }
-import ./rules/pencil { Pencil, pencil_for }
+import ./rules/pencil { Pencil, ink_in, pencil_for }
 import ./rules/puzzle { deal }
 import ./rules/sheet { Sheet }
 import ./rules/shelf { SheetId, Shelf, Work, marked, marks_on }
@@ -58,6 +58,13 @@ pub fn set_soaking(is_on: Bool) { @saved.change(it => it.soaks_through = is_on) 
 pub fn set_pencil(is_on: Bool) { @saved.change(it => it.shows_pencil = is_on) }
 
 pub fn set_sheet(next: Sheet) { take_step(Work { ..@work, marks: marks_on(next) }) }
+
+pub fn ink_pencil_in() {
+  if not @shows_pencil { return }
+  var inked = copy @sheet
+  ink_in(edit inked, @packet)
+  set_sheet(inked)
+}
 
 pub fn make_move(move: Move) {
   // Turning the packet over twice is the same as not turning it.

@@ -92,3 +92,13 @@ fn page_seen(sheet: Sheet, pencilled: [Inference], panel: Panel) -> Int? {
 fn panel_seen(sheet: Sheet, pencilled: [Inference], page: Int) -> Panel? {
   sheet.panel_of(page) else pencilled.first_where(it => it.page == page)?.tie.to
 }
+
+pub fn ink_in(edit sheet: Sheet, packet: Packet) {
+  for it in pencil_for(sheet, packet).pages {
+    if sheet.way_of(it.tie.to) is none {
+      sheet.set_way(it.tie.to, sheet.puzzle.way_by_hats(it.tie.to))
+    }
+
+    sheet.write(it.tie.to, it.page)
+  }
+}

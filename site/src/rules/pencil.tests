@@ -117,7 +117,10 @@ fn check_routes_from(sheet: Sheet, packet: Packet) -> Bool {
 
   pencil = pencil_for(sheet, packet)
   expect pencil.clash is none and pencil.pages.all(it => it.page == answer.page_on(it.tie.to))
-  expect not is_done or pencil.pages.size == sheet.blank_count()
+  var inked = copy sheet
+  ink_in(edit inked, packet)
+  expect not answer.format.panels().any(panel => inked.contradicts(answer, panel))
+  expect not is_done or inked.shows(answer)
   check_against_model(sheet, packet)
   true
 }

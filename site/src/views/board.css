@@ -20,7 +20,7 @@
 
 /* A panel that's scrolled to keeps clear of the spellbook and the tray, where those stick. */
 @media (max-width: 60rem) { .square { scroll-margin-top: 8rem } }
-@media (max-width: 60rem) and (min-height: 34rem) { .square { scroll-margin-bottom: 8.6rem } }
+@media (max-width: 60rem) and (min-height: 34rem) { .square { scroll-margin-bottom: 11rem } }
 @media (max-width: 36rem) and (min-height: 34rem) { .square { scroll-margin-bottom: 16rem } }
 
 .blotter { fill: #fffaf0 }

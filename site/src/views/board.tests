@@ -1,6 +1,6 @@
 // The pencil, as a player meets it.
 import test_tabs { BrowserTab, css, open_tab }
-import ../player { drawn_on, fold, listed, open_size, remark, square, write_on }
+import ../player { drawn_on, enter_number, fold, listed, open_size, remark, square, write_on }
 import ../rules/paper { Format }
 
 with test_tabs
@@ -140,7 +140,7 @@ test "ink that clashes by itself gets no pencil, and the spellbook says how" {
 
   write_on(tab, name, page)
   expect tab.count(css(".slip")) == 0 and pencilled(tab) == []
-  expect remark(tab) == "The ink clashes! {how}"
+  expect remark(tab) == "The ink clashes! {how}" and tab.is_disabled("Ink them in")
 }
 
 test "a seal that's pressed against another panel clashes, though neither has a page" {
@@ -160,4 +160,51 @@ test "on a phone, the clash and the folded paper are in view together" {
   (said, paper) = (tab.bounding_box(css("#remark")), tab.bounding_box(css(".still")))
   expect remark(tab) == cover_clash
   expect 0.0 <= said.y and said.y + said.height <= paper.y and paper.y + paper.height <= 640.0
+}
+
+test "Ink them in writes the pencilled pages, which are then work like any other" {
+  tab = pencil_first_sexto()
+  write_on(tab, "back A", 3)
+  fold(tab, ["Undo", "Ink them in"])
+  expect tab.texts(css("#to-go")) == ["8 pages to place"] and listed(tab) == ["1 begun"]
+  tab.reload()
+  expect ["front A", "back A", "back B"].map(name => drawn_on(tab, name)) == ["2", "1", "12"]
+  expect pencilled(tab) == [] and tab.is_disabled("Ink them in")
+}
+
+test "the keys ink in only pencil that's showing, and go on working once its button is disabled" {
+  tab = open_tab("/")
+  tab.set_reduced_motion(true)  // This runs the test in Chromium, for its handling of the focus.
+  open_size(tab, "Sexto")
+  tab.press("i")
+  expect tab.is_disabled("Undo") and tab.is_disabled("Ink them in")
+  tab.press_in("Pencil", "space")
+  keys = each("i", "tab enter")
+  for key in keys.words() { tab.press(key) }
+  expect tab.texts(css("#to-go")) == ["8 pages to place"]
+  tab.press("ctrl+z")
+  expect pencilled(tab) == first_three and tab.is_disabled("Undo")
+}
+
+test "two folds pencil in all of the third sextodecimo, and the rest bind it once that's inked" {
+  set_time_limit(120s)
+  tab = open_tab("/")
+  open_size(tab, "Sextodecimo")
+  enter_number(tab, "3")
+  tab.click("Pencil")
+  expect tab.count(css(".board .pencil")) == 10
+  fold(tab, ["Fold the bottom row up"])
+  expect tab.count(css(".board .pencil")) == 22
+  expect tab.texts(css("#panel-front-L .pencil text")) == ["3"]
+  fold(tab, ["Turn over", "Fold the left 2 columns over"])
+  expect tab.count(css(".board .pencil")) == 30
+  tab.click("Ink them in")
+  expect tab.count(css(".board .page")) == 32 and tab.count(css(".slip")) == 0
+  fold(tab, [
+    "Fold the top row down",
+    "Turn over",
+    "Fold the top row down",
+    "Fold the left column over",
+  ])
+  expect remark(tab).starts_with("I’m me again!")
 }

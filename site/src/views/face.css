@@ -21,7 +21,7 @@
 
 /* Pencil is smaller and plainer than ink, with a dashed ring and a hollow hat. */
 .pencil text, .pencil-gloss { fill: var(--graphite); font-family: system-ui, sans-serif; text-anchor: middle }
-.pencil text { font-size: 27px }
+.pencil text { font-size: 30px }
 .pencil-gloss { font-size: 13px }
 .pencil circle, .pencil .hat { fill: none; stroke: var(--graphite); stroke-width: 1.2 }
 .pencil circle { stroke-dasharray: 4 4 }

@@ -42,7 +42,7 @@
 }
 
 /* A tile may lie on its head, where the little upright number would only mislead. */
-.tile :global(.gloss) { display: none }
+.tile :global(.gloss), .tile :global(.pencil-gloss) { display: none }
 .glow { stroke: var(--magic); stroke-width: 3.5; fill: #2fe0c82e }
 
 /* Each move sets the line that it turns about, which way, and how the packet slides to stay centered. */

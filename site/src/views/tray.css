@@ -41,4 +41,10 @@
 
 @media (max-width: 36rem) {
   .numbers { grid-template-columns: repeat(8, minmax(0, 2.3rem)) }
+
+  /* These keep to one row, which leaves more of the window to the sheet. */
+  .aids { flex-wrap: nowrap; gap: 0.5rem }
+  .aids label { align-items: center; gap: 0.3rem; margin: 0; font-size: 0.85rem; line-height: 1 }
+  .aids input { margin-block: 0 }
+  .aids button { flex: none; padding-inline: 0.5rem; font-size: 0.85rem }
 }

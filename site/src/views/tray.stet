@@ -65,6 +65,9 @@ pub view Tray() {
           is_on={game.shows_pencil}
           on.switch={run(:switch_pencil)}
         />
+        <button disabled={game.pencil.pages.is_empty()} on.click={run(:ink_in)}>
+          "Ink them in"
+        </button>
       </div>
     </div>
   </div>

@@ -50,7 +50,8 @@ test "in any window, each panel that the arrow keys go to is in full view" {
   set_time_limit(120s)
   tab = open_work(each(Format.quarto, Format.sextodecimo))
   for (width, height) in [
-    (360, 500), (360, 550), (560, 330), (570, 560), (740, 360), (950, 480), (950, 550), (1000, 400),
+    (360, 500), (360, 550), (560, 330), (570, 560), (600, 560), (740, 360), (950, 480), (950, 550),
+    (1000, 400),
   ] {
     tab.resize(width, height)
     tab.focus(square("front A"))
