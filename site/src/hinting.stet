@@ -6,8 +6,8 @@ import ./rules/paper { Panel }
 import ./rules/shelf { SheetId, Work }
 
 // A hint is kept with the situation that it was about, so that it goes as soon as that changes.
-var asked: ((SheetId, Work, Panel), Hint)? = none
-live situation = (game.sheet_id, game.work, pen.cursor)
+var asked: ((SheetId, Work, Panel, Bool), Hint)? = none
+live situation = (game.sheet_id, game.work, pen.cursor, game.shows_pencil)
 
 // While the spellbook speaks of a refusal, there's no hint for Show me to act on.
 pub live hint: Hint? = match @asked {
@@ -16,7 +16,7 @@ pub live hint: Hint? = match @asked {
 }
 
 pub fn ask() {
-  given = hint_for(game.sheet, game.packet, pen.cursor) else return
+  given = hint_for(game.sheet, game.packet, pen.cursor, shows_pencil: game.shows_pencil) else return
   if given is :mistake(panel) | :page(_, _, panel) { pen.choose(panel) }
   @asked = (@situation, given)
 }
@@ -31,5 +31,6 @@ pub fn follow() {
     }
     :fold(next, _, _) => game.make_move(next)
     :unfold => game.unfold()
+    :ink_in => game.ink_pencil_in()
   }
 }

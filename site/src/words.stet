@@ -61,6 +61,7 @@ pub fn about_hint(sheet: Sheet, hint: Hint) -> Remark {
       }
     }
     :unfold => "No folds from here will make me. Unfold me a little, and try another way."
+    :ink_in => "Those are my folds! Now my pages only need inking in."
   }
 
   Remark { mood: :hopeful, text }

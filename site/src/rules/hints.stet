@@ -11,14 +11,16 @@ pub type Hint =
   | page(link: Link, known: Panel, blank: Panel)
   | fold(next: Move, a: Panel, b: Panel)
   | unfold
+  | ink_in
 
 // The two panels that a hint is about, if it's about two.
 pub fn Hint.pair(self) -> (Panel, Panel)? {
   if self is :page(_, a, b) | :fold(_, a, b) { (a, b) } else { none }
 }
 
-// What's wrong comes before what to do next, and a page comes before a fold.
-pub fn hint_for(sheet: Sheet, packet: Packet, chosen: Panel) -> Hint? {
+// What's wrong comes before what to do next, and a page before a fold. The pencil already shows
+// every page that a hint could give.
+pub fn hint_for(sheet: Sheet, packet: Packet, chosen: Panel, shows_pencil: Bool = false) -> Hint? {
   claim if result is some(:mistake(panel)) { sheet.contradicts(sheet.puzzle.answer, panel) }
   claim (result is some(:mistake(_))) == not sheet.is_right_so_far()
   claim if result is some(:page(link, known, blank)) {
@@ -37,7 +39,8 @@ pub fn hint_for(sheet: Sheet, packet: Packet, chosen: Panel) -> Hint? {
 
   folding = fold_hint(packet, answer)
   if folding == :unfold { return folding }
-  page_hint(sheet, packet, chosen) else folding
+  if not shows_pencil { return page_hint(sheet, packet, chosen) else folding }
+  if folding is none and sheet.blank_count() > 0 { :ink_in } else { folding }
 }
 
 spec fn meet_in(book: Book, link: Link, a: Panel, b: Panel) -> Bool {

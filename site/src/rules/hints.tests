@@ -2,6 +2,7 @@ import ./examples { filled_as, panel_named }
 import ./packet { folded }
 import ./paper { Format }
 import ./paper_model { Model, flat_model, layout_of }
+import ./pencil { ink_in }
 import ./puzzle { deal }
 import ./verdict { bound_book }
 
@@ -27,6 +28,7 @@ test "following the hints binds the book, from any mess" (
   scribbles: List<(u8, u8)>,
   moves: [u8; 3],
   soaks_through: Bool,
+  shows_pencil: Bool,
 ) {
   set_time_limit(120s)
   puzzle = deal(format, number)
@@ -43,12 +45,16 @@ test "following the hints binds the book, from any mess" (
   }
 
   for _ in 0..2 * panels.size + 16 {
-    match hint_for(sheet, packet, panels[0]) else break {
+    match hint_for(sheet, packet, panels[0], shows_pencil: shows_pencil) else break {
       :mistake(panel) => put_right(edit sheet, panel, soaks_through)
       :page(link, known, blank) => {
         reasoned = sheet.page_on(known).map(page => link.page_across(format, page))
         put_right(edit sheet, blank, soaks_through)
-        expect sheet.page_on(blank) == reasoned
+        expect sheet.page_on(blank) == reasoned and not shows_pencil
+      }
+      :ink_in => {
+        ink_in(edit sheet, packet)
+        expect shows_pencil and bound_book(sheet, packet) is not none
       }
       :unfold => packet = folded(format, packet.moves[..packet.moves.size - 1])
       :fold(next, a, b) => {

@@ -1,6 +1,9 @@
 // The pencil, as a player meets it.
 import test_tabs { BrowserTab, css, open_tab }
-import ../player { drawn_on, enter_number, fold, listed, open_size, remark, square, write_on }
+import ../player {
+  bind_by_hints, drawn_on, enter_number, fold, listed, on_table, open_size, remark, square,
+  write_on,
+}
 import ../rules/paper { Format }
 
 with test_tabs
@@ -206,5 +209,47 @@ test "two folds pencil in all of the third sextodecimo, and the rest bind it onc
     "Fold the top row down",
     "Fold the left column over",
   ])
+  expect remark(tab).starts_with("I’m me again!")
+}
+
+test "pencil binds no book, but once the folds are done a hint inks it in, as one step" {
+  tab = pencil_first_sexto()
+  fold(tab, ["Fold the top row down", "Fold the left column over", "Unfold"])
+  fold(tab, ["Turn over", "Fold the bottom row up", "Fold the left column over"])
+  expect remark(tab).starts_with("Oh, that feels familiar!") and listed(tab) == ["1 begun"]
+  shut = on_table(tab)
+  tab.click("Hint")
+  expect remark(tab) == "Those are my folds! Now my pages only need inking in."
+  tab.click("Show me")
+  expect remark(tab).starts_with("I’m me again!")
+  tab.press("ctrl+z")
+  expect tab.texts(css(".board .page")) == ["11"] and pencilled(tab) == all_eleven
+  expect on_table(tab) == shut and shut.size == 1
+}
+
+test "a dead end needn't clash, and a hint still points it out" {
+  tab = pencil_first_sexto()
+  fold(tab, ["Fold the bottom row up"])
+  expect pencilled(tab) == first_three and not remark(tab).contains("clashes")
+  tab.click("Hint")
+  expect remark(tab).starts_with("No folds from here will make me.")
+  fold(tab, ["Show me"])
+  expect tab.is_disabled("Unfold")
+}
+
+test "with Pencil on a hint goes straight to the folds, and the switch puts a hint away" {
+  tab = pencil_first_sexto()
+  tab.click("Hint")
+  expect remark(tab).starts_with("Front A and front C must meet next.")
+  fold(tab, ["Pencil", "Hint"])
+  expect remark(tab).starts_with("Front A meets page 11 at the stitches")
+}
+
+test "with Pencil on, hints bind a sheet of any size from a wrong page and a wrong fold" {
+  set_time_limit(120s)
+  tab = open_tab("/")
+  open_size(tab, each(Format.all).title)
+  fold(tab, ["Pencil", "Write 7", "Fold the left column over"])
+  bind_by_hints(tab)
   expect remark(tab).starts_with("I’m me again!")
 }
