@@ -53,6 +53,14 @@ test "the rules use the numbers of the sheet that's open" {
   expect tab.has_text(css("#lore"), "add up to 17.")
 }
 
+test "How to play explains the pencil, and lists its keys" {
+  tab = open_tab("/")
+  tab.click("Keys")
+  for words in ["Switch Pencil on", "Ink them in", "A fold clashes if", "Pencil on or off"] {
+    expect tab.has_text(css("#lore"), words)
+  }
+}
+
 test "the page fits a phone, from the largest sheet to a bound book" {
   set_time_limit(120s)
   tab = open_tab("/")

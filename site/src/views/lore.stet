@@ -61,12 +61,43 @@ pub view Lore() {
         <path class="swoop" d="M20 30q8-16 22-10m-4-5l4 5l-5 4"/>
       </Rule>
     </ul>
+    <Aids/>
     <details>
       <summary>"Keys"</summary>
       <p>"On the sheet, the arrows move and Space turns a page. Type a number to write it."</p>
       <shortcuts.Sheet commands={commands.keys}/>
     </details>
   </section>
+}
+
+view Aids() {
+  <ul>
+    <li>
+      <h3>"Try it in pencil"</h3>
+      <p>
+        "Switch Pencil on, and each page that follows from the ink and your folds appears in a dashed "
+        "ring. Choose one to hear why. Pencil follows a wrong guess too, and counts for nothing until "
+        "you press Ink them in."
+      </p>
+    </li>
+    <li>
+      <h3>"Watch for a clash"</h3>
+      <p>
+        "Each arrow on the table lifts the part that it shows in gold. A fold clashes if it gives a "
+        "panel two pages or a page two panels, makes a cover face a page, or presses a seal against "
+        "anything but its twin. The pencil stops before that fold. If your ink clashes, or a panel is "
+        "red, nothing is pencilled."
+      </p>
+    </li>
+    <li>
+      <h3>"Ask the spellbook"</h3>
+      <p>
+        "Hint points out a mistake, or folds that can’t make the book, even if they don’t clash. "
+        "Otherwise it gives a page that follows, if Pencil is off, or two panels that must meet next. "
+        "Show me does it for you."
+      </p>
+    </li>
+  </ul>
 }
 
 view Rule(title: Str, text: Str, children: view()) {
