@@ -78,9 +78,9 @@ pub fn about_pencilled(sheet: Sheet, last: Inference, clash: Clash?) -> Remark {
 pub fn about_clash(sheet: Sheet, clash: Clash) -> Remark {
   how = match clash.trouble {
     :two_pages(last, other) => "{reasoning(sheet, last)}, but it also has to be {other}"
-    :two_panels(last, other) => "{reasoning(sheet, last)}, but that has to be on {name(sheet, other)}"
-    :faces_cover(last) =>
-      "{premise(sheet, last)}, but my {if last.known == 1 { "first" } else { "last" }} page can’t face another"
+    :two_panels(last, other) =>
+      "{reasoning(sheet, last)}, but that has to be on {name(sheet, other)}"
+    :faces_cover(last) => "{premise(sheet, last)}, but my {if last.known == 1 { "first" } else { "last" }} page can’t face another"
     :stray_seal(seal, tie) => "It presses the {seal.name} seal on {name(sheet, tie.from)} against {name(sheet, tie.to)}, and not against its twin"
   }
 

@@ -45,6 +45,7 @@ pub view Face(sheet: Sheet, panel: Panel, pencilled: Int? = none) {
 
   // An upside-down 6 looks like a 9, so such a page has its number in the corner too.
   corner = if is_stitched_on_right { panel_width - 14 } else { 14 }
+
   if sheet.way_of(panel) == :upside_down and sheet.page_on(panel) is some(page) {
     <text class="gloss" x={corner} y="112">"{page}"</text>
   }
@@ -55,7 +56,9 @@ pub view Face(sheet: Sheet, panel: Panel, pencilled: Int? = none) {
       <circle cx="45" cy="68" r="23"/>
       <text x="45" y="78">"{page}"</text>
     </g>
-    if way == :upside_down { <text class="pencil-gloss" x={corner} y="112">"{page}"</text> }
+    if way == :upside_down {
+      <text class="pencil-gloss" x={corner} y="112">"{page}"</text>
+    }
   }
   if sheet.puzzle.seal_on(panel) is some(seal) {
     <g transform="translate({if is_stitched_on_right { 16 } else { panel_width - 16 }} 104)">

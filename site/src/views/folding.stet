@@ -89,7 +89,9 @@ view Tile(packet: Packet, cell: Cell, layer: Layer, ...svg) {
     style.--layers={packet.pile(cell).size}
     ...
   >
-    <g transform={rotation(layer.way)}><Face sheet={game.sheet} panel={layer.face} pencilled={game.pencil.on(layer.face)?.page}/></g>
+    <g transform={rotation(layer.way)}>
+      <Face sheet={game.sheet} panel={layer.face} pencilled={game.pencil.on(layer.face)?.page}/>
+    </g>
     if is_wanted {
       <rect class="glow" x="2" y="2" width={panel_width - 4} height={panel_height - 4} rx="5"/>
     }
@@ -133,7 +135,11 @@ view Diagram(packet: Packet, fold: Move) {
         height={height}
       />
     }
-    <path class="pointer" d="M{crease} 12h10m-4-4l4 4l-4 4" transform="rotate({bearing(edge)} 12 12)"/>
+    <path
+      class="pointer"
+      d="M{crease} 12h10m-4-4l4 4l-4 4"
+      transform="rotate({bearing(edge)} 12 12)"
+    />
   </svg>
 }
 

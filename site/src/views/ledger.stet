@@ -20,7 +20,9 @@ pub view Ledger(eyed: Move?) {
     } else if game.steps.last_where(step => step.move != :turn_over) is some(step) {
       <Meetings title="Your last fold pressed together" step={step}/>
     } else {
-      <p>"Each arrow lifts the part that it shows in gold. Try any, at any time, to see which panels meet."</p>
+      <p>
+        "Each arrow lifts the part that it shows in gold. Try any, at any time, to see which panels meet."
+      </p>
     }
   </div>
 }
