@@ -4,7 +4,7 @@ import ./foldings { next_packets }
 import ./packet { Move, Packet }
 import ./paper { Panel }
 import ./sheet { Sheet }
-import ./ties { Link, flat_ties, fold_ties }
+import ./ties { Link, Tie, all_ties }
 
 pub type Hint =
   | mistake(Panel)
@@ -31,6 +31,18 @@ pub fn hint_for(sheet: Sheet, packet: Packet, chosen: Panel, shows_pencil: Bool 
 
   claim if result == :unfold { is_dead_end(packet, sheet.puzzle.answer) }
 
+  // A page's reason is one that the player can see, and no fold is asked for while there is one.
+  claim if result is some(:page(link, from, to)) {
+    not shows_pencil and is_next_step(sheet, packet, Tie { link, from, to })
+  }
+
+  claim every tie: Tie {
+    if not shows_pencil and is_next_step(sheet, packet, tie) {
+      result is some(:mistake(_) | :unfold)
+        or (result is some(:page(_, _, blank)) and (blank == chosen or tie.to != chosen))
+    }
+  }
+
   answer = sheet.puzzle.answer
   panels = answer.format.panels()
   if panels.first_where(it => sheet.contradicts(answer, it)) is some(wrong) {
@@ -44,11 +56,17 @@ pub fn hint_for(sheet: Sheet, packet: Packet, chosen: Panel, shows_pencil: Bool 
 }
 
 spec fn meet_in(book: Book, link: Link, a: Panel, b: Panel) -> Bool {
-  match link {
+  book.format.has(a.leaf) and book.format.has(b.leaf) and match link {
     :back_to_back => a.leaf == b.leaf and a.side != b.side
     :stitched => a == b.stitched_to()
     :sealed(_) | :pressed(_) => are_facing(book.page_on(a), book.page_on(b))
   }
+}
+
+spec fn is_next_step(sheet: Sheet, packet: Packet, tie: Tie) -> Bool {
+  all_ties(sheet.puzzle, packet).has(tie)
+    and sheet.page_on(tie.from) is not none
+    and sheet.page_on(tie.to) is none
 }
 
 // A blank that's one step from a filled panel, by the easiest link. The chosen panel comes first.
@@ -56,17 +74,25 @@ fn page_hint(sheet: Sheet, packet: Packet, chosen: Panel) -> Hint? {
   claim result is none
     or (result is some(:page(link, known, blank))
       and meet_in(sheet.puzzle.answer, link, known, blank)
-      and sheet.page_on(known) is not none
-      and sheet.page_on(blank) is none)
+      and is_next_step(sheet, packet, Tie { link, from: known, to: blank }))
 
-  ties = flat_ties(sheet.puzzle) + fold_ties(packet).flat_map(it => it)
+  claim every tie: Tie {
+    if is_next_step(sheet, packet, tie) {
+      result is some(:page(_, _, blank)) and (blank == chosen or tie.to != chosen)
+    }
+  }
+
+  ties = all_ties(sheet.puzzle, packet)
   open = ties.filter(it => sheet.page_on(it.from) is not none and sheet.page_on(it.to) is none)
   tie = try (open.first_where(it => it.to == chosen) else open.first())
+  prove ties.has(tie)
+  prove tie.link is :pressed(_) or tie.is_printed_on(sheet.puzzle)
   answer = sheet.puzzle.answer
   if tie.link is :pressed(_) and not are_facing(answer.page_on(tie.from), answer.page_on(tie.to)) {
     panic("folds that can make the book only press its facing pages together")
   }
 
+  prove meet_in(answer, tie.link, tie.from, tie.to)
   :page(tie.link, tie.from, tie.to)
 }
 

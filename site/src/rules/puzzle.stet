@@ -165,6 +165,9 @@ pub fn Puzzle.seal_on(self, panel: Panel) -> Seal? {
 
 pub fn Puzzle.facing_partner(self, panel: Panel) -> Panel? {
   claim if result is some(other) { Clue.facing(panel, other).is_true_of(@answer) }
+  claim if result is some(other) {
+    @clues.has(:facing(panel, other)) or @clues.has(:facing(other, panel))
+  }
 
   (a, b) = try @facing_pairs().first_where(((a, b)) => a == panel or b == panel)
   if a == panel { b } else { a }
