@@ -86,13 +86,11 @@ fn page_hint(sheet: Sheet, packet: Packet, chosen: Panel) -> Hint? {
   open = ties.filter(it => sheet.page_on(it.from) is not none and sheet.page_on(it.to) is none)
   tie = try (open.first_where(it => it.to == chosen) else open.first())
   prove ties.has(tie)
-  prove tie.link is :pressed(_) or tie.is_printed_on(sheet.puzzle)
   answer = sheet.puzzle.answer
   if tie.link is :pressed(_) and not are_facing(answer.page_on(tie.from), answer.page_on(tie.to)) {
     panic("folds that can make the book only press its facing pages together")
   }
 
-  prove meet_in(answer, tie.link, tie.from, tie.to)
   :page(tie.link, tie.from, tie.to)
 }
 

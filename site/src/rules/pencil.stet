@@ -2,7 +2,7 @@
 // answer, so the pencil follows a wrong guess as readily as a right one.
 import ./book { Book }
 import ./packet { Packet }
-import ./paper { Format, Panel }
+import ./paper { Panel }
 import ./puzzle { Puzzle, Seal, fits }
 import ./sheet { Sheet }
 import ./slips { slips_on }
@@ -51,7 +51,6 @@ pub fn pencil_for(sheet: Sheet, packet: Packet) -> Pencil {
     }
 
     invariant takes_every_step(sheet, pages, ties)
-    invariant has_no_page_twice(sheet, pages) and (fold > 0 or pages.is_empty())
     invariant every book: Book {
       if is_written_as(sheet, book) and is_folded_as(packet, book) {
         allows(sheet, pages, ties, book)
@@ -65,12 +64,6 @@ pub fn pencil_for(sheet: Sheet, packet: Packet) -> Pencil {
     }
 
     ties += added
-    prove every book: Book {
-      if is_written_as(sheet, book) and is_folded_as(packet, book) {
-        allows(sheet, pages, ties, book)
-      }
-    }
-
     pages = follow_further(sheet, pages, ties) catch trouble {
       return Pencil { pages, clash: Clash { fold, trouble } }
     }

@@ -2,6 +2,7 @@ import ./book { books_from }
 import ./examples { panel_named }
 import ./foldings { next_packets }
 import ./packet { Move, folded }
+import ./paper { Format }
 import ./puzzle { deal, deal_each }
 
 // The first sexto has an 11 on front B, and seals on back D and back F.
