@@ -339,6 +339,26 @@ test "a tab that has fallen behind doesn't start over newer work, though a digit
   expect drawn_on(tab, "front A") == "2"
 }
 
+test "a tab that has fallen behind doesn't ink its pencil in over newer work" {
+  (tab, elsewhere) = (open_tab("/"), open_tab("/", browser: "phone"))
+  for it in [tab, elsewhere] { it.click("Pencil") }
+  write_on(elsewhere, "front D", 8)
+  tab.store(:local, save_key, elsewhere.stored(:local, save_key), is_heard: false)
+  tab.click("Ink them in")
+  expect tab.texts(css(".board .page")) == ["5", "8"]
+  tab.click("Ink them in")
+  expect tab.count(css(".board .page")) == 8
+}
+
+test "a save from before the pencil opens with its work, and with Pencil off" {
+  tab = open_tab("/")
+  write_on(tab, "front D", 8)
+  save = (tab.stored(:local, save_key) else "").replace(`,"shows_pencil":false`, "")
+  later = open_save(save_key, save)
+  expect not save.contains("pencil")
+  expect drawn_on(later, "front D") == "8v" and not later.is_checked("Pencil")
+}
+
 // On the first sexto, a 1 waits for a second digit, and a 0 is refused at once.
 test "whatever was typed in a tab that's behind, its next press leaves the newer work alone" {
   set_time_limit(120s)

@@ -22,11 +22,13 @@ test "a fold that can't lead to the book has to be unfolded" {
   expect hint_for(filled_as(puzzle, puzzle.answer), packet, at("front A")) == :unfold
 }
 
+type Moves = List<u8> where it.size <= 16
+
 test "following the hints binds the book, from any mess" (
   format: Format,
   number: u32,
   scribbles: List<(u8, u8)>,
-  moves: [u8; 3],
+  moves: Moves,
   soaks_through: Bool,
   shows_pencil: Bool,
 ) {
@@ -41,10 +43,10 @@ test "following the hints binds the book, from any mess" (
   }
 
   for move in moves {
-    packet = packet.after(packet.folds().get(move % 8) else :turn_over)
+    packet = packet.after(packet.folds().get(move % (packet.folds().size + 1)) else :turn_over)
   }
 
-  for _ in 0..2 * panels.size + 16 {
+  for _ in 0..2 * panels.size + moves.size + 13 {
     match hint_for(sheet, packet, panels[0], shows_pencil: shows_pencil) else break {
       :mistake(panel) => put_right(edit sheet, panel, soaks_through)
       :page(link, known, blank) => {
