@@ -32,7 +32,8 @@ same for everyone. The smallest can only be folded into eight different books, s
 
 ## The pencil
 
-Pencil is off at first. It's one switch for all sheets, and is remembered between visits.
+Pencil is off at first. It's one switch for all sheets, and is remembered between visits. P
+switches it, and I inks its pages in.
 
 - **What's pencilled.** Each blank panel shows any page that follows from a printed or inked one, by
   any number of steps. A step goes back to back, across the stitches, between matching seals, or
@@ -103,9 +104,12 @@ tucked into itself. The table can't make those, and a hint calls them mistakes.
 | Saved work comes back. | A sheet that's rebuilt from its marks is the same on every panel. A first-release save is upgraded to the same open sheets, marks, folds and stars, and no other work. | Storing the marks and the folds in the browser, also when the page goes in the middle of a number, and reading two real saves from the first release. |
 | No sheet's work changes another's. | Opening a sheet changes no work. A step replaces the saved work that it was taken from, and never any other, such as another sheet's or newer work from another tab. | That each press passes on the sheet and the work that the player saw, and each sheet's Undo. |
 | Any sheet can be found again. | A number is accepted exactly when it's digits for 1 to 999999. The list has just the sheets of its size that have saved marks or folds, in order, and marks as bound just those that are accepted. Another sheet's choice is the next number up with neither. | That a sheet has saved marks or folds just when it isn't clean, flat and face up. The field and the menu, by keyboard and on a phone, and that neither is printed. |
+| Pencil comes only from what can be seen, and is right while the player is. | Take any book that agrees with the clues and the inked pages, whose stitched pages add up, and in which the panels that have been pressed together face each other. Every pencilled page is that book's, and nothing clashes. | That the answer is such a book while the folds can still make it, by every route to every book. That pencilled pages stand the right way up. |
+| Pencil shows all that follows, and no page twice. | A pencilled page has a blank panel to itself, and is nowhere else in print, ink or pencil. With no clash and no slip, every step from a page ends at the page that follows. With a slip, or a clash in the ink, nothing is pencilled. | Which panels a fold presses together. Which fold clashes first, what stays pencilled then, and that each reason ends a shortest way, which are compared with a slow model. That pencil isn't work, and isn't printed. |
+| Ink them in writes the pencil, and no more. | Each pencilled panel of the sheet gets its page, and keeps any hat that it had. No other panel changes. | That a new hat is the right way up, that no fold changes, and that it's one step to undo. |
 | Show me never acts on a hint that wasn't said. | | After drawn runs of digits, moves, pauses and hints, it's offered just when the spellbook is saying a hint. |
-| Hints about pages are true. | A mistake is pointed out exactly when there is one, and on a panel that has it. Otherwise a page hint joins a blank panel to a filled one that it meets in the answer. Show me leaves no mistake on its panel, and spoils no page that's right, even when ink soaks through. | That there's always a hint until the book is bound, and that following them finishes it. |
-| Hints about folds are true. | They come only once the sheet is right. "No folds from here will make me" is said only if no run of the folds that the search tries makes the book. | That no fold which the search skips could lead to a book, from any packet of any size. The hint itself is compared with the model of paper after every sequence of moves, on three puzzles of each size. |
+| Hints about pages are true. | A mistake is pointed out exactly when there is one, and on a panel that has it. A page hint comes only with Pencil off, and joins a blank panel to a filled one by a step that the player can see. The two meet in the answer, which for a fold is checked on every call. With Pencil off, no fold is asked for while there's such a step, and the chosen panel's comes first. Show me leaves no mistake on its panel, and spoils no page that's right, even when ink soaks through. | That there's always a hint until the book is bound, and that following them finishes it, with Pencil on or off. |
+| Hints about folds are true. | They come only while the sheet has no mistake. "No folds from here will make me" is said only if no run of the folds that the search tries makes the book. | That no fold which the search skips could lead to a book, from any packet of any size. The hint itself is compared with the model of paper after every sequence of moves, on three puzzles of each size. |
 | What's right isn't called wrong. | While the sheet has no mistake, two panels that get a tick face each other in the answer, and two that get a cross don't. A printed number is never listed as a slip. If a shut packet can be held so that it agrees with the clues, the folding table reads it that way. | Which panels a fold brings together. That a wrongly shut packet is held with its printed hats upright. That no part of a right answer is a slip, and the slips for stitches, hats and seals. |
 
 The proofs are about calls that return, so they don't show that dealing a sheet never panics. They
@@ -120,7 +124,8 @@ A save holds a sheet's number and not its clues. So a change to `deal`, or to th
 ## The code
 
 - site/src/rules/ has the rules and their claims, with no state or views. Start with packet.stet,
-  which folds, and then book.stet and verdict.stet.
+  which folds, and then book.stet and verdict.stet. ties.stet has the steps that both pencil.stet
+  and hints.stet take.
 - site/src/ has the state. Every button and key that changes the game goes through commands.stet.
 - site/src/views/ has the views, most with a style sheet beside them.
 - site/test/printout.mjs checks the PDFs. It's a script because a page test has no sheets of paper.
