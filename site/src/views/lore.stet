@@ -92,9 +92,9 @@ view Aids() {
     <li>
       <h3>"Ask the spellbook"</h3>
       <p>
-        "Hint points out a mistake, or folds that can’t make the book, even if they don’t clash. "
+        "A hint points out a mistake, or folds that can’t make the book, even if they don’t clash. "
         "Otherwise it gives a page that follows, if Pencil is off, or two panels that must meet next. "
-        "Show me does it for you."
+        "The same button then offers to do it for you."
       </p>
     </li>
   </ul>
