@@ -24,8 +24,8 @@ been tried only in Chromium.
 - **Pencil.** Switch it on to see what your ink and your folds would mean, and then ink that in.
 - **Ask.** Hint says what to do next. Show me acts on it, and is offered only while the spellbook is
   saying the hint.
-- **Print.** Use both sides of A4 or Letter, flipping on the long edge. The directions are printed
-  under the sheet. Before it's solved, the browser's own Print gives the puzzle.
+- **Print.** Use both sides of A4 or Letter, flipping on the long edge. Print the puzzle gives a
+  sheet to hand to a friend, and Print the booklet gives a bound one's book.
 
 There are five sizes, from 8 pages to 32. Each deals sheets numbered from 1 to 999999, which are the
 same for everyone. The smallest can only be folded into eight different books, so those soon repeat.
@@ -58,6 +58,17 @@ Hint gives the first of these that applies.
    comes first.
 4. Two panels that must meet next.
 5. With Pencil on and the folds done, that the pages only need inking in.
+
+## On paper
+
+- **Print the puzzle** is on every sheet, bound or not. It prints the sheet as it was dealt, and
+  gives away nothing but the clues. Your work stays as it is.
+- **The browser's own Print** gives the puzzle with your ink and hats, or the booklet once it's bound.
+- **A printed puzzle has every rule that's needed to solve it.** The game's name and the sheet's are
+  above the front. The aim and how to print and cut it are under the front, and the five rules are
+  under the back. These words are black, at least 9 points, and outside the outline. Panels are at
+  least 40 mm wide.
+- **The booklet** has its three directions, and no heading or rules.
 
 ## Going back to a sheet
 
