@@ -42,6 +42,15 @@ function checkPrintout(pdf, [paperWidth, paperHeight], [columns, rows]) {
   assertNear(back.bottom, front.bottom, "the back's bottom margin");
 }
 
+// A page number is the only text that's over a third as high as a panel is wide.
+function checkPuzzle(pdf, [columns], numberCount) {
+  const numbers = pagesOf(pdf).flatMap(page => {
+    const panelWidth = outlineOn(page).width / columns;
+    return marksOn(page).texts.filter(text => text.size > panelWidth / 3);
+  });
+  assert.equal(numbers.length, numberCount, `it has ${numbers.length} page numbers, and not ${numberCount}`);
+}
+
 function assertNear(found, wanted, what) {
   assert(Math.abs(found - wanted) <= tolerance, `${what} is ${found.toFixed(1)}, and not ${wanted.toFixed(1)}`);
 }
@@ -63,7 +72,14 @@ function pagesOf(pdf) {
 
 // The line to cut round is the widest rectangle that's stroked. This gives its size and margins.
 function outlineOn(page) {
-  const saved = [], boxes = [];
+  const { boxes } = marksOn(page);
+  assert(boxes.length > 0, "a page has no outline to cut round");
+  return boxes.reduce((a, b) => (b.width > a.width ? b : a));
+}
+
+// The rectangles that are stroked, and the runs of text.
+function marksOn(page) {
+  const saved = [], boxes = [], texts = [];
   let matrix = [1, 0, 0, 1, 0, 0];
   const lines = page.drawing.split("\n");
   for (const [at, line] of lines.entries()) {
@@ -72,10 +88,10 @@ function outlineOn(page) {
     if (operator === "Q") matrix = saved.pop();
     if (operator === "cm") matrix = multiplied(numbers, matrix);
     if (operator === "re" && lines[at + 1] === "S") boxes.push(boxOn(page, matrix, numbers));
+    if (operator === "Tf") texts.push({ size: numbers[1] * Math.abs(matrix[3]) * pointSize });
   }
 
-  assert(boxes.length > 0, "a page has no outline to cut round");
-  return boxes.reduce((a, b) => (b.width > a.width ? b : a));
+  return { boxes, texts };
 }
 
 function multiplied([a, b, c, d, e, f], by) {
@@ -143,11 +159,16 @@ async function openTab(chromium, url) {
   const send = (method, params) => chromium.send(method, params, sessionId);
   await send("Page.navigate", { url });
   return {
-    run: (inPage, ...args) =>
-      send("Runtime.evaluate", { expression: `(${inPage})(...${JSON.stringify(args)})`, awaitPromise: true }),
+    async run(inPage, ...args) {
+      const expression = `(${inPage})(...${JSON.stringify(args)})`;
+      return (await send("Runtime.evaluate", { expression, awaitPromise: true })).result.value;
+    },
+    // Motion is reduced so that folds are quick, but that would hide an animation that spoils the paper.
     async print([width, height]) {
+      await send("Emulation.setEmulatedMedia", { features: [{ name: "prefers-reduced-motion", value: "no-preference" }] });
       const { data } = await send("Page.printToPDF",
         { paperWidth: width / 25.4, paperHeight: height / 25.4, preferCSSPageSize: true });
+      await send("Emulation.setEmulatedMedia", { features: [] });
       return Buffer.from(data, "base64");
     },
   };
@@ -169,9 +190,12 @@ async function checkEverySize(tab) {
   for (const [title, shape] of Object.entries(formats)) {
     for (const [stage, labels, heading] of [["puzzle", [title], `${title} no.`], ["book", ["Hint", "Show me"], "Your book"]]) {
       await tab.run(pressUntil, labels, heading);
+      const numberCount = await tab.run(() => document.querySelectorAll(".board .page").length);
       for (const [name, paper] of Object.entries(papers)) {
         console.log(`${title}, as a ${stage}, on ${name}`);
-        checkPrintout(await tab.print(paper), paper, shape);
+        const pdf = await tab.print(paper);
+        checkPrintout(pdf, paper, shape);
+        if (stage === "puzzle") checkPuzzle(pdf, shape, numberCount);
       }
     }
   }

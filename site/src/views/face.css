@@ -13,7 +13,6 @@
 .ink.upside-down { rotate: 180deg }
 .printed { color: var(--print) }
 .hat { fill: currentColor }
-.numeral { animation: soak-in 0.3s }
 .numeral path { stroke: currentColor; stroke-width: 2; stroke-linecap: round }
 .page { fill: currentColor; font-size: 42px; font-style: italic; text-anchor: middle }
 .printed .page { font-style: normal; font-weight: 700 }
@@ -31,6 +30,11 @@
 
 @media screen and (max-width: 36rem) {
   .letter { fill: #6a5633; font-size: 18px }
+}
+
+/* Paper would get only the first frame, in which the number can't be seen. */
+@media screen {
+  .numeral { animation: soak-in 0.3s }
 }
 
 @keyframes soak-in { from { opacity: 0 } }
