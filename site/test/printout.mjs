@@ -1,6 +1,7 @@
 #!/usr/bin/env node
 // Has Chromium print every size of sheet to a PDF, and checks that the two sides would lie back to
-// back on one piece of paper. A page test can't, since it never splits the page into sheets.
+// back on one piece of paper, and that a puzzle can be read. A page test can't, since it never
+// splits the page into sheets.
 import assert from "node:assert/strict";
 import { spawn } from "node:child_process";
 import { once } from "node:events";
@@ -15,6 +16,7 @@ const papers = { A4: [210, 297], Letter: [215.9, 279.4] };
 const formats = { Quarto: [2, 2], Sexto: [2, 3], Octavo: [4, 2], Duodecimo: [4, 3], Sextodecimo: [4, 4] };
 const unprintableEdge = 6.4;
 const smallestPanelWidth = 40;
+const smallestWordPoints = 9;
 
 // Chromium rounds the margin, the area inside it and the sheet's left edge to whole pixels, which
 // are 0.26 wide. That puts the sheet up to 0.5 off center, and flipping the paper doubles it.
@@ -51,6 +53,19 @@ function checkPuzzle(pdf, [columns], numberCount) {
   assert.equal(numbers.length, numberCount, `it has ${numbers.length} page numbers, and not ${numberCount}`);
 }
 
+function checkWords(pdf) {
+  for (const page of pagesOf(pdf)) {
+    const { top, bottom } = outlineOn(page);
+    const words = marksOn(page).texts.filter(text => text.y < bottom || text.y > page.height - top);
+    assert(words.length > 0, "a side has no words");
+    for (const { size, color, y } of words) {
+      assert(size >= smallestWordPoints * pointSize, `some words are ${(size / pointSize).toFixed(1)} points high`);
+      assert.equal(color, "0 0 0", "some words aren't black");
+      assert(y >= unprintableEdge && y + size <= page.height - unprintableEdge, "some words run off the paper");
+    }
+  }
+}
+
 function assertNear(found, wanted, what) {
   assert(Math.abs(found - wanted) <= tolerance, `${what} is ${found.toFixed(1)}, and not ${wanted.toFixed(1)}`);
 }
@@ -80,15 +95,17 @@ function outlineOn(page) {
 // The rectangles that are stroked, and the runs of text.
 function marksOn(page) {
   const saved = [], boxes = [], texts = [];
-  let matrix = [1, 0, 0, 1, 0, 0];
+  let matrix = [1, 0, 0, 1, 0, 0], color = "0 0 0", size = 0;
   const lines = page.drawing.split("\n");
   for (const [at, line] of lines.entries()) {
     const words = line.split(" "), operator = words.pop(), numbers = words.map(Number);
-    if (operator === "q") saved.push(matrix);
-    if (operator === "Q") matrix = saved.pop();
+    if (operator === "q") saved.push([matrix, color]);
+    if (operator === "Q") [matrix, color] = saved.pop();
     if (operator === "cm") matrix = multiplied(numbers, matrix);
     if (operator === "re" && lines[at + 1] === "S") boxes.push(boxOn(page, matrix, numbers));
-    if (operator === "Tf") texts.push({ size: numbers[1] * Math.abs(matrix[3]) * pointSize });
+    if (operator === "rg") color = words.slice(-3).join(" ");
+    if (operator === "Tf") size = numbers[1] * Math.abs(matrix[3]) * pointSize;
+    if (operator === "Tm") texts.push({ size, color, y: moved(matrix, numbers[4], numbers[5])[1] * pointSize });
   }
 
   return { boxes, texts };
@@ -195,7 +212,9 @@ async function checkEverySize(tab) {
         console.log(`${title}, as a ${stage}, on ${name}`);
         const pdf = await tab.print(paper);
         checkPrintout(pdf, paper, shape);
-        if (stage === "puzzle") checkPuzzle(pdf, shape, numberCount);
+        if (stage === "book") continue;
+        checkPuzzle(pdf, shape, numberCount);
+        checkWords(pdf);
       }
     }
   }

@@ -27,4 +27,12 @@ figcaption {
   .printout .front { break-after: page }
   .printout .forme { width: min(184mm, 228mm * var(--shape)); margin-inline: auto }
   .directions { width: fit-content; margin-top: 4mm; font-size: 9.5pt }
+
+  /* The back has an empty header as high as the front's. A sextodecimo's panels are just over 40 mm
+     wide, which leaves room on Letter for eight lines of words under each side. */
+  .puzzle header { height: 8mm }
+  .puzzle h1 { margin: 0; color: inherit; font-size: 14pt; font-weight: 400; line-height: 1.2; letter-spacing: 0; text-align: center }
+  .printout .puzzle .forme { width: min(184mm, 215mm * var(--shape)) }
+  .words { margin: 2.5mm 0 0; padding: 0; font-size: 9.5pt; line-height: 1.2; list-style: none }
+  .words li { margin: 0 }
 }

@@ -6,6 +6,9 @@ import ../rules/press { folding_guide, impose }
 import ./face { Face, panel_height, panel_width, rotation }
 import ./printed_page { PrintedPage }
 
+const how_to_print =
+  "Print on both sides of one sheet, flipping on the long edge. Cut round the outline."
+
 // Both sides, as they'll be printed.
 pub view Proofs(book: Book) {
   <div id="proofs" class="proofs" tabindex="-1">
@@ -23,10 +26,20 @@ pub view Proofs(book: Book) {
 pub view Printout() {
   <div class="printout">
     for side in Side.all {
-      <section class={side.name}>
-        <Forme side={side} book={game.book}/>
-        if side == :front and game.book is some(book) { <Directions book={book}/> }
-      </section>
+      if game.book is some(book) {
+        <section class={side.name}>
+          <Forme side={side} book={book}/>
+          if side == :front { <Directions book={book}/> }
+        </section>
+      } else {
+        <section class="puzzle {side.name}">
+          <header>
+            if side == :front { <Heading/> }
+          </header>
+          <Forme side={side} book={none}/>
+          if side == :front { <Aim/> } else { <Rules/> }
+        </section>
+      }
     }
   </div>
 }
@@ -72,8 +85,55 @@ view Directions(book: Book) {
   folds = folding_guide(book, game.steps).map(((even, odd)) => "{even} meets {odd}")
 
   <ol class="directions">
-    <li>"Print on both sides of one sheet, flipping on the long edge. Cut round the outline."</li>
+    <li>{how_to_print}</li>
     <li class="folds">"Fold through every layer, so that page {folds.join(", then ")}."</li>
     <li>"Staple or sew through the last fold, and trim the other three edges."</li>
   </ol>
+}
+
+view Heading() {
+  <h1><i>"The Spellbook’s Loose Sheet"</i>" · {game.format.title} no. {game.number}"</h1>
+}
+
+view Aim() {
+  last = game.format.page_count()
+
+  <ul class="words">
+    <li><b>"To begin. "</b>"{how_to_print} Keep this strip, which has the rules on its back."</li>
+    <li>
+      <b>"The aim. "</b>
+      "This sheet is a book of {last} pages, come unfolded. Give every panel on both sides its page "
+      "number and its way up, using each number once. Then fold it along the lines into a book that "
+      "would read from 1 to {last}, every page upright, if its edges were trimmed."
+    </li>
+  </ul>
+}
+
+// These are the rules in lore.stet, cut down to fit under the tallest sheet on Letter paper.
+view Rules() {
+  <ul class="words">
+    <li>
+      <b>"Back to back. "</b>
+      "Panels with the same letter are the two sides of a leaf: 1 and 2, 3 and 4, and so on."
+    </li>
+    <li>
+      <b>"Stitched together. "</b>
+      "Pages that share red stitches add up to {game.format.page_count() + 1}. "
+      "With their hats on top, the odd one is on the right."
+    </li>
+    <li>
+      <b>"Hats show the top. "</b>
+      "A whole row stands one way up, on both sides. The next row stands the other way."
+    </li>
+    <li>
+      <b>"Seals face each other. "</b>
+      "Matching seals are on facing pages, which are an even page and the next."
+    </li>
+    <li>
+      <b>"Folds settle the rest. "</b>
+      "A fold goes through every layer, with no tucking in, and the panels that it presses together "
+      "become facing pages. The last fold is the spine, along the stitches. Any folds that make the "
+      "book will do."
+    </li>
+  </ul>
 }

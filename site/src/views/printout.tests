@@ -1,6 +1,7 @@
 import test_tabs { BrowserTab, css, open_tab }
 import ../player {
-  bind_by_hints, bind_first_quarto, drawn_on, fold, open_filled, open_size, own_route, write_on,
+  bind_by_hints, bind_first_quarto, drawn_on, enter_number, fold, open_filled, open_size, open_work,
+  own_route, write_on,
 }
 import ../rules/book { books_from }
 import ../rules/examples { fold_together }
@@ -168,5 +169,109 @@ test "every word is printed on its own page, clear of the edges that are trimmed
         expect paper.y + trim <= line.y and line.y + line.height <= paper.y + paper.height - trim
       }
     }
+  }
+}
+
+fn open_third_octavo() -> BrowserTab {
+  tab = open_tab("/")
+  open_size(tab, "Octavo")
+  enter_number(tab, "3")
+  tab
+}
+
+fn bind_third_octavo(tab: BrowserTab) {
+  fold(tab, [
+    "Pencil", "Turn over", "Fold the bottom row up", "Fold the right column over",
+    "Fold the right column over", "Fold the left column over", "Ink them in",
+  ])
+  expect tab.is_visible("Your book")
+}
+
+// Each panel of a printed puzzle that isn't bare, such as "front E: 8, hat".
+fn marks_on_paper(tab: BrowserTab, format: Format) -> List<Text> {
+  var found = List<Text>()
+  for side in ["front", "back"] {
+    for at in 1..=format.leaf_count() {
+      panel = ".printout .{side} .forme > g:nth-of-type({at})"
+      var marks = tab.texts(css("{panel} .page"))
+      if tab.count(css("{panel} .hat")) > 0 {
+        marks.push(if tab.count(css("{panel} .upside-down")) > 0 { "turned hat" } else { "hat" })
+      }
+
+      if tab.count(css("{panel} .wax")) > 0 {
+        marks.push(tab.attribute(css("{panel} .wax"), "data-seal") else panic("a seal has a name"))
+      }
+
+      letter = tab.texts(css("{panel} .letter")).join("")
+      if not marks.is_empty() { found.push("{side} {letter}: {marks.join(", ")}") }
+    }
+  }
+
+  found
+}
+
+fn expect_words(tab: BrowserTab, name: Str, pages: Int, stitched_sum: Int) {
+  expect tab.texts(css(".printout h1")) == ["The Spellbook’s Loose Sheet · {name}"]
+  words = tab.texts(css(".printout .words li")).join(" ")
+  for phrase in [
+    "both sides of one sheet, flipping on the long edge. Cut round the outline.",
+    "a book of {pages} pages",
+    "its page number and its way up, using each number once",
+    "from 1 to {pages},",
+    "same letter are the two sides of a leaf: 1 and 2,",
+    "stitches add up to {stitched_sum}. With their hats on top, the odd one is on the right.",
+    "row stands one way up, on both sides. The next row stands the other way.",
+    "seals are on facing pages, which are an even page and the next.",
+    "through every layer, with no tucking in",
+    "presses together become facing pages",
+    "The last fold is the spine, along the stitches.",
+  ] {
+    expect words.contains(phrase)
+  }
+}
+
+test "the browser's own Print has the heading and the words, and the player's ink" {
+  tab = open_third_octavo()
+  write_on(tab, "back E", 7)
+  tab.set_printing(true)
+  expect_words(tab, "Octavo no. 3", 16, 17)
+  expect tab.texts(css(".printout .page")) == ["8", "3", "7"]
+  expect marks_on_paper(tab, :octavo).has("back E: 7, hat")
+}
+
+test "the paper has every rule that How to play pictures" {
+  tab = open_tab("/")
+  titles = tab.texts(css("#lore .picture + h3"))
+  tab.set_printing(true)
+  expect titles.size == 5 and tab.texts(css(".printout .back b")) == titles.map(it => "{it}.")
+}
+
+test "the booklet has its pages and its three directions, and no heading or rules" {
+  tab = open_third_octavo()
+  bind_third_octavo(tab)
+  tab.click("Print the booklet")
+  tab.set_printing(true)
+  expect_booklet(tab)
+}
+
+fn expect_booklet(tab: BrowserTab) {
+  expect tab.count(css(".printout .folio")) == 16
+    and tab.count(css(".printout .directions li")) == 3
+  expect tab.count(css(".printout section > :not(.forme, .directions)")) == 0
+}
+
+test "in every size, the heading is whole and above the outline, and the other words are below it" {
+  set_time_limit(120s)
+  format = each(Format.all)
+  tab = open_work(format, number: 999_999)
+  tab.resize(718, 2200)
+  tab.set_printing(true)
+  expect_words(tab, "{format.title} no. 999999", format.page_count(), format.page_count() + 1)
+  heading = tab.bounding_box(css(".printout h1"))
+  expect heading.y + heading.height < tab.bounding_box(css(".printout .front .outline")).y
+  expect not tab.overflows_horizontally(css("html"))
+  for side in ["front", "back"] {
+    outline = tab.bounding_box(css(".printout .{side} .outline"))
+    expect tab.bounding_box(css(".printout .{side} .words")).y > outline.y + outline.height
   }
 }
