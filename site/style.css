@@ -76,7 +76,8 @@
     color: var(--gold);
   }
 
-  a { margin-inline-end: auto; color: var(--dusk); font-size: 0.95rem }
+  .extras { display: flex; align-items: center; gap: 0.7rem; margin-inline-end: auto }
+  a { color: var(--dusk); font-size: 0.95rem }
 
   [role="tab"] {
     flex-direction: column;
@@ -134,10 +135,18 @@
   body { background: var(--night) }
 }
 
+/* This keeps the masthead to one row in a window that's 1024 wide. */
+@media (min-width: 60.01rem) and (max-width: 68rem) {
+  .masthead { column-gap: 0.5rem }
+  .masthead .extras { gap: 0.2rem }
+  .masthead .extras svg { display: none }
+}
+
 @media (max-width: 36rem) {
   .masthead { column-gap: 0.6rem }
   .masthead h1 { font-size: 1.25rem }
-  .masthead a { margin-inline: 0; font-size: 0.85rem }
+  .masthead .extras { flex: auto; justify-content: space-between }
+  .masthead a, .masthead button { font-size: 0.85rem }
   .masthead [role="tablist"] { justify-content: space-between; gap: 0; width: 100% }
   .masthead [role="tab"] { padding-inline: 0.2rem; font-size: 0.85rem }
   .bench h2 { font-size: 0.95rem; line-height: 1.1 }

@@ -1,3 +1,4 @@
+import icons { Icon }
 import widgets/shortcuts
 import widgets/tabs
 import widgets/tooltips
@@ -41,7 +42,12 @@ view Workshop() {
   <div class="workshop dark">
     <header class="masthead">
       <h1>"The Spellbook’s Loose Sheet"</h1>
-      <a href="#lore">"How to play"</a>
+      <div class="extras">
+        <a href="#lore">"How to play"</a>
+        <button class="ghost small" on.click={run(:print_puzzle)}>
+          <Icon name={icons.printer}/>"Print the puzzle"
+        </button>
+      </div>
       <Shelf/>
     </header>
     <main>

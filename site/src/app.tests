@@ -61,6 +61,10 @@ test "How to play explains the pencil, and lists its keys" {
   }
 }
 
+test "How to play tells of Print the puzzle" {
+  expect open_tab("/").has_text(css("#lore"), "Print the puzzle")
+}
+
 test "the page fits a phone, from the largest sheet to a bound book" {
   set_time_limit(120s)
   tab = open_tab("/")

@@ -5,6 +5,7 @@ import ./game
 import ./hinting
 import ./motion
 import ./pen
+import ./printing
 import ./rules/packet { Move }
 import ./rules/paper { Format, Panel }
 import ./rules/shelf { read_number }
@@ -30,6 +31,7 @@ pub type Order =
   | deal_another
   | open_sheet(number: u32)
   | enter_number(Text)
+  | print_puzzle
 
 pub const keys: List<Command<Order>> = [
   Command { id: :turn, label: "Turn the page round", keys: "t" },
@@ -91,6 +93,7 @@ fn carry_out(order: Order) {
     } else {
       pen.refuse(:no_such_sheet)
     }
+    :print_puzzle => printing.open_dialog(true)
   }
 }
 

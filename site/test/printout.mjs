@@ -178,7 +178,7 @@ async function openTab(chromium, url) {
   return {
     async run(inPage, ...args) {
       const expression = `(${inPage})(...${JSON.stringify(args)})`;
-      return (await send("Runtime.evaluate", { expression, awaitPromise: true })).result.value;
+      return (await send("Runtime.evaluate", { expression, awaitPromise: true, returnByValue: true })).result.value;
     },
     // Motion is reduced so that folds are quick, but that would hide an animation that spoils the paper.
     async print([width, height]) {
@@ -203,20 +203,50 @@ async function pressUntil(labels, heading) {
   throw new Error(`"${heading}" never showed`);
 }
 
+// This runs in the page. It presses a button, and tells how many page numbers there were to print each
+// time that the dialog opened. A computer's dialog has closed by the time that `print` returns.
+async function pressToPrint(label, { closesAtOnce }) {
+  const opened = [];
+  window.print = () => {
+    opened.push(document.querySelectorAll(".printout :is(.page, .folio)").length);
+    if (closesAtOnce) dispatchEvent(new Event("afterprint"));
+  };
+  [...document.querySelectorAll("button")].find(it => it.textContent === label).click();
+  await new Promise(resolve => setTimeout(resolve, 50));
+  return opened;
+}
+
 async function checkEverySize(tab) {
   for (const [title, shape] of Object.entries(formats)) {
-    for (const [stage, labels, heading] of [["puzzle", [title], `${title} no.`], ["book", ["Hint", "Show me"], "Your book"]]) {
-      await tab.run(pressUntil, labels, heading);
-      const numberCount = await tab.run(() => document.querySelectorAll(".board .page").length);
-      for (const [name, paper] of Object.entries(papers)) {
-        console.log(`${title}, as a ${stage}, on ${name}`);
-        const pdf = await tab.print(paper);
-        checkPrintout(pdf, paper, shape);
-        if (stage === "book") continue;
-        checkPuzzle(pdf, shape, numberCount);
-        checkWords(pdf);
-      }
+    async function printAs(stage, paperName) {
+      console.log(`${title}, as ${stage}, on ${paperName}`);
+      const pdf = await tab.print(papers[paperName]);
+      checkPrintout(pdf, papers[paperName], shape);
+      return pdf;
     }
+
+    await tab.run(pressUntil, [title], `${title} no.`);
+    const clueCount = await tab.run(() => document.querySelectorAll(".board .page").length);
+    for (const name of Object.keys(papers)) {
+      const pdf = await printAs("a puzzle", name);
+      checkPuzzle(pdf, shape, clueCount);
+      checkWords(pdf);
+    }
+
+    await tab.run(pressUntil, ["Hint", "Show me"], "Your book");
+    for (const name of Object.keys(papers)) {
+      assert.deepEqual(await tab.run(pressToPrint, "Print the puzzle", { closesAtOnce: false }), [clueCount]);
+      const pdf = await printAs("a bound sheet's puzzle", name);
+      checkPuzzle(pdf, shape, clueCount);
+      checkWords(pdf);
+      await printAs("a book", name);
+    }
+
+    const pageCount = 2 * shape[0] * shape[1];
+    assert.deepEqual(await tab.run(pressToPrint, "Print the puzzle", { closesAtOnce: true }), [clueCount]);
+    assert.equal(await tab.run(() => document.querySelectorAll(".printout .folio").length), pageCount);
+    await tab.run(pressToPrint, "Print the puzzle", { closesAtOnce: false });
+    assert.deepEqual(await tab.run(pressToPrint, "Print the booklet", { closesAtOnce: true }), [pageCount]);
   }
 }
 

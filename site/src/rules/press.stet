@@ -1,10 +1,29 @@
-// Lays a bound book out for printing, and works out how to fold the printout.
+// Chooses what to print, lays a bound book out for printing, and works out how to fold it.
 import ./book { Book }
 import ./meetings { Step }
 import ./packet { Packet }
 import ./paper { Panel, Side, Way }
 import ./sheet { Sheet }
 import ./verdict { bound_book }
+
+pub type Job = puzzle(Sheet) | booklet(Book)
+
+pub fn job_for(sheet: Sheet, bound: read Book?, is_as_dealt: Bool) -> Job {
+  // As dealt, it has every printed number, hat and seal, and nothing of the player's or the book's.
+  claim if is_as_dealt {
+    result is :puzzle(shown) and every panel: Panel {
+      shown.page_on(panel) == sheet.puzzle.printed_page(panel)
+        and shown.way_of(panel) == sheet.puzzle.printed_way(panel)
+        and shown.puzzle.seal_on(panel) == sheet.puzzle.seal_on(panel)
+    }
+  }
+
+  claim if not is_as_dealt and bound is some(book) { result == :booklet(book) }
+  claim if not is_as_dealt and bound is none { result == :puzzle(sheet) }
+
+  if is_as_dealt { return :puzzle(Sheet(sheet.puzzle)) }
+  if bound is some(book) { :booklet(book) } else { :puzzle(sheet) }
+}
 
 // A page where it's printed, counted from the top left corner of the side that it's on.
 pub data Impression { column: Int, row: Int, page: Int, way: Way }

@@ -2,6 +2,7 @@
 import icons { Icon }
 import ../commands { run }
 import ../game
+import ../printing
 import ../rules/paper { Format }
 import ./reader { Reader }
 
@@ -13,7 +14,7 @@ pub view BookBench() {
     </header>
     <Reader/>
     <div class="row actions">
-      <button class="primary" on.click={Window.print()}>
+      <button class="primary" on.click={printing.open_dialog(false)}>
         <Icon name={icons.printer}/>"Print the booklet"
       </button>
       if Format.all.get(Int(game.format) + 1) is some(next) {

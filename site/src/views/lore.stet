@@ -97,6 +97,13 @@ view Aids() {
         "The same button then offers to do it for you."
       </p>
     </li>
+    <li>
+      <h3>"Fold real paper"</h3>
+      <p>
+        "Print the puzzle, at the top of the page, gives you this sheet as it was dealt, with the "
+        "rules and none of your work. Try folds on it, or hand it to a friend."
+      </p>
+    </li>
   </ul>
 }
 

@@ -1,8 +1,9 @@
 // The printed sheet, on the screen and on paper.
 import ../game
+import ../printing
 import ../rules/book { Book }
 import ../rules/paper { Side }
-import ../rules/press { folding_guide, impose }
+import ../rules/press { Job, folding_guide, impose, job_for }
 import ./face { Face, panel_height, panel_width, rotation }
 import ./printed_page { PrintedPage }
 
@@ -15,20 +16,22 @@ pub view Proofs(book: Book) {
     for side in Side.all {
       <figure>
         <figcaption>{side.name}</figcaption>
-        <Forme side={side} book={book}/>
+        <Forme side={side} job={:booklet(book)}/>
       </figure>
     }
   </div>
   <Directions book={book}/>
 }
 
-// This is all that's sent to a printer. Before the book is bound, it's the puzzle as it stands.
+// This is all that's sent to a printer.
 pub view Printout() {
+  live job = job_for(game.sheet, game.book, printing.is_as_dealt)
+
   <div class="printout">
     for side in Side.all {
-      if game.book is some(book) {
+      if @job is :booklet(book) {
         <section class={side.name}>
-          <Forme side={side} book={book}/>
+          <Forme side={side} job={@job}/>
           if side == :front { <Directions book={book}/> }
         </section>
       } else {
@@ -36,7 +39,7 @@ pub view Printout() {
           <header>
             if side == :front { <Heading/> }
           </header>
-          <Forme side={side} book={none}/>
+          <Forme side={side} job={@job}/>
           if side == :front { <Aim/> } else { <Rules/> }
         </section>
       }
@@ -45,7 +48,7 @@ pub view Printout() {
 }
 
 // One side of the sheet, which is what a printer calls a forme.
-view Forme(side: Side, book: read Book?) {
+view Forme(side: Side, job: Job) {
   format = game.format
   (width, height) = (format.columns * panel_width, format.rows * panel_height)
 
@@ -56,16 +59,15 @@ view Forme(side: Side, book: read Book?) {
     role="img"
     aria-label="The {side.name} of the printed sheet"
   >
-    if book is some(bound) {
-      for it in impose(bound, side) key it.page {
+    match job {
+      :booklet(book) => for it in impose(book, side) key it.page {
         <g class="impression" transform="{placement(it.column, it.row)} {rotation(it.way)}">
           <PrintedPage page={it.page}/>
         </g>
       }
-    } else {
-      for panel in format.panels_on(side) key format.name_of(panel) {
+      :puzzle(sheet) => for panel in format.panels_on(side) key format.name_of(panel) {
         <g transform={placement(format.column_of(panel), panel.leaf.row)}>
-          <Face sheet={game.sheet} panel={panel}/>
+          <Face sheet={sheet} panel={panel}/>
         </g>
       }
     }

@@ -1,7 +1,7 @@
-import test_tabs { BrowserTab, css, open_tab }
+import test_tabs { BrowserTab, css, open_tab, wait }
 import ../player {
   bind_by_hints, bind_first_quarto, drawn_on, enter_number, fold, open_filled, open_size, open_work,
-  own_route, write_on,
+  own_route, square, write_on,
 }
 import ../rules/book { books_from }
 import ../rules/examples { fold_together }
@@ -274,4 +274,95 @@ test "in every size, the heading is whole and above the outline, and the other w
     outline = tab.bounding_box(css(".printout .{side} .outline"))
     expect tab.bounding_box(css(".printout .{side} .words")).y > outline.y + outline.height
   }
+}
+
+fn expect_third_octavo_as_dealt(tab: BrowserTab) {
+  expect_words(tab, "Octavo no. 3", 16, 17)
+  expect marks_on_paper(tab, :octavo)
+    == ["front E: 8, hat", "back D: moon", "back A: turned hat", "back H: moon", "back G: 3, hat"]
+  expect tab.texts(css(".printout text:not(.letter)")) == ["8", "3"]
+  expect not tab.screen().contains("meet")
+}
+
+test "Print the puzzle gives the clues, the heading and the words" {
+  tab = open_third_octavo()
+  tab.click("Print the puzzle")
+  tab.set_printing(true)
+  expect_third_octavo_as_dealt(tab)
+}
+
+test "a larger puzzle has its own name and numbers" {
+  tab = open_work(:duodecimo, number: 4)
+  tab.click("Print the puzzle")
+  tab.set_printing(true)
+  expect_words(tab, "Duodecimo no. 4", 24, 25)
+  expect tab.texts(css(".printout .page")) == ["10", "2"]
+  marks = marks_on_paper(tab, :duodecimo)
+  expect ["front C: 10,", "front K: 2,"].all(start => marks.any(it => it.starts_with(start)))
+}
+
+test "ink, hats and pencil stay off the puzzle, and stay on the screen and in the browser's Print" {
+  tab = open_third_octavo()
+  write_on(tab, "back E", 7)
+  tab.click(square("front A"))
+  for button in ["Turn", "Pencil"] { tab.click(button) }
+  pencilled = tab.texts(css(".board .pencil"))
+  tab.click("Print the puzzle")
+  tab.set_printing(true)
+  expect_third_octavo_as_dealt(tab)
+  tab.set_printing(false)
+  expect drawn_on(tab, "back E") == "7" and drawn_on(tab, "front A") == "v"
+  expect not pencilled.is_empty() and tab.texts(css(".board .pencil")) == pencilled
+  expect tab.texts(css("#to-go")) == ["13 pages to place"]
+  tab.set_printing(true)
+  expect tab.texts(css(".printout .page")) == ["8", "3", "7"]
+}
+
+test "a bound sheet's puzzle has nothing of the book, which can still be printed afterward" {
+  tab = open_third_octavo()
+  bind_third_octavo(tab)
+  tab.click("Print the puzzle")
+  tab.set_printing(true)
+  expect_third_octavo_as_dealt(tab)
+  tab.set_printing(false)
+  expect tab.is_visible("Your book")
+  tab.set_printing(true)
+  expect_booklet(tab)
+}
+
+test "in every size, the puzzle prints the same whether it's new, filled in or bound" {
+  set_time_limit(120s)
+  format = each(Format.all)
+  (fresh, tab) = (open_tab("/", browser: "phone"), open_filled(format))
+  open_size(fresh, format.title)
+  fresh.set_printing(true)
+  if each(false, true) { fold(tab, own_route(format)) }
+  tab.click("Print the puzzle")
+  tab.set_printing(true)
+  expect marks_on_paper(tab, format) == marks_on_paper(fresh, format)
+  expect tab.screen() == fresh.screen()
+}
+
+test "a half-typed number goes on the sheet, and not on the puzzle" {
+  tab = open_third_octavo()
+  tab.press_in(square("front A"), "1")
+  tab.click("Print the puzzle")
+  wait(2s)
+  expect drawn_on(tab, "front A") == "1v"
+  tab.set_printing(true)
+  expect_third_octavo_as_dealt(tab)
+}
+
+test "on a narrow screen, Tab and Enter print the puzzle with the longest number" {
+  tab = open_work(:octavo, number: 999_999)
+  tab.resize(390, 800)
+  tab.click("Turn")
+  tab.focus("How to play")
+  tab.press("tab")
+  expect tab.is_focused("Print the puzzle") and not tab.overflows_horizontally(css("html"))
+  tab.press("enter")
+  expect tab.count(css(".board .ink > :not(.printed) > .hat")) == 1
+  tab.set_printing(true)
+  expect_words(tab, "Octavo no. 999999", 16, 17)
+  expect tab.count(css(".printout .ink > :not(.printed) > .hat")) == 0
 }
