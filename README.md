@@ -64,6 +64,8 @@ Hint gives the first of these that applies.
 - **Print the puzzle** is on every sheet, bound or not. It prints the sheet as it was dealt, and
   gives away nothing but the clues. Your work stays as it is.
 - **The browser's own Print** gives the puzzle with your ink and hats, or the booklet once it's bound.
+  A phone doesn't reliably say when its dialog has closed. So after Print the puzzle, it keeps to the
+  puzzle as dealt until the page has the focus again, or you play on.
 - **A printed puzzle has every rule that's needed to solve it.** The game's name and the sheet's are
   above the front. The aim and how to print and cut it are under the front, and the five rules are
   under the back. These words are black, at least 9 points, and outside the outline. Panels are at

@@ -49,6 +49,7 @@ pub var has_just_chosen = false
 
 pub fn run(order: Order) {
   @has_just_chosen = order is :choose_panel(_)
+  printing.forget_dialog()
   if game.book is not none and order is :write(_) | :digit(_) | :turn | :erase { return }
   pen.forget_refusal()
   if order == :erase and pen.first_digit is not none { return pen.drop_typing() }

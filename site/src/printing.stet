@@ -19,5 +19,12 @@ action wait_for_dialog() {
   restart if running
 
   await Window.wait_for(["afterprint"])
-  @is_as_dealt = false
+
+  // A phone may send that while its dialog is still open, and lay the paper out again later. That
+  // would give the answer away, so this waits until the player is back.
+  if Window.matches_media("(pointer: coarse)") { await Window.wait_for(["focus"]) }
+  forget_dialog()
 }
+
+// A press on the page also shows that the dialog has gone, even if the browser never said so.
+pub fn forget_dialog() { @is_as_dealt = false }
