@@ -110,6 +110,8 @@ tucked into itself. The table can't make those, and a hint calls them mistakes.
 | Any folds that make the correct book are accepted. | A sheet is accepted exactly when it matches a book that its folds make, and that book agrees with the printed numbers, hats and seals. | Which books the folds make. That's compared with a separate model of rigid paper, for every sequence of moves in all five sizes. |
 | The printout matches the solved sheet. | The layout of each side has the sheet's page in each place, the same way up. Each page has the other page of its leaf behind it. | Drawing that layout, which is measured in Chromium in all five sizes, and keeping every word on its page. That the folding directions make the same book, whichever folds they came from. |
 | The two printed sides lie back to back. | | Chromium prints each size, solved and not, to PDFs for A4 and Letter. Each has to be two pages, with the whole sheet on the paper, and outlines that are within 1 mm of each other once it's flipped. |
+| Print the puzzle gives away nothing but the clues. | The sheet that's chosen for it has just the printed numbers, hats and seals, whatever has been written, and is never the booklet. Otherwise the choice is the bound book, or the player's own sheet. | That the button makes that choice, opens the dialog once, and keeps to it until the dialog closes. Drawing it: in all five sizes, it's the same from a new, a filled and a bound sheet. |
+| The paper has every rule. | | The heading, the aim and the five rules are read back in all five sizes, and are outside the outline. In the PDFs, the words are black and at least 9 points, the panels are at least 40 mm wide, and no printed number is missing. |
 | A puzzle has one answer, from what the player can see. | The printed numbers, hats and seals tell every clue and nothing more, and there's a seal for each facing pair. Of the books that the search lists, the answer alone agrees with them. | That the search lists just the books that the model of paper can make, in all five sizes. Drawing the clues: two sheets of each size are solved from what's on the screen. |
 | A numbered sheet is the same for everyone, and never changes. | | 104 sheets of each size are compared with what the first release dealt, and one of its saves is opened. |
 | Clues stay put. | Every sheet has all of its printed numbers and hats, whatever has been done to it. A new one has nothing else. | |
@@ -128,8 +130,9 @@ tucked into itself. The table can't make those, and a hint calls them mistakes.
 The proofs are about calls that return, so they don't show that dealing a sheet never panics. They
 stop at site/src/rules/: the buttons, keys, undo, words and drawings are only tested. "Every
 sequence of moves" leaves out turning the packet over twice running, which the page treats as no
-turn at all. Nothing has been printed on real paper. Chromium's rounding puts the two sides up to
-0.6 mm apart, and a printer that shifts one side will add to that.
+turn at all. Nothing has been printed on real paper, and the tests stand in for the print dialog.
+Chromium's rounding puts the two sides up to 0.6 mm apart, and a printer that shifts one side will
+add to that.
 
 A save holds a sheet's number and not its clues. So a change to `deal`, or to the order of
 `all_books`, would put saved work on a different puzzle, and rules/puzzle.tests fails if one does.
@@ -140,7 +143,8 @@ A save holds a sheet's number and not its clues. So a change to `deal`, or to th
   which folds, and then book.stet and verdict.stet. ties.stet has the steps that both pencil.stet
   and hints.stet take.
 - site/src/ has the state. Every button and key that changes the game goes through commands.stet.
-- site/src/views/ has the views, most with a style sheet beside them.
+- site/src/views/ has the views, most with a style sheet beside them. How to play's rules are in
+  lore.stet, and printout.stet has them in fewer words, so change both.
 - site/test/printout.mjs checks the PDFs. It's a script because a page test has no sheets of paper.
 
 The page uses Stet's look, tabs, menus, tooltips, shortcuts, icons and undo. It leaves
