@@ -106,7 +106,8 @@ view Aim() {
       <b>"The aim. "</b>
       "This sheet is a book of {last} pages, come unfolded. Give every panel on both sides its page "
       "number and its way up, using each number once. Then fold it along the lines into a book that "
-      "would read from 1 to {last}, every page upright, if its edges were trimmed."
+      "would read from 1 to {last}, every page upright, if its edges were trimmed. "
+      "A printed page that’s upside down has its number in the corner too."
     </li>
   </ul>
 }

@@ -218,6 +218,7 @@ fn expect_words(tab: BrowserTab, name: Str, pages: Int, stitched_sum: Int) {
     "a book of {pages} pages",
     "its page number and its way up, using each number once",
     "from 1 to {pages},",
+    "upside down has its number in the corner too",
     "same letter are the two sides of a leaf: 1 and 2,",
     "stitches add up to {stitched_sum}. With their hats on top, the odd one is on the right.",
     "row stands one way up, on both sides. The next row stands the other way.",
