@@ -99,40 +99,51 @@ can't spoil newer work, but what's done in it from then on isn't carried over.
 
 A *correct book* is one whose last fold is a spine that holds every leaf, whose pages read upright
 from 1 to the end, and whose matching seals face each other. Either outer panel can be its front
-cover. Every fold goes through every layer, so a tucked book doesn't count. That's a limit: a few
-large sheets, such as duodecimo no. 34 and sextodecimo no. 7, have other answers if real paper is
-tucked into itself. The table can't make those, and a hint calls them mistakes.
+cover. The *clues* are a sheet's printed numbers, hats and seals. A *mistake* is a page or a hat that
+differs from the answer, whether or not it goes red.
+
+Every fold goes through every layer, so a tucked book doesn't count. That's a limit: about one in 30
+duodecimos and sextodecimos, such as duodecimo no. 34 and sextodecimo no. 7, have other answers if
+real paper is tucked into itself. The table can't make those, and a hint calls them mistakes.
+
+Three things are only tested, for all of the rules below:
+
+- **The page itself.** The proofs stop at site/src/rules/. They don't cover the buttons, keys, Undo,
+  words, drawings or the browser's storage, and don't show that dealing a sheet or giving a hint
+  never panics.
+- **That the table folds as paper does.** Which books the folds make is compared with a separate
+  model of paper, for every sequence of moves in all five sizes. That leaves out turning over twice
+  running, which the page treats as no turn at all. Which panels a fold presses together is tested
+  too.
+- **The search for folds,** which dealing and hints both use. The same model checks that it finds
+  every book, and skips no fold that could lead to one.
 
 | Rule | Proved | Only tested |
 |-|-|-|
 | Every page appears once. | No fold loses or doubles a leaf. In any book, each page is on exactly one panel and each panel has one page. The player's sheet never has a page twice. | |
-| The two sides of a leaf are consecutive. | They are in any book. A sheet is accepted only if it matches its book on every panel. A leaf that isn't can be written, since finding it is part of the puzzle, and each page that the player put on it is then listed as a slip. | Drawing the red mark. |
-| Any folds that make the correct book are accepted. | A sheet is accepted exactly when it matches a book that its folds make, and that book agrees with the printed numbers, hats and seals. | Which books the folds make. That's compared with a separate model of rigid paper, for every sequence of moves in all five sizes. |
+| The two sides of a leaf are consecutive. | They are in any book, and so on any sheet that's accepted. The player can write two that aren't, and each one of theirs is then marked red. | |
+| Any folds that make the correct book are accepted. | A sheet is accepted exactly when it matches a book that its folds make, and that book agrees with the clues. | |
 | The printout matches the solved sheet. | The layout of each side has the sheet's page in each place, the same way up. Each page has the other page of its leaf behind it. | Drawing that layout, which is measured in Chromium in all five sizes, and keeping every word on its page. That the folding directions make the same book, whichever folds they came from. |
 | The two printed sides lie back to back. | | Chromium prints each size, solved and not, to PDFs for A4 and Letter. Each has to be two pages, with the whole sheet on the paper, and outlines that are within 1 mm of each other once it's flipped. |
-| Print the puzzle gives away nothing but the clues. | The sheet that's chosen for it has just the printed numbers, hats and seals, whatever has been written, and is never the booklet. Otherwise the choice is the bound book, or the player's own sheet. | That the button makes that choice, opens the dialog once, and keeps to it until the dialog closes. Drawing it: in all five sizes, it's the same from a new, a filled and a bound sheet. |
+| Print the puzzle gives away nothing but the clues. | The sheet as dealt has just the clues, whatever has been written, and is never the booklet. Any other printing gets the booklet if the sheet is bound, and the player's own sheet if it isn't. | That the button asks for the sheet as dealt, opens the dialog once, and keeps to that sheet until the dialog closes. In all five sizes, the paper is the same from a new, a filled and a bound sheet. |
 | The paper has every rule. | | The heading, the aim and the five rules are read back in all five sizes, and are outside the outline. In the PDFs, the words are black and at least 9 points, the panels are at least 40 mm wide, and no printed number is missing. |
-| A puzzle has one answer, from what the player can see. | The printed numbers, hats and seals tell every clue and nothing more, and there's a seal for each facing pair. Of the books that the search lists, the answer alone agrees with them. | That the search lists just the books that the model of paper can make, in all five sizes. Drawing the clues: two sheets of each size are solved from what's on the screen. |
+| A puzzle has one answer, from what the player can see. | The answer agrees with the clues, and no other book that the search finds does. No clue is hidden: the printed numbers, hats and seals tell them all. | That the answer can be folded, on 40 sheets of each size. Two sheets of each size are solved from what's on the screen. |
 | A numbered sheet is the same for everyone, and never changes. | | 104 sheets of each size are compared with what the first release dealt, and one of its saves is opened. |
 | Clues stay put. | Every sheet has all of its printed numbers and hats, whatever has been done to it. A new one has nothing else. | |
-| Writing, turning and erasing do their job, and no more. | Each changes the chosen panel as asked, unless the print forbids it or there's no such page. No other panel changes, but that a page leaves the one where it was. Ink that soaks through does the same to the panel behind, and a turn never moves a page. | Which way up a page goes on a panel with no hat. |
-| Saved work comes back. | A sheet that's rebuilt from its marks is the same on every panel. A first-release save is upgraded to the same open sheets, marks, folds and stars, and no other work. | Storing the marks and the folds in the browser, also when the page goes in the middle of a number, and reading two real saves from the first release. |
-| No sheet's work changes another's. | Opening a sheet changes no work. A step replaces the saved work that it was taken from, and never any other, such as another sheet's or newer work from another tab. | That each press passes on the sheet and the work that the player saw, and each sheet's Undo. |
-| Any sheet can be found again. | A number is accepted exactly when it's digits for 1 to 999999. The list has just the sheets of its size that have saved marks or folds, in order, and marks as bound just those that are accepted. Another sheet's choice is the next number up with neither. | That a sheet has saved marks or folds just when it isn't clean, flat and face up. The field and the menu, by keyboard and on a phone, and that neither is printed. |
-| Pencil comes only from what can be seen, and is right while the player is. | Take any book that agrees with the clues and the inked pages, whose stitched pages add up, and in which the panels that have been pressed together face each other. Every pencilled page is that book's, and nothing clashes. | That the answer is such a book while the folds can still make it, by every route to every book. That pencilled pages stand the right way up. |
-| Pencil shows all that follows, and no page twice. | A pencilled page has a blank panel to itself, and is nowhere else in print, ink or pencil. With no clash and no slip, every step from a page ends at the page that follows. With a slip, or a clash in the ink, nothing is pencilled. | Which panels a fold presses together. Which fold clashes first, what stays pencilled then, and that each reason ends a shortest way, which are compared with a slow model. That pencil isn't work, and isn't printed. |
-| Ink them in writes the pencil, and no more. | Each pencilled panel of the sheet gets its page, and keeps any hat that it had. No other panel changes. | That a new hat is the right way up, that no fold changes, and that it's one step to undo. |
-| Show me never acts on a hint that wasn't said. | | After drawn runs of digits, moves, pauses and hints, it's offered just when the spellbook is saying a hint. |
-| Hints about pages are true. | A mistake is pointed out exactly when there is one, and on a panel that has it. A page hint comes only with Pencil off, and joins a blank panel to a filled one by a step that the player can see. The two meet in the answer, which for a fold is checked on every call. With Pencil off, no fold is asked for while there's such a step, and the chosen panel's comes first. Show me leaves no mistake on its panel, and spoils no page that's right, even when ink soaks through. | That there's always a hint until the book is bound, and that following them finishes it, with Pencil on or off. |
-| Hints about folds are true. | They come only while the sheet has no mistake. "No folds from here will make me" is said only if no run of the folds that the search tries makes the book. | That no fold which the search skips could lead to a book, from any packet of any size. The hint itself is compared with the model of paper after every sequence of moves, on three puzzles of each size. |
-| What's right isn't called wrong. | While the sheet has no mistake, two panels that get a tick face each other in the answer, and two that get a cross don't. A printed number is never listed as a slip. If a shut packet can be held so that it agrees with the clues, the folding table reads it that way. | Which panels a fold brings together. That a wrongly shut packet is held with its printed hats upright. That no part of a right answer is a slip, and the slips for stitches, hats and seals. |
+| Writing, turning and erasing do their job, and no more. | Each changes the chosen panel as asked, unless a clue forbids it or there's no such page. Ink that soaks through changes the panel behind to suit. No other panel changes, except that a page which is written leaves its old place. A turn never moves a page. | Which way up a page goes on a panel with no hat. Making typed digits into a page number. |
+| Saved work comes back. | A sheet that's rebuilt from its saved pages and hats is the same on every panel. A first-release save is upgraded to the same open sheets, pages, hats, folds and stars, and no other work. | That the work reaches the browser's storage, even if the page closes in the middle of a number. Reading two real saves from the first release. REVIEWS.md has a case where work is lost, after a save has failed. |
+| No sheet's work changes another's. | Opening a sheet changes no work. A step changes the save of its own sheet alone, and is dropped if the save has newer work there than the player saw. | That each press is checked against the newest save, and against what the player really saw. The browser has no lock, so two tabs that save within a few milliseconds can still lose a step. |
+| Any sheet can be found again. | A number is accepted exactly when it's digits for 1 to 999999. Your sheets lists just those of its size that have saved work, in order. Another sheet picks the next number up that has none. | That a sheet has saved work just when it isn't clean, flat and face up. Which are listed as bound. The field and the menu, by keyboard and on a phone, and that neither is printed. |
+| Pencil comes only from what can be seen, and is right while the player is. | If a book fits all that can be seen, every pencilled page is that book's, and nothing clashes. To fit, it has to agree with the clues and the inked pages, its stitched pages have to add up, and panels that have been pressed together have to face each other. | That the answer fits in that way while the folds can still make it, by every route to every book. That pencilled pages stand the right way up. |
+| Pencil shows all that follows, and no page twice. | A pencilled page has a blank panel to itself, and is nowhere else in print, ink or pencil. With no clash and no red panel, no page that follows is left out. With a red panel, or a clash in the ink, nothing is pencilled. | Which fold clashes first, what stays pencilled then, and that each reason ends a shortest way, which are compared with a slow model. That pencil isn't work, and isn't printed. |
+| Ink them in writes the pencil, and no more. | Each pencilled panel gets its page, and keeps any hat that it had. No other panel changes. | That a new hat is the right way up, that no fold changes, and that it's one step to undo. |
+| Show me never acts on a hint that wasn't said. | | After random runs of digits, moves, pauses and hints, it's offered just when the spellbook is saying a hint. |
+| Hints about pages are true. | A mistake is pointed out exactly when there is one, and on a panel that has it. A page hint comes only with Pencil off, and joins a blank panel to a filled one by a step that the player can see. The two meet in the answer, though for a step across a fold that's checked on every call. With Pencil off, no fold is asked for while there's such a step, and the chosen panel's comes first. Show me leaves no mistake on its panel, and spoils no page that's right, even when ink soaks through. | That there's always a hint until the book is bound, and that following them finishes it, with Pencil on or off. |
+| Hints about folds are true. | They come only while the sheet has no mistake. "No folds from here will make me" is said only if none of the folds that the search tries will. | That it's said at every dead end. That a hinted fold leads to the book, and joins the two panels that it names, though another fold may do as well. Both are compared with the model of paper after every sequence of moves, on three puzzles of each size. |
+| What's right isn't called wrong. | While the sheet has no mistake, two panels that get a tick face each other in the answer, and two that get a cross don't. A printed number is never marked red. If a shut sheet can be held so that it agrees with the clues, the folding table reads it that way. | That no part of a right answer goes red, and that wrong stitches, hats and seals do. That a wrongly shut sheet is held with its printed hats upright. |
 
-The proofs are about calls that return, so they don't show that dealing a sheet never panics. They
-stop at site/src/rules/: the buttons, keys, undo, words and drawings are only tested. "Every
-sequence of moves" leaves out turning the packet over twice running, which the page treats as no
-turn at all. Nothing has been printed on real paper, and the tests stand in for the print dialog.
-Chromium's rounding puts the two sides up to 0.6 mm apart, and a printer that shifts one side will
-add to that.
+Nothing has been printed on real paper, and the tests stand in for the print dialog. Chromium's
+rounding puts the two sides up to 0.6 mm apart, and a printer that shifts one side will add to that.
 
 A save holds a sheet's number and not its clues. So a change to `deal`, or to the order of
 `all_books`, would put saved work on a different puzzle, and rules/puzzle.tests fails if one does.
