@@ -68,3 +68,65 @@ pages, and so does the sextodecimo once the notice is dismissed.
 - **Print the puzzle relies on the browser to say when its dialog has closed.** With a mouse, a
   bound sheet's paper goes back to the booklet as soon as it's told. A tablet that has a mouse and
   says so early could print the answer. I saw the switch only with a stand-in for the dialog.
+
+## 2027-01-09, of 6f57f55
+
+This second review looked where the first didn't. I found one bug, in the booklet's directions. The
+code hasn't changed since the first review, so its two bugs are still open.
+
+### What I tried
+
+- The booklets of sheets 1 to 100 of each size, read from the page. I followed their printed
+  directions to the end on a model of paper of my own, including the staple and the trim.
+- All 999,999 sheets of each size, dealt by a native build of the rules. None panics, and each has
+  one answer among the books that the search finds.
+- About 19,000 random steps by mouse, touch and keys, in two tabs, with folds still in motion.
+  Nothing panicked, and no page showed twice.
+- Double clicks, binding by keyboard, Caps Lock, the number pad and other keyboard layouts.
+- Going away and Back, a frozen tab, closing the tab, and restarting the browser.
+- PDFs with the browser's headers and footers, with its fonts set larger, and with the menu or a
+  tooltip open. Phones held sideways, and a processor slowed six times, where a press took at most
+  0.4 s.
+
+The page ran in headless Chromium, which shows no print dialog. I had no real paper or phone.
+
+### Bug
+
+**Following the booklet's directions can leave half of its pages unstapled.**
+
+1. Open octavo no. 3, and bind it as TICKET.md does: switch Pencil on, turn over, fold the bottom row
+   up, the right column over twice and the left column over, and press Ink them in.
+2. Print the booklet. It says "Fold through every layer, so that page 2 meets 3, then 8 meets 9, then
+   4 meets 5, then 12 meets 13", and then "Staple or sew through the last fold, and trim the other
+   three edges".
+
+That should give a book of 16 pages that holds together. SPEC.md promises a booklet that really
+folds, and README.md says that the last fold is "a spine that holds every leaf". The spellbook
+itself refuses folds whose leaves would "fall out when I'm trimmed".
+
+But the last fold lies between pages 12 and 13, and goes through just two of the four stitched
+pairs. A staple through it holds pages 1 to 4 and 13 to 16. Pages 5 to 12 were folded earlier and lie
+beside it, so they come loose at the trim. Nor can the packet be opened at 8 and 9 to staple there,
+since its uncut outer edge joins page 1 to 12, and 4 to 9. Someone who trims first and then staples
+between 8 and 9 gets a sound book, but the paper doesn't say that.
+
+Of the first 100 sheets of each size, bound by following hints:
+
+| Size | Sheets | Such as nos. | Pages left loose |
+|-|-|-|-|
+| Octavo | 52 | 1, 3 and 4 | 5 to 12 |
+| Duodecimo | 36 | 21, 24 and 29 | 7 to 18 |
+| Sextodecimo | 23 | 8, 13 and 14 | 9 to 24 |
+
+On 70 of those 111, the middle is shut in until it's trimmed. No quarto or sexto is affected, and in
+all 500 the folds put the pages in the right order.
+
+### For the owner to decide
+
+- **A double click on Hint also presses Show me.** On a new octavo no. 3, it writes a page before the
+  hint can be read. Undo takes it back, but the player has seen the answer.
+- **Quitting the browser can lose a digit that's just been typed.** On octavo no. 3, type 1 on front
+  C, and quit within the second that it waits for another digit. The panel comes back blank. Closing
+  just the tab keeps it.
+- **Paper smaller than A4 or Letter gets no warning.** On A5, a sextodecimo's puzzle takes four pages.
+  README.md names the two sizes, but the page and the printed directions don't.
