@@ -187,6 +187,47 @@ fn bind_third_octavo(tab: BrowserTab) {
   expect tab.is_visible("Your book")
 }
 
+// The directions after the one about printing, which have to be the same on screen and on paper.
+fn binding_directions(tab: BrowserTab) -> List<Text> {
+  on_screen = tab.texts(css(".bench .directions li"))
+  tab.set_printing(true)
+  expect tab.texts(css(".printout .directions li")) == on_screen
+  on_screen[1..]
+}
+
+fn trim_and_staple(middle: Str) -> Text {
+  "Trim the three edges other than the last fold. Then open the book at its middle, between pages {middle}, and staple or sew through that crease."
+}
+
+test "the third octavo is trimmed, and then stapled at its middle, which isn't its last fold" {
+  tab = open_third_octavo()
+  bind_third_octavo(tab)
+  expect binding_directions(tab) == [
+    "Fold through every layer, so that page 2 meets 3, then 8 meets 9, then 4 meets 5, then 12 meets 13.",
+    trim_and_staple("8 and 9"),
+  ]
+}
+
+test "duodecimo no. 21 is folded last between 18 and 19, and stapled between 12 and 13" {
+  tab = open_work(:duodecimo, number: 21)
+  fold(tab, [
+    "Pencil", "Fold the bottom row up", "Turn over", "Fold the bottom row up",
+    "Fold the left column over", "Fold the left column over", "Fold the left column over",
+    "Ink them in",
+  ])
+  [folding, finishing] = binding_directions(tab) else panic("two more directions")
+  expect folding.ends_with("then 18 meets 19.") and finishing == trim_and_staple("12 and 13")
+}
+
+test "each size's directions name its own middle pages" {
+  set_time_limit(120s)
+  (format, middle) =
+    each((Format.quarto, "4 and 5"), (Format.sexto, "6 and 7"), (Format.sextodecimo, "16 and 17"))
+  tab = open_filled(format)
+  fold(tab, own_route(format))
+  expect binding_directions(tab)[1] == trim_and_staple(middle)
+}
+
 // Each panel of a printed puzzle that isn't bare, such as "front E: 8, hat".
 fn marks_on_paper(tab: BrowserTab, format: Format) -> List<Text> {
   var found = List<Text>()
