@@ -1,6 +1,7 @@
 // Sheets and packets for the tests to work with.
-import ./book { Book }
-import ./packet { Packet }
+import ./book { Book, books_from }
+import ./foldings { next_packets }
+import ./packet { Move, Packet }
 import ./paper { Format, Panel }
 import ./puzzle { Puzzle }
 import ./sheet { Sheet }
@@ -32,4 +33,10 @@ pub fn fold_together(packet: Packet, book: Book, pages: (Int, Int)) -> Packet {
   }
 
   panic("no fold brings {pages.0} to {pages.1}")
+}
+
+// Every run of moves that goes on from a packet to make a book.
+pub fn routes_to(book: Book, packet: Packet) -> List<List<Move>> {
+  if books_from(packet).has(book) { return [packet.moves] }
+  next_packets(packet).flat_map(next => routes_to(book, next))
 }

@@ -2,7 +2,7 @@
 // pieces of paper about lines in space, and then looks at what a reader would see.
 import ./book { Book }
 import ./packet { Edge, Move }
-import ./paper { Format }
+import ./paper { Format, Leaf }
 
 // A leaf in space. x runs right, y runs down the table and z runs up from it, and a leaf is 2 wide
 // and 2 high. The last three are each 1 or -1, and say where the front's own x, y and z point.
@@ -135,4 +135,37 @@ fn Model.is_book(self) -> Bool {
   }
 
   true
+}
+
+// Where the paper runs on from one leaf to its neighbor: their places in a shut pile, and whether
+// that's on the edge where the last fold is.
+data Join { low: Int, high: Int, is_at_spine: Bool }
+
+fn Model.place_of(self, column: Int, row: Int) -> Int? {
+  @pieces.sorted_by(piece => piece.z).find_where(it => it.column == column and it.row == row)
+}
+
+fn Model.joins(self) -> List<Join> {
+  var joins = List<Join>()
+  for at, piece in @pieces.sorted_by(piece => piece.z) {
+    for (neighbor, edge) in [
+      (@place_of(piece.column + 1, piece.row), (true, piece.x + piece.right)),
+      (@place_of(piece.column, piece.row + 1), (false, piece.y + piece.down)),
+    ] {
+      other = neighbor else continue
+      joins.push(Join { low: min(at, other), high: max(at, other), is_at_spine: edge == @spine })
+    }
+  }
+
+  joins
+}
+
+// How many leaves a staple holds, if a shut pile is opened between two leaves and stapled through
+// that crease. The other three edges are trimmed either before that or after it.
+pub fn Model.leaves_stapled(self, between: (Leaf, Leaf), is_trimmed_first: Bool) -> Int {
+  [low, high] = [between.0, between.1].filter_map(it => @place_of(it.column, it.row)).sorted()
+    else panic("both are on the sheet")
+  across = @joins().filter(join => join.low <= low and high <= join.high)
+  opens = high == low + 1 and (is_trimmed_first or across.all(join => join.is_at_spine))
+  if opens { 2 * across.count(join => join.is_at_spine) } else { 0 }
 }

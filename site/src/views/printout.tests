@@ -4,10 +4,12 @@ import ../player {
   own_route, square, write_on,
 }
 import ../rules/book { books_from }
-import ../rules/examples { fold_together }
+import ../rules/examples { filled_as, fold_together, routes_to }
 import ../rules/packet { Packet }
 import ../rules/puzzle { deal }
 import ../rules/paper { Format }
+import ../rules/paper_model { flat_model }
+import ../rules/shelf { Work, marks_on }
 
 with test_tabs
 
@@ -83,15 +85,7 @@ test "the printed directions fold the paper into the book, along creases that ar
   expect printing.contains("both sides of one sheet, flipping on the long edge")
   book = deal(format, 1).answer
   var paper = Packet(format)
-  for pair in folding
-      .replace(",", "")
-      .replace(".", "")
-      .words()
-      .filter_map(word => word.to_int())
-      .chunks(2) {
-    paper = fold_together(paper, book, (pair[0], pair[1]))
-  }
-
+  for pages in pairs_named(folding) { paper = fold_together(paper, book, pages) }
   expect books_from(paper).has(book)
   sheet = tab.bounding_box(css(".printout .front .forme"))
   drawn = tab.bounding_boxes(css(".printout .front .crease")).map(line => {
@@ -105,6 +99,37 @@ test "the printed directions fold the paper into the book, along creases that ar
   expect drawn
     == List.filled_by(format.columns - 1, at => "column {at + 1}.0")
       + List.filled_by(format.rows - 1, at => "row {at + 1}.0")
+}
+
+fn pairs_named(words: Str) -> List<(Int, Int)> {
+  pages = words.replace(",", "").replace(".", "").words().filter_map(word => word.to_int())
+  pages.chunks(2).map(pair => (pair[0], pair[1]))
+}
+
+test "following a booklet's directions staples every leaf, whichever folds bound it" (
+  format: Format,
+  number: u32,
+  route: u16,
+) {
+  set_time_limit(120s)
+  puzzle = deal(format, number)
+  book = puzzle.answer
+  routes = routes_to(book, Packet(format))
+  work = Work { marks: marks_on(filled_as(puzzle, book)), moves: routes[route % routes.size] }
+  tab = open_work(format, number: number, work: work)
+  var packet = Packet(format), paper = flat_model(format)
+  for pages in pairs_named(tab.texts(css(".folds")).join("")) {
+    packet = fold_together(packet, book, pages)
+  }
+
+  for move in packet.moves { paper = paper.after(move) }
+
+  // The staple goes between the last two pages that are named.
+  words = tab.texts(css(".directions li")).join(" ").lower_ascii()
+  (before, some(_)) = words.cut_text("staple") else panic("there's a staple")
+  (even, odd) = pairs_named(words).last() else panic("pages are named")
+  between = (book.panel_of(even).leaf, book.panel_of(odd).leaf)
+  expect paper.leaves_stapled(between, before.contains("trim")) == format.leaf_count()
 }
 
 test "before the book is bound, the printout is the puzzle and gives nothing away" {
