@@ -70,7 +70,9 @@ Hint gives the first of these that applies.
   above the front. The aim and how to print and cut it are under the front, and the five rules are
   under the back. These words are black, at least 9 points, and outside the outline. Panels are at
   least 40 mm wide.
-- **The booklet** has its three directions, and no heading or rules.
+- **The booklet** has its three directions, which are on the screen too, and no heading or rules.
+  They say to print, to fold, and then to trim the three edges other than the last fold before
+  stapling or sewing between the two middle pages, which they name.
 
 ## Going back to a sheet
 
@@ -97,10 +99,12 @@ can't spoil newer work, but what's done in it from then on isn't carried over.
 
 ## The rules that it keeps
 
-A *correct book* is one whose last fold is a spine that holds every leaf, whose pages read upright
-from 1 to the end, and whose matching seals face each other. Either outer panel can be its front
-cover. The *clues* are a sheet's printed numbers, hats and seals. A *mistake* is a page or a hat that
-differs from the answer, whether or not it goes red.
+A *correct book* is one whose stitched pairs of leaves lie one inside another, whose pages read
+upright from 1 to the end, and whose matching seals face each other. Its *spine* is the edge where
+the last fold lies, and all of the stitches are on it. That fold may go round only the outer leaves,
+so it isn't always the middle of the book. Either outer panel can be the front cover. The *clues*
+are a sheet's printed numbers, hats and seals. A *mistake* is a page or a hat that differs from the
+answer, whether or not it goes red.
 
 Every fold goes through every layer, so a tucked book doesn't count. That's a limit: about one in 30
 duodecimos and sextodecimos, such as duodecimo no. 34 and sextodecimo no. 7, have other answers if
@@ -124,6 +128,7 @@ Three things are only tested, for all of the rules below:
 | The two sides of a leaf are consecutive. | They are in any book, and so on any sheet that's accepted. The player can write two that aren't, and each one of theirs is then marked red. | |
 | Any folds that make the correct book are accepted. | A sheet is accepted exactly when it matches a book that its folds make, and that book agrees with the clues. | |
 | The printout matches the solved sheet. | The layout of each side has the sheet's page in each place, the same way up. Each page has the other page of its leaf behind it. | Drawing that layout, which is measured in Chromium in all five sizes, and keeping every word on its page. That the folding directions make the same book, whichever folds they came from. |
+| The staple holds every leaf. | In any book that folds make, the two middle pages face each other, and every leaf is stitched to one on the far side of them. | That those stitches outlast the trim, on the model of paper, by every route to every book. That the directions name those pages and put the trim first, which is followed on that model for random sheets and routes. |
 | The two printed sides lie back to back. | | Chromium prints each size, solved and not, to PDFs for A4 and Letter. Each has to be two pages, with the whole sheet on the paper, and outlines that are within 1 mm of each other once it's flipped. |
 | Print the puzzle gives away nothing but the clues. | The sheet as dealt has just the clues, whatever has been written, and is never the booklet. Any other printing gets the booklet if the sheet is bound, and the player's own sheet if it isn't. | That the button asks for the sheet as dealt, opens the dialog once, and keeps to that sheet until the dialog closes. In all five sizes, the paper is the same from a new, a filled and a bound sheet. |
 | The paper has every rule. | | The heading, the aim and the five rules are read back in all five sizes, and are outside the outline. In the PDFs, the words are black and at least 9 points, the panels are at least 40 mm wide, and no printed number is missing. |

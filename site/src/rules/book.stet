@@ -15,8 +15,9 @@ pub type Book { pub readonly format: Format, pub readonly rectos: List<Recto> }
 // What stops a packet from being a book, whatever is written on it.
 pub type Flaw = still_open | spine_at_head | loose_leaves
 
-// The last fold is the spine. A leaf only stays in after trimming if that fold goes through the
-// stitching, which joins it to the leaf that's as far from the back as it is from the front.
+// The spine is the edge where the last fold lies. A leaf only stays in after trimming if its
+// stitching is on that edge, and joins it to the leaf that's as far from the back as it is from the
+// front. The last fold itself needn't go through every leaf.
 pub fn flaw_in(packet: Packet) -> Flaw? {
   if not packet.is_closed() { return :still_open }
   if packet.moves.last() is some(:fold(:top | :bottom, _)) { return :spine_at_head }

@@ -1,8 +1,9 @@
-// Chooses what to print, lays a bound book out for printing, and works out how to fold it.
-import ./book { Book }
+// Chooses what to print, lays a bound book out for printing, and works out how to fold and staple
+// it.
+import ./book { Book, are_facing, books_from }
 import ./meetings { Step }
 import ./packet { Packet }
-import ./paper { Panel, Side, Way }
+import ./paper { Format, Leaf, Panel, Side, Way }
 import ./sheet { Sheet }
 import ./verdict { bound_book }
 
@@ -55,6 +56,34 @@ pub fn folding_guide(book: Book, steps: [Step]) -> List<(Int, Int)> {
     evens = step.meetings.map(it => min(book.page_on(it.a), book.page_on(it.b)))
     evens.min().map(even => (even, even + 1))
   })
+}
+
+// The staple goes between these. The last fold may be somewhere else, and go round only the outer
+// leaves, with the inner ones folded earlier and lying beside it.
+pub fn middle_pages(format: Format) -> (Int, Int) { (format.leaf_count(), format.leaf_count() + 1) }
+
+// The book opens at its middle pages, and each leaf is stitched to one on the far side of them, so
+// a staple there goes through the stitches of every leaf.
+pub proof fn the_staple_holds_every_leaf(packet: Packet, book: Book, leaf: Leaf) {
+  require books_from(packet).has(book), book.format.has(leaf)
+
+  spec middle = middle_pages(book.format)
+  spec panel = Panel { leaf, side: :front }
+  claim are_facing(middle.0, middle.1)
+  claim (book.page_on(panel) <= middle.0) == (book.page_on(panel.stitched_to()) >= middle.1)
+
+  spec leaves = packet.layers.map(layer => layer.face.leaf)
+  spec last = book.format.leaf_count() - 1
+  prove every at in 0..=last { leaves[last - at] == leaves[at].stitched_to() } by {
+    prove leaves.reversed()[at] == leaves.map(it => it.stitched_to())[at]
+  }
+
+  prove every at in 0..=last {
+    book.rectos[last - at].panel.leaf == book.rectos[at].panel.leaf.stitched_to()
+  }
+
+  spec place = (book.page_on(panel) - 1) / 2
+  prove book.rectos[last - place].panel.leaf == leaf.stitched_to()
 }
 
 // Each side of the printout has the page that the player's sheet has in each place, the same way

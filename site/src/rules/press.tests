@@ -3,6 +3,7 @@ import ./examples { fold_together }
 import ./foldings { next_packets }
 import ./meetings { steps_to }
 import ./paper { Format }
+import ./paper_model { flat_model }
 import ./puzzle { deal }
 
 // Goes on with every run of folds that might make a book, and returns how many books were made.
@@ -15,12 +16,17 @@ fn check_guides_from(sheet: Sheet, packet: Packet) -> Int {
     }
 
     expect books_from(printout).has(book)
+    var paper = flat_model(packet.format)
+    for move in printout.moves { paper = paper.after(move) }
+    (even, odd) = middle_pages(packet.format)
+    between = (book.panel_of(even).leaf, book.panel_of(odd).leaf)
+    expect paper.leaves_stapled(between, true) == packet.format.leaf_count()
   }
 
   books.size + next_packets(packet).sum(next => check_guides_from(sheet, next))
 }
 
-test "someone who has only the folding guide makes the same book, whichever folds it came from" {
+test "the folding guide makes the same book, with every leaf stapled, whichever folds it came from" {
   set_time_limit(120s)
   format = each(Format.all)
   expect check_guides_from(Sheet(deal(format, 1)), Packet(format)) > 0

@@ -3,7 +3,7 @@ import ../game
 import ../printing
 import ../rules/book { Book }
 import ../rules/paper { Side }
-import ../rules/press { Job, folding_guide, impose, job_for }
+import ../rules/press { Job, folding_guide, impose, job_for, middle_pages }
 import ./face { Face, panel_height, panel_width, rotation }
 import ./printed_page { PrintedPage }
 
@@ -85,11 +85,15 @@ fn placement(column: Int, row: Int) -> Text {
 
 view Directions(book: Book) {
   folds = folding_guide(book, game.steps).map(((even, odd)) => "{even} meets {odd}")
+  middle = middle_pages(book.format)
 
   <ol class="directions">
     <li>{how_to_print}</li>
     <li class="folds">"Fold through every layer, so that page {folds.join(", then ")}."</li>
-    <li>"Staple or sew through the last fold, and trim the other three edges."</li>
+    <li>
+      "Trim the three edges other than the last fold. Then open the book at its middle, between "
+      "pages {middle.0} and {middle.1}, and staple or sew through that crease."
+    </li>
   </ol>
 }
 
