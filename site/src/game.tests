@@ -1,8 +1,8 @@
 import json
 import test_tabs { BrowserTab, css, open_tab, role, wait }
 import ./player {
-  bind_first_quarto, drawn_on, enter_number, fold, listed, open_listed, on_table, open_save,
-  open_size, open_work, remark, save_key, sheet_name, write_on,
+  bind_by_hints, bind_first_quarto, drawn_on, enter_number, fold, listed, open_listed, on_table,
+  open_save, open_size, open_work, remark, save_key, sheet_name, write_on,
 }
 import ./rules/shelf { Shelf }
 
@@ -200,6 +200,52 @@ test "play goes on while nothing can be saved, and is all saved once it can be" 
   write_on(tab, "back B", 6)
   tab.reload()
   expect tab.texts(css(".board .page")) == ["4", "5", "1", "8", "6"]
+}
+
+// Both tabs have octavo no. 3 open. The first has a 7 on back E that it couldn't save, and there's
+// room again.
+fn fail_one_save() -> (BrowserTab, BrowserTab) {
+  (first, second) = (open_work(:octavo, number: 3), open_tab("/"))
+  first.set_storage_full(true)
+  write_on(first, "back E", 7)
+  first.click("Dismiss")
+  first.set_storage_full(false)
+  (first, second)
+}
+
+test "work that couldn't be saved is saved by the next step, beside what another tab has saved" {
+  (first, second) = fail_one_save()
+  open_size(second, "Sexto")
+  write_on(second, "front A", 2)
+  second.close()
+  if sheet_name(first) != "Octavo no. 3" { open_size(first, "Octavo") }
+  write_on(first, "front G", 4)
+  first.reload()
+  expect drawn_on(first, "back E") == "7" and drawn_on(first, "front G") == "4"
+  open_size(first, "Sexto")
+  expect drawn_on(first, "front A") == "2"
+}
+
+test "work that couldn't be saved gives way to another tab's on the same sheet, and saving goes on" {
+  (first, second) = fail_one_save()
+  write_on(second, "front A", 5)
+  first.click("Turn over")
+  expect first.is_disabled("Undo")
+  if each(false, true) { first.reload() }
+  for tab in [first, second] { expect tab.texts(css(".board .page")) == ["5", "8", "3"] }
+  write_on(first, "front G", 4)
+  first.reload()
+  expect first.texts(css(".board .page")) == ["5", "8", "4", "3"]
+}
+
+test "a book that's bound after a failed save and another tab's press comes back bound" {
+  (first, second) = fail_one_save()
+  open_size(second, "Sexto")
+  second.close()
+  bind_by_hints(first)
+  first.reload()
+  expect first.texts(css(".bench h2")) == ["Octavo no. 3", "Your book"]
+  expect first.texts(css("[role=tab] small"))[2] == "★ 16 pages"
 }
 
 test "Another sheet passes over one that was begun, even in a tab that hasn't heard of it" {
