@@ -90,8 +90,18 @@ Each size opens on the sheet that was last open in it, and all of a browser's ta
   that sheet. Opening a sheet isn't a step to undo.
 
 A tab that has fallen behind on a sheet drops the press that would change it, and shows the newer
-work. A browser gives a site about 5 MB, and a bound sextodecimo takes 2.6 KB. If that fills up, the
-page says that it can't save, and play goes on.
+work.
+
+A browser gives a site about 5 MB, and a bound sextodecimo takes 2.6 KB. If that fills up, the page
+says that it can't save, and play goes on.
+
+- **Once there's room,** a tab's next step saves all of its work and its stars. So does opening a
+  sheet or pressing a switch. Until then, a reload loses them.
+- **What other tabs saved meanwhile stays.** If both changed the same sheet, the saved work wins, as
+  it does in any tab that has fallen behind.
+- **A tab that couldn't save doesn't follow the others.** It catches up at its next step, and stays
+  on its own sheet.
+- **If the room was made by wiping the save,** that step saves all that the tab has.
 
 The first release saved one sheet of each size, under the key `loose-sheet`. That save is read until
 there's one under `loose-sheets`, and is never written. So a tab that still runs the first release
@@ -136,7 +146,8 @@ Three things are only tested, for all of the rules below:
 | A numbered sheet is the same for everyone, and never changes. | | 104 sheets of each size are compared with what the first release dealt, and one of its saves is opened. |
 | Clues stay put. | Every sheet has all of its printed numbers and hats, whatever has been done to it. A new one has nothing else. | |
 | Writing, turning and erasing do their job, and no more. | Each changes the chosen panel as asked, unless a clue forbids it or there's no such page. Ink that soaks through changes the panel behind to suit. No other panel changes, except that a page which is written leaves its old place. A turn never moves a page. | Which way up a page goes on a panel with no hat. Making typed digits into a page number. |
-| Saved work comes back. | A sheet that's rebuilt from its saved pages and hats is the same on every panel. A first-release save is upgraded to the same open sheets, pages, hats, folds and stars, and no other work. | That the work reaches the browser's storage, even if the page closes in the middle of a number. Reading two real saves from the first release. REVIEWS.md has a case where work is lost, after a save has failed. |
+| Saved work comes back. | A sheet that's rebuilt from its saved pages and hats is the same on every panel. A first-release save is upgraded to the same open sheets, pages, hats, folds and stars, and no other work. | That the work reaches the browser's storage, even if the page closes in the middle of a number. Reading two real saves from the first release. |
+| Once there's room, a step saves all of a tab's work, and spoils no other tab's. | When unsaved work is merged with the newest save, each sheet has the saved work if that has changed since the failure, and the tab's own if it hasn't. No star is lost or added, and the tab stays on its sheet. | That the merge is given the right saves, and is stored. Two tabs take random steps with and without room, and are compared with a plain model. That both tabs' switches and last open sheets are kept. |
 | No sheet's work changes another's. | Opening a sheet changes no work. A step changes the save of its own sheet alone, and is dropped if the save has newer work there than the player saw. | That each press is checked against the newest save, and against what the player really saw. The browser has no lock, so two tabs that save within a few milliseconds can still lose a step. |
 | Any sheet can be found again. | A number is accepted exactly when it's digits for 1 to 999999. Your sheets lists just those of its size that have saved work, in order. Another sheet picks the next number up that has none. | That a sheet has saved work just when it isn't clean, flat and face up. Which are listed as bound. The field and the menu, by keyboard and on a phone, and that neither is printed. |
 | Pencil comes only from what can be seen, and is right while the player is. | If a book fits all that can be seen, every pencilled page is that book's, and nothing clashes. To fit, it has to agree with the clues and the inked pages, its stitched pages have to add up, and panels that have been pressed together have to face each other. | That the answer fits in that way while the folds can still make it, by every route to every book. That pencilled pages stand the right way up. |
@@ -158,7 +169,8 @@ A save holds a sheet's number and not its clues. So a change to `deal`, or to th
 - site/src/rules/ has the rules and their claims, with no state or views. Start with packet.stet,
   which folds, and then book.stet and verdict.stet. ties.stet has the steps that both pencil.stet
   and hints.stet take.
-- site/src/ has the state. Every button and key that changes the game goes through commands.stet.
+- site/src/ has the state. Every button and key that changes the game goes through commands.stet,
+  and every save through saving.stet.
 - site/src/views/ has the views, most with a style sheet beside them. How to play's rules are in
   lore.stet, and printout.stet has them in fewer words, so change both.
 - site/test/printout.mjs checks the PDFs. It's a script because a page test has no sheets of paper.

@@ -1,5 +1,4 @@
 // Which sheet is open, and the work on it, which is saved as it's done and can be undone.
-import storage
 import extra/undo
 import ./rules/meetings { steps_to }
 import ./rules/packet { Move, folded }
@@ -7,14 +6,10 @@ import ./rules/paper { Format }
 import ./rules/pencil { Pencil, ink_in, pencil_for }
 import ./rules/puzzle { deal }
 import ./rules/sheet { Sheet }
-import ./rules/shelf { SheetId, Shelf, Work, marked, marks_on }
+import ./rules/shelf { SheetId, Work, marked, marks_on }
 import ./rules/slips { slips_on }
 import ./rules/verdict { best_reading, bound_book }
-
-// The first release's save stands in until there's a new one. That has another key, since a tab
-// which still has the first release would save over every sheet that it doesn't know of.
-live old_save = storage.slot("loose-sheet", Shelf {})
-live saved = storage.slot("loose-sheets", @old_save.value, on.outside_change: forget_overtaken())
+import ./saving
 
 // Each sheet has its own steps, which are kept with the work that they led to.
 var histories = Map<SheetId, (undo.History<Work>, Work)>()
@@ -26,20 +21,20 @@ live history = match @histories.get(@sheet_id) {
 }
 
 // Otherwise those steps would return if the other tab put the work back as it was.
-fn forget_overtaken() {
-  @histories.retain((id, kept) => kept.1 == @saved.value.work_on(id))
+pub fn forget_overtaken() {
+  @histories.retain((id, kept) => kept.1 == saving.current.work_on(id))
 }
 
 // A step is dropped if this tab had fallen behind, and the tab then has the newer work.
 pub var dropped_steps = 0
 
-pub live sheet_id = @saved.value.open_sheet()
+pub live sheet_id = saving.current.open_sheet()
 pub live format = @sheet_id.format
 pub live number = @sheet_id.number
-pub live soaks_through = @saved.value.soaks_through
-pub live shows_pencil = @saved.value.shows_pencil
-pub live ever_bound = @saved.value.ever_bound
-pub live work = @saved.value.work_on(@sheet_id)
+pub live soaks_through = saving.current.soaks_through
+pub live shows_pencil = saving.current.shows_pencil
+pub live ever_bound = saving.current.ever_bound
+pub live work = saving.current.work_on(@sheet_id)
 live puzzle = deal(@format, @number)
 pub live sheet = marked(@puzzle, @work.marks)
 pub live packet = folded(@format, @work.moves)
@@ -48,14 +43,14 @@ pub live reading = best_reading(@puzzle, @packet)
 pub live book = bound_book(@sheet, @packet)
 pub live slips = slips_on(@sheet)
 pub live pencil = if @shows_pencil { pencil_for(@sheet, @packet) } else { Pencil {} }
-pub live has_listed = not @saved.value.numbers_with_work(@format).is_empty()
-pub live listing = @saved.value.listing(@format)
+pub live has_listed = not saving.current.numbers_with_work(@format).is_empty()
+pub live listing = saving.current.listing(@format)
 pub live can_undo = @history.can_undo()
 pub live can_redo = @history.can_redo()
 
-pub fn choose_format(chosen: Format) { @saved.change(it => it.format = chosen) }
-pub fn set_soaking(is_on: Bool) { @saved.change(it => it.soaks_through = is_on) }
-pub fn set_pencil(is_on: Bool) { @saved.change(it => it.shows_pencil = is_on) }
+pub fn choose_format(chosen: Format) { saving.change(it => it.format = chosen) }
+pub fn set_soaking(is_on: Bool) { saving.change(it => it.soaks_through = is_on) }
+pub fn set_pencil(is_on: Bool) { saving.change(it => it.shows_pencil = is_on) }
 
 pub fn set_sheet(next: Sheet) { take_step(Work { ..@work, marks: marks_on(next) }) }
 
@@ -79,13 +74,13 @@ pub fn start_over() { take_step(Work {}) }
 
 pub fn open_sheet(chosen: u32) {
   id = SheetId { format: @format, number: chosen }
-  @saved.change(it => it.open(id))
+  saving.change(it => it.open(id))
 }
 
 // This goes by the newest save, in which another tab may have begun a sheet.
 pub fn deal_another() {
   seen = copy @sheet_id
-  @saved.change(it => if it.next_clean(seen) is some(next) { it.open(next) })
+  saving.change(it => if it.next_clean(seen) is some(next) { it.open(next) })
 }
 
 pub fn undo_step() {
@@ -99,7 +94,12 @@ pub fn redo_step() {
 }
 
 fn take_step(next: Work) {
-  if next == @work { return }
+  if next == @work {
+    // Writing the same page again is a way to try a failed save again.
+    if saving.has_failed { save(next, @history) }
+    return
+  }
+
   var next_history = copy @history
   next_history.record(@work)
   save(next, next_history)
@@ -107,13 +107,13 @@ fn take_step(next: Work) {
 
 fn save(next: Work, next_history: undo.History<Work>) {
   (open, seen) = (copy @sheet_id, copy @work)
-  if @saved.change(it => it.save_step(open, seen, next)) {
+  if saving.change(it => it.save_step(open, seen, next)) {
     @histories[open] = (next_history, next)
   } else {
     @dropped_steps += 1
   }
 
   if @book is not none and not @ever_bound.has(open.format) {
-    @saved.change(it => it.ever_bound.push(open.format))
+    saving.change(it => it.ever_bound.push(open.format))
   }
 }

@@ -248,6 +248,72 @@ test "a book that's bound after a failed save and another tab's press comes back
   expect first.texts(css("[role=tab] small"))[2] == "★ 16 pages"
 }
 
+test "any change saves the work that's waiting, and so does writing the same page again" {
+  (first, second) = fail_one_save()
+  open_size(second, "Sexto")
+  first.click(each("Write 7", "Pencil", "Another sheet", css("[role=tab] span", text: "Quarto")))
+  open_size(second, "Octavo")
+  expect listed(second) == ["3 begun"]
+}
+
+test "a tab that couldn't save stays on its sheet as it catches up, whether or not there's room" {
+  (first, second) = fail_one_save()
+  open_size(second, "Sexto")
+  first.set_storage_full(each(false, true))
+  first.click("Pencil")
+  expect sheet_name(first) == "Octavo no. 3" and drawn_on(first, "back E") == "7"
+}
+
+test "a star, the switches and each size's open sheet are kept from both tabs after a failed save" {
+  (first, second) = (open_tab("/"), open_tab("/"))
+  first.set_storage_full(true)
+  bind_first_quarto(first)
+  fold(first, ["Another sheet", "Pencil"])
+  first.set_storage_full(false)
+  open_size(second, "Sexto")
+  fold(second, ["Another sheet", "Ink soaks through"])
+  first.click("Turn over")
+  first.reload()
+  expect sheet_name(first) == "Quarto no. 2" and listed(first) == ["1 bound", "2 begun"]
+  expect first.texts(css("[role=tab] small"))[0] == "★ 8 pages"
+  expect first.is_checked("Pencil") and first.is_checked("Ink soaks through")
+  open_size(first, "Sexto")
+  expect sheet_name(first) == "Sexto no. 2"
+}
+
+test "work that couldn't be saved can still be undone once it's saved beside another tab's" {
+  (first, second) = fail_one_save()
+  open_size(second, "Sexto")
+  write_on(first, "front G", 4)
+  for _ in 0..2 { first.click("Undo") }
+  expect second.texts(css(".board .page")) == ["8", "3"] and first.is_disabled("Undo")
+}
+
+test "if room is made by wiping the save, the next step saves all that the tab has" {
+  tab = open_tab("/")
+  write_on(tab, "front A", 4)
+  tab.set_storage_full(true)
+  write_on(tab, "front C", 1)
+  tab.set_storage_full(false)
+  tab.store(:local, save_key, each(none, some("torn")), is_heard: each(true, false))
+  write_on(tab, "front D", 8)
+  tab.reload()
+  expect tab.texts(css(".board .page")) == ["4", "5", "1", "8"]
+}
+
+test "if the first save after the first release's fails, both tabs' work is still kept" {
+  (first, second) = (open_save(old_key, octavo_save), open_tab("/"))
+  first.set_storage_full(true)
+  write_on(first, "front G", 4)
+  first.set_storage_full(false)
+  open_size(second, "Sexto")
+  write_on(second, "front A", 2)
+  first.click("Turn over")
+  expect drawn_on(second, "back E") == "7" and drawn_on(second, "front G") == "4"
+  open_size(second, "Sexto")
+  expect drawn_on(second, "front A") == "2"
+}
+
 test "Another sheet passes over one that was begun, even in a tab that hasn't heard of it" {
   (tab, elsewhere) = (open_tab("/"), open_tab("/", browser: "phone"))
   elsewhere.click("Another sheet")

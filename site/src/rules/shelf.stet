@@ -156,12 +156,63 @@ pub fn Shelf.save_step(edit self, id: SheetId, seen: Work, next: Work) -> ignora
   claim @open_sheet() == id and @ever_bound == before.ever_bound
 
   is_newest = @work_on(id) == seen
-  if is_newest {
-    if next == Work {} { _ = @works.swap_remove(id) } else { @works[id] = next }
-  }
-
+  if is_newest { @set_work(id, next) }
   @open(id)
   is_newest
+}
+
+fn Shelf.set_work(edit self, id: SheetId, work: Work) {
+  if work == Work {} { _ = @works.swap_remove(id) } else { @works[id] = work }
+}
+
+// The newest save, with what a tab has done since `base` and couldn't save. `own` is that tab's
+// shelf. Where both have changed the same thing, the save wins.
+pub fn Shelf.merged(self, base: Shelf, own: Shelf) -> Shelf {
+  // Nothing that another tab saved is spoiled, and no other work of this tab's is lost.
+  claim every id: SheetId {
+    result.work_on(id)
+      == if @work_on(id) != base.work_on(id) { @work_on(id) } else { own.work_on(id) }
+  }
+
+  claim every size: Format {
+    result.ever_bound.has(size) == (@ever_bound.has(size) or own.ever_bound.has(size))
+  }
+
+  // The player stays on the sheet that they're looking at.
+  claim result.open_sheet() == own.open_sheet()
+
+  var shelf = Shelf {
+    ..self,
+    ever_bound: @ever_bound + own.ever_bound.filter(size => not @ever_bound.has(size)),
+    soaks_through: newer(@soaks_through, base.soaks_through, own.soaks_through),
+    shows_pencil: newer(@shows_pencil, base.shows_pencil, own.shows_pencil),
+  }
+
+  for size, number in own.last_open {
+    if @open_in(size) == base.open_in(size) { shelf.last_open[size] = number }
+  }
+
+  // A sheet that the tab started over is in `base` alone.
+  begun = base.works.keys() + own.works.keys()
+  for at, id in begun {
+    invariant every it: SheetId {
+      shelf.work_on(it)
+        == if begun[..at].has(it) and @work_on(it) == base.work_on(it) {
+          own.work_on(it)
+        } else {
+          @work_on(it)
+        }
+    }
+
+    if @work_on(id) == base.work_on(id) { shelf.set_work(id, own.work_on(id)) }
+  }
+
+  shelf.open(own.open_sheet())
+  shelf
+}
+
+fn newer<T: Equal + Copy>(saved: T, base: T, own: T) -> T {
+  if saved == base { own } else { saved }
 }
 
 pub fn marks_on(sheet: Sheet) -> List<Mark> {
