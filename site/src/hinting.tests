@@ -176,3 +176,24 @@ test "a refusal that follows a hint takes Show me away with the hint's words" {
   tab.click("Hint")
   expect remark(tab).starts_with("Back B meets page 5") and tab.is_visible("Show me")
 }
+
+test "a double click on Hint only says the hint, and one on Show me only acts on it" {
+  tab = open_work(:octavo, number: 3)
+  tab.double_click("Hint")
+  expect remark(tab).starts_with("Front G meets page 3 back to back")
+  expect drawn_on(tab, "front G") == "" and tab.is_visible("Show me")
+  wait(1s)
+  tab.double_click("Show me")
+  expect drawn_on(tab, "front G") == "4" and tab.is_visible("Hint")
+  expect remark(tab).starts_with("Still 13 pages missing.")
+}
+
+test "quick presses of the hint's button all count if they're separate clicks, or keys" {
+  tab = open_work(:octavo, number: 3)
+  key = each(none, some("enter"), some("space"))
+  for label in ["Hint", "Show me", "Hint"] {
+    if key is some(pressed) { tab.press_in(label, pressed) } else { tab.click(label) }
+  }
+
+  expect drawn_on(tab, "front G") == "4" and tab.is_visible("Show me")
+}
