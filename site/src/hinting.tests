@@ -197,3 +197,25 @@ test "quick presses of the hint's button all count if they're separate clicks, o
 
   expect drawn_on(tab, "front G") == "4" and tab.is_visible("Show me")
 }
+
+// It begins with a mistake and a wrong fold, so between them these runs meet every kind of hint.
+test "whatever the hint, a double click on its button leaves the page as a single click does" {
+  set_time_limit(120s)
+  (single, double) = (open_tab("/"), open_tab("/", browser: "phone"))
+  shows_pencil = each(false, true)
+  for tab in [single, double] {
+    write_on(tab, "front C", 7)
+    fold(tab, ["Fold the top row down"])
+    if shows_pencil { tab.click("Pencil") }
+  }
+
+  button = css(".bubble button")
+  while single.is_visible(button) {
+    single.click(button)
+    double.double_click(button)
+    wait(1s)
+    expect double.screen() == single.screen()
+  }
+
+  expect double.is_visible("Your book")
+}
