@@ -23,7 +23,7 @@ been tried only in Chromium.
   that meet.
 - **Pencil.** Switch it on to see what your ink and your folds would mean, and then ink that in.
 - **Ask.** Hint says what to do next. Show me acts on it, and is offered only while the spellbook is
-  saying the hint.
+  saying the hint. A double click on that button is one press, and so is a triple click.
 - **Print.** Use both sides of A4 or Letter, flipping on the long edge. Print the puzzle gives a
   sheet to hand to a friend, and Print the booklet gives a bound one's book.
 
@@ -153,7 +153,7 @@ Three things are only tested, for all of the rules below:
 | Pencil comes only from what can be seen, and is right while the player is. | If a book fits all that can be seen, every pencilled page is that book's, and nothing clashes. To fit, it has to agree with the clues and the inked pages, its stitched pages have to add up, and panels that have been pressed together have to face each other. | That the answer fits in that way while the folds can still make it, by every route to every book. That pencilled pages stand the right way up. |
 | Pencil shows all that follows, and no page twice. | A pencilled page has a blank panel to itself, and is nowhere else in print, ink or pencil. With no clash and no red panel, no page that follows is left out. With a red panel, or a clash in the ink, nothing is pencilled. | Which fold clashes first, what stays pencilled then, and that each reason ends a shortest way, which are compared with a slow model. That pencil isn't work, and isn't printed. |
 | Ink them in writes the pencil, and no more. | Each pencilled panel gets its page, and keeps any hat that it had. No other panel changes. | That a new hat is the right way up, that no fold changes, and that it's one step to undo. |
-| Show me never acts on a hint that wasn't said. | | After random runs of digits, moves, pauses and hints, it's offered just when the spellbook is saying a hint. |
+| Show me never acts on a hint that wasn't said. | | After random runs of digits, moves, pauses and hints, it's offered just when the spellbook is saying a hint. For every kind of hint, a double click does what a single one does. |
 | Hints about pages are true. | A mistake is pointed out exactly when there is one, and on a panel that has it. A page hint comes only with Pencil off, and joins a blank panel to a filled one by a step that the player can see. The two meet in the answer, though for a step across a fold that's checked on every call. With Pencil off, no fold is asked for while there's such a step, and the chosen panel's comes first. Show me leaves no mistake on its panel, and spoils no page that's right, even when ink soaks through. | That there's always a hint until the book is bound, and that following them finishes it, with Pencil on or off. |
 | Hints about folds are true. | They come only while the sheet has no mistake. "No folds from here will make me" is said only if none of the folds that the search tries will. | That it's said at every dead end. That a hinted fold leads to the book, and joins the two panels that it names, though another fold may do as well. Both are compared with the model of paper after every sequence of moves, on three puzzles of each size. |
 | What's right isn't called wrong. | While the sheet has no mistake, two panels that get a tick face each other in the answer, and two that get a cross don't. A printed number is never marked red. If a shut sheet can be held so that it agrees with the clues, the folding table reads it that way. | That no part of a right answer goes red, and that wrong stitches, hats and seals do. That a wrongly shut sheet is held with its printed hats upright. |

@@ -38,11 +38,12 @@ pub view Spellbook() {
   </div>
 }
 
-// It's one button, so that it keeps the focus from one hint to the next.
+// It's one button, so that it keeps the focus from one hint to the next. The rest of a double
+// click would land on its next label, and give away an answer or a hint that wasn't asked for.
 view HintButton() {
   is_showing = hinting.hint is not none
 
-  <button class="primary" on.click={run(if is_showing { :follow_hint } else { :hint })}>
+  <button class="primary" on.click={if event.click_count <= 1 { run(if is_showing { :follow_hint } else { :hint }) }}>
     <Icon name={if is_showing { icons.wand_sparkles } else { icons.lightbulb }}/>
     if is_showing { "Show me" } else { "Hint" }
   </button>
