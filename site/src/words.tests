@@ -103,3 +103,24 @@ test "a book that only its seals rule out isn't called familiar" {
 
   expect ruled_out > 0
 }
+
+test "the sexto that folds like a letter doesn't call that tucking, and How to play allows it" {
+  tab = open_work(:sexto, number: 4)
+  expect remark(tab)
+    == "Three rows this time. Was I folded like a letter, or pleated like a fan? I can’t bear to look."
+  for words in [
+    "Tucking in means sliding a flap between layers that are already folded.",
+    "Folding in three like a letter is allowed.",
+  ] {
+    expect tab.has_text(css("#lore"), words)
+  }
+
+  fold(tab, [
+    "Pencil",
+    "Fold the bottom row up",
+    "Fold the bottom row up",
+    "Fold the left column over",
+    "Ink them in",
+  ])
+  expect tab.is_visible("Your book")
+}
