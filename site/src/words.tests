@@ -1,7 +1,9 @@
 import test_tabs { css, open_tab }
-import ./player { fold, open_size, open_work, remark, square, write_on }
+import ./player { fold, open_filled, open_size, open_work, own_route, remark, square, write_on }
 import ./rules/foldings { all_books }
+import ./rules/paper { Format }
 import ./rules/puzzle { deal }
+import ./spells { spell_on }
 
 with test_tabs
 
@@ -123,4 +125,26 @@ test "the sexto that folds like a letter doesn't call that tucking, and How to p
     "Ink them in",
   ])
   expect tab.is_visible("Your book")
+}
+
+// Any mention but the rule against it, and what that rule means.
+fn speaks_of_tucking(text: Str) -> Bool {
+  text.replace("no tucking in", "").replace("Tucking in means", "").lower_ascii().contains("tuck")
+}
+
+test "in every size, the page speaks of tucking only to forbid it, before and after binding" {
+  set_time_limit(120s)
+  format = each(Format.all)
+  (fresh, tab) = (open_tab("/", browser: "phone"), open_filled(format))
+  open_size(fresh, format.title)
+  expect fresh.screen().contains("no tucking in") and not speaks_of_tucking(fresh.screen())
+  for button in own_route(format) {
+    fold(tab, [button])
+    expect not speaks_of_tucking(tab.screen())
+  }
+}
+
+test "no spell speaks of tucking" (page: u8, number: u32) {
+  spell = spell_on(page, number)
+  expect not speaks_of_tucking("{spell.title} {spell.verse}")
 }
