@@ -116,9 +116,11 @@ so it isn't always the middle of the book. Either outer panel can be the front c
 are a sheet's printed numbers, hats and seals. A *mistake* is a page or a hat that differs from the
 answer, whether or not it goes red.
 
-Every fold goes through every layer, so a tucked book doesn't count. That's a limit: about one in 30
-duodecimos and sextodecimos, such as duodecimo no. 34 and sextodecimo no. 7, have other answers if
-real paper is tucked into itself. The table can't make those, and a hint calls them mistakes.
+*Tucking* is sliding a flap between layers that are already folded, and the page uses the word for
+nothing else. Folding in three like a letter isn't tucking, and How to play says so. Every fold goes
+through every layer, so a tucked book doesn't count. That's a limit: about one in 30 duodecimos and
+sextodecimos, such as duodecimo no. 34 and sextodecimo no. 7, have other answers if real paper is
+tucked into itself. The table can't make those, and a hint calls them mistakes.
 
 Three things are only tested, for all of the rules below:
 

@@ -114,7 +114,7 @@ const spells: List<Spell> = [
     title: "To Wake a Seed",
     sign: icons.sprout,
     verse: """
-      Tuck it underneath the ground,
+      Hide it underneath the ground,
       tiptoe off without a sound.
       Do not dig it up to see.
       Forty years: behold, a tree.

@@ -183,7 +183,7 @@ pub fn about_progress(sheet: Sheet, is_untouched: Bool) -> Remark {
 fn opening(sheet: Sheet) -> Text {
   match sheet.format() {
     :quarto => "Oh dear. I sneezed, came unfolded, and my page numbers hid. Will you write them back in? Choose a panel, then a number. Try the back of page {sheet.puzzle.first_printed().1}."
-    :sexto => "Three rows this time. Was I tucked in like a letter, or pleated like a fan? I can’t bear to look."
+    :sexto => "Three rows this time. Was I folded like a letter, or pleated like a fan? I can’t bear to look."
     :octavo => "Sixteen pages, and two lines of stitches. Please be gentle. I crease easily."
     :duodecimo => "Twenty-four pages! Somebody said “boo”, and I just came apart."
     :sextodecimo => "All thirty-two, out in the open where anyone could read them. I may faint."

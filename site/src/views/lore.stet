@@ -54,7 +54,7 @@ pub view Lore() {
       </Rule>
       <Rule
         title="Folds settle the rest"
-        text="A fold goes through every layer, with no tucking in, and the panels that it presses together become facing pages. The last fold is the spine, along the stitches. Any folds that make the book will do."
+        text="A fold goes through every layer, with no tucking in, and the panels that it presses together become facing pages. Tucking in means sliding a flap between layers that are already folded. Folding in three like a letter is allowed. The last fold is the spine, along the stitches. Any folds that make the book will do."
       >
         <Scrap x={72} page={5}/>
         <path class="scrap" d="M72 4l-24-4v68l24-4z"/>
