@@ -80,7 +80,8 @@ function pagesOf(pdf) {
   return [...pages].map(([, width, height, id]) => {
     const head = new RegExp(`\\n${id} 0 obj[^]*?/Length (\\d+)[^]*?stream\\n`).exec(text);
     const start = head.index + head[0].length;
-    const drawing = inflateSync(pdf.subarray(start, start + Number(head[1]))).toString("latin1");
+    const stream = pdf.subarray(start, start + Number(head[1]));
+    const drawing = stream.length === 0 ? "" : inflateSync(stream).toString("latin1");
     return { width: width * pointSize, height: height * pointSize, drawing };
   });
 }
@@ -216,6 +217,35 @@ async function pressToPrint(label, { closesAtOnce }) {
   return opened;
 }
 
+// This runs in the page. It wipes the save, and leaves no room for another.
+function fillStorage() {
+  localStorage.clear();
+  for (let size = 2 ** 20, key = 0; size >= 1; key++) {
+    try {
+      localStorage.setItem(key, "x".repeat(size));
+    } catch {
+      size /= 2;
+    }
+  }
+}
+
+// This runs in the page.
+function isNoticeShowing() {
+  return [...document.querySelectorAll("[role=alert]")].some(it => it.textContent.includes("couldn't be saved"));
+}
+
+async function checkWithNotice(tab) {
+  for (const title of ["Sextodecimo", "Quarto", "Sexto"]) {
+    console.log(`${title}, with a page that couldn't be saved, on Letter`);
+    await tab.run(pressUntil, [title], `${title} no.`);
+    await tab.run(() => document.querySelector("[aria-label='Write 1']").click());
+    assert(await tab.run(isNoticeShowing), "the notice isn't showing");
+    checkPrintout(await tab.print(papers.Letter), papers.Letter, formats[title]);
+    await tab.run(pressToPrint, "Print the puzzle", { closesAtOnce: false });
+    checkPrintout(await tab.print(papers.Letter), papers.Letter, formats[title]);
+  }
+}
+
 async function checkEverySize(tab) {
   for (const [title, shape] of Object.entries(formats)) {
     async function printAs(stage, paperName) {
@@ -254,7 +284,11 @@ const server = await serve(process.env.SITE);
 const profile = await mkdtemp(join(tmpdir(), "loose-sheet-"));
 const chromium = startChromium(profile);
 try {
-  await checkEverySize(await openTab(chromium, `http://127.0.0.1:${server.address().port}/`));
+  const url = `http://127.0.0.1:${server.address().port}/`;
+  const tab = await openTab(chromium, url);
+  await checkEverySize(tab);
+  await tab.run(fillStorage);
+  await checkWithNotice(await openTab(chromium, url));
 } finally {
   server.close();
   await chromium.stop();
