@@ -1,7 +1,7 @@
 #!/usr/bin/env node
 // Has Chromium print every size of sheet to a PDF, and checks that the two sides would lie back to
-// back on one piece of paper, and that a puzzle can be read. A page test can't, since it never
-// splits the page into sheets.
+// back on one piece of paper, whatever the screen shows, and that a puzzle can be read. A page test
+// can't, since it never splits the page into sheets.
 import assert from "node:assert/strict";
 import { spawn } from "node:child_process";
 import { once } from "node:events";
@@ -181,6 +181,8 @@ async function openTab(chromium, url) {
       const expression = `(${inPage})(...${JSON.stringify(args)})`;
       return (await send("Runtime.evaluate", { expression, awaitPromise: true, returnByValue: true })).result.value;
     },
+    resize: (width, height) =>
+      send("Emulation.setDeviceMetricsOverride", { width, height, deviceScaleFactor: 1, mobile: false }),
     // Motion is reduced so that folds are quick, but that would hide an animation that spoils the paper.
     async print([width, height]) {
       await send("Emulation.setEmulatedMedia", { features: [{ name: "prefers-reduced-motion", value: "no-preference" }] });
@@ -246,12 +248,28 @@ async function checkWithNotice(tab) {
   }
 }
 
-async function checkEverySize(tab) {
+// Puts all that can be there on a phone's screen: the notice, the list of keys and any list of sheets.
+async function clutterScreen(tab) {
+  await tab.resize(390, 800);
+  await tab.run(() => {
+    document.querySelector("#lore details").open = true;
+    const list = [...document.querySelectorAll("button")].find(it => it.textContent === "Your sheets");
+    if (list.ariaExpanded !== "true") list.click();
+  });
+  assert(await tab.run(isNoticeShowing), "the notice isn't showing");
+}
+
+// Returns what's drawn on the pages of each printout.
+async function checkEverySize(tab, { isCluttered }) {
+  const drawn = new Map();
   for (const [title, shape] of Object.entries(formats)) {
     async function printAs(stage, paperName) {
-      console.log(`${title}, as ${stage}, on ${paperName}`);
+      const name = `${title}, as ${stage}, on ${paperName}`;
+      console.log(isCluttered ? `${name}, from a cluttered screen` : name);
+      if (isCluttered) await clutterScreen(tab);
       const pdf = await tab.print(papers[paperName]);
       checkPrintout(pdf, papers[paperName], shape);
+      drawn.set(name, pagesOf(pdf).map(page => page.drawing).join());
       return pdf;
     }
 
@@ -278,6 +296,8 @@ async function checkEverySize(tab) {
     await tab.run(pressToPrint, "Print the puzzle", { closesAtOnce: false });
     assert.deepEqual(await tab.run(pressToPrint, "Print the booklet", { closesAtOnce: true }), [pageCount]);
   }
+
+  return drawn;
 }
 
 const server = await serve(process.env.SITE);
@@ -286,8 +306,16 @@ const chromium = startChromium(profile);
 try {
   const url = `http://127.0.0.1:${server.address().port}/`;
   const tab = await openTab(chromium, url);
-  await checkEverySize(tab);
+  const plain = await checkEverySize(tab, { isCluttered: false });
   await tab.run(fillStorage);
+
+  // Nothing can be saved from here on, so each new tab begins afresh, and its first step brings the notice.
+  const full = await openTab(chromium, url);
+  await full.run(pressUntil, ["Sexto"], "Sexto no.");
+  for (const [name, drawing] of await checkEverySize(full, { isCluttered: true })) {
+    assert(drawing === plain.get(name), `${name}: what's on the screen changed the paper`);
+  }
+
   await checkWithNotice(await openTab(chromium, url));
 } finally {
   server.close();
