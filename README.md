@@ -73,6 +73,7 @@ Hint gives the first of these that applies.
 - **The booklet** has its three directions, which are on the screen too, and no heading or rules.
   They say to print, to fold, and then to trim the three edges other than the last fold before
   stapling or sewing between the two middle pages, which they name.
+- **A puzzle or a booklet is two pages** on A4 and Letter, whatever the screen shows.
 
 ## Going back to a sheet
 
@@ -141,7 +142,7 @@ Three things are only tested, for all of the rules below:
 | Any folds that make the correct book are accepted. | A sheet is accepted exactly when it matches a book that its folds make, and that book agrees with the clues. | |
 | The printout matches the solved sheet. | The layout of each side has the sheet's page in each place, the same way up. Each page has the other page of its leaf behind it. | Drawing that layout, which is measured in Chromium in all five sizes, and keeping every word on its page. That the folding directions make the same book, whichever folds they came from. |
 | The staple holds every leaf. | In any book that folds make, the two middle pages face each other, and every leaf is stitched to one on the far side of them. | That those stitches outlast the trim, on the model of paper, by every route to every book. That the directions name those pages and put the trim first, which is followed on that model for random sheets and routes. |
-| The two printed sides lie back to back. | | Chromium prints each size, solved and not, to PDFs for A4 and Letter. Each has to be two pages, with the whole sheet on the paper, and outlines that are within 1 mm of each other once it's flipped. |
+| The two printed sides lie back to back. | | Chromium prints each size, solved and not, to PDFs for A4 and Letter. Each has to be two pages, with the whole sheet on the paper, and outlines that are within 1 mm of each other once it's flipped. Each is drawn just the same from a phone's window that shows the notice about saving, the keys and the list of sheets. |
 | Print the puzzle gives away nothing but the clues. | The sheet as dealt has just the clues, whatever has been written, and is never the booklet. Any other printing gets the booklet if the sheet is bound, and the player's own sheet if it isn't. | That the button asks for the sheet as dealt, opens the dialog once, and keeps to that sheet until the dialog closes. In all five sizes, the paper is the same from a new, a filled and a bound sheet. |
 | The paper has every rule. | | The heading, the aim and the five rules are read back in all five sizes, and are outside the outline. In the PDFs, the words are black and at least 9 points, the panels are at least 40 mm wide, and no printed number is missing. |
 | A puzzle has one answer, from what the player can see. | The answer agrees with the clues, and no other book that the search finds does. No clue is hidden: the printed numbers, hats and seals tell them all. | That the answer can be folded, on 40 sheets of each size. Two sheets of each size are solved from what's on the screen. |

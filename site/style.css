@@ -162,4 +162,7 @@
 @media print {
   :root, body { background: none }
   .workshop { display: none }
+
+  /* Stet's look leaves room under the page for a notice, though the notice isn't printed. */
+  body { padding: 0 }
 }
