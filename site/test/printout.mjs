@@ -251,10 +251,12 @@ async function checkWithNotice(tab) {
 // Puts all that can be there on a phone's screen: the notice, the list of keys and any list of sheets.
 async function clutterScreen(tab) {
   await tab.resize(390, 800);
-  await tab.run(() => {
+  await tab.run(async () => {
     document.querySelector("#lore details").open = true;
     const list = [...document.querySelectorAll("button")].find(it => it.textContent === "Your sheets");
     if (list.ariaExpanded !== "true") list.click();
+    await new Promise(resolve => setTimeout(resolve, 20));
+    if (!list.disabled && list.ariaExpanded !== "true") throw new Error("the list didn't open");
   });
   assert(await tab.run(isNoticeShowing), "the notice isn't showing");
 }

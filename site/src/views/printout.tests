@@ -132,6 +132,30 @@ test "following a booklet's directions staples every leaf, whichever folds bound
   expect paper.leaves_stapled(between, before.contains("trim")) == format.leaf_count()
 }
 
+test "in every size, the longest directions fit under the booklet on A4 and Letter" {
+  set_time_limit(120s)
+  format = each(Format.all)
+  fold_count = format.columns + format.rows - 2
+  for number in 1..=100 {
+    puzzle = deal(format, u32(number))
+    moves = routes_to(puzzle.answer, Packet(format))
+        .first_where(route => route.count(move => move != :turn_over) == fold_count)
+      else continue
+    work = Work { marks: marks_on(filled_as(puzzle, puzzle.answer)), moves }
+    tab = open_work(format, number: u32(number), work: work)
+
+    // Inside the margins, A4 is the narrower, and Letter is the shorter. These are in pixels.
+    tab.resize(718, 2200)
+    tab.set_printing(true)
+    expect pairs_named(tab.texts(css(".printout .folds")).join("")).size == fold_count
+    expect tab.bounding_box(css(".printout .front")).height <= 980.0
+    tab.screenshot("p{format.name}")
+    return
+  }
+
+  panic("no sheet is folded along every crease")
+}
+
 test "before the book is bound, the printout is the puzzle and gives nothing away" {
   tab = open_tab("/")
   write_on(tab, "back A", 3)
