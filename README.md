@@ -97,7 +97,7 @@ A browser gives a site about 5 MB, and a bound sextodecimo takes 2.6 KB. If that
 says that it can't save, and play goes on.
 
 - **Once there's room,** a tab's next step saves all of its work and its stars. So does opening a
-  sheet or pressing a switch. Until then, a reload loses them.
+  sheet or pressing a switch. A reload before that loses what wasn't saved.
 - **What other tabs saved meanwhile stays.** If both changed the same sheet, the saved work wins, as
   it does in any tab that has fallen behind.
 - **A tab that couldn't save doesn't follow the others.** It catches up at its next step, and stays

@@ -72,18 +72,13 @@ pub proof fn the_staple_holds_every_leaf(packet: Packet, book: Book, leaf: Leaf)
   claim are_facing(middle.0, middle.1)
   claim (book.page_on(panel) <= middle.0) == (book.page_on(panel.stitched_to()) >= middle.1)
 
+  // The stitched pairs lie one inside another in the packet, and so in the book, from either cover.
   spec leaves = packet.layers.map(layer => layer.face.leaf)
   spec last = book.format.leaf_count() - 1
-  prove every at in 0..=last { leaves[last - at] == leaves[at].stitched_to() } by {
-    prove leaves.reversed()[at] == leaves.map(it => it.stitched_to())[at]
-  }
-
+  prove every at in 0..=last { leaves[last - at] == leaves[at].stitched_to() }
   prove every at in 0..=last {
     book.rectos[last - at].panel.leaf == book.rectos[at].panel.leaf.stitched_to()
   }
-
-  spec place = (book.page_on(panel) - 1) / 2
-  prove book.rectos[last - place].panel.leaf == leaf.stitched_to()
 }
 
 // Each side of the printout has the page that the player's sheet has in each place, the same way

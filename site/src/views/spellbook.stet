@@ -43,7 +43,14 @@ pub view Spellbook() {
 view HintButton() {
   is_showing = hinting.hint is not none
 
-  <button class="primary" on.click={if event.click_count <= 1 { run(if is_showing { :follow_hint } else { :hint }) }}>
+  <button
+    class="primary"
+    on.click={
+      if event.click_count <= 1 {
+        run(if is_showing { :follow_hint } else { :hint })
+      }
+    }
+  >
     <Icon name={if is_showing { icons.wand_sparkles } else { icons.lightbulb }}/>
     if is_showing { "Show me" } else { "Hint" }
   </button>
