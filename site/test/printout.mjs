@@ -169,10 +169,12 @@ async function checkWithNotice(tab) {
 }
 
 // Puts all that can be there on a phone's screen: the notice, the list of keys and any list of sheets.
+// A bound book is opened a leaf further each time.
 async function clutterScreen(tab) {
   await tab.resize(390, 800);
   await tab.run(async () => {
     document.querySelector("#lore details").open = true;
+    document.querySelector("[aria-label='Next page']")?.click();
     const list = [...document.querySelectorAll("button")].find(it => it.textContent === "Your sheets");
     if (list.ariaExpanded !== "true") list.click();
     await new Promise(resolve => setTimeout(resolve, 20));

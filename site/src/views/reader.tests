@@ -1,5 +1,7 @@
+import random
 import test_tabs { BrowserTab, css, open_blank_tab, open_tab, wait }
-import ../player { enter_number, fold, open_size }
+import ../player { enter_number, fold, open_filled, open_size, own_route, save_key }
+import ../rules/paper { Format }
 
 with test_tabs
 
@@ -95,19 +97,49 @@ test "a finger taps through the largest book on a phone, which never scrolls sid
 test "a book that's clicked open prints as it did shut, and comes back bound at its front cover" {
   set_time_limit(120s)
   tab = open_bound_quarto()
-  at_cover = print_booklet(tab)
+  tab.click("Print the booklet")
+  at_cover = printed(tab)
+  expect at_cover.contains("To Banish a Worry") and at_cover.contains("page 2 meets 3")
   expect click_through(tab, [0.0, 0.5, 0.5]).last() == "Pages 6 and 7"
-  expect print_booklet(tab) == at_cover
+  tab.click("Print the booklet")
+  expect printed(tab) == at_cover
   tab.reload()
   expect tab.is_visible("Your book") and opening(tab) == "Front cover"
 }
 
-fn print_booklet(tab: BrowserTab) -> Text {
-  tab.click("Print the booklet")
+fn printed(tab: BrowserTab) -> Text {
   tab.set_printing(true)
-  expect tab.texts(css(".printout .folio")) == ["4", "5", "1", "8", "6", "3", "7", "2"]
   paper = tab.screen()
   tab.set_printing(false)
   wait(1s)
   paper
+}
+
+test "a press anywhere on any page turns that leaf alone, and changes no work or printing" {
+  set_time_limit(120s)
+  (format, width) = (each(Format.all), each(390, 1280))
+  tab = open_filled(format)
+  tab.resize(width, 800)
+  tab.set_reduced_motion(true)
+  fold(tab, own_route(format))
+  (work, paper) = (tab.stored(:local, save_key), printed(tab))
+  expect work is not none
+  last = format.page_count()
+  var rng = random.new(u64(width + last))
+
+  // The odd pages lead to the back cover, and the even ones lead back. Turning a leaf shows the
+  // page behind the one that was pressed, and whichever faces that.
+  pages = List.filled_by(last, at => at + 1)
+  for page in pages.filter(it => it % 2 == 1) + pages.filter(it => it % 2 == 0).reversed() {
+    left_edge = if page == 1 or page == last { -0.5 } else if page % 2 == 0 { -1.0 } else { 0.0 }
+    (across, down) = (0.01 + 0.98 * rng.float(), 0.01 + 0.98 * rng.float())
+    press_at(tab, Pointer.all[rng.below(2)], left_edge + across, down: down)
+    showing = if page % 2 == 1 { [page + 1, page + 2] } else { [page - 2, page - 1] }
+    expect tab.texts(css(".book [aria-hidden=false] .folio"))
+      == showing.filter(it => 1 <= it <= last).map(it => "{it}")
+    expect tab.stored(:local, save_key) == work
+
+    // Printing is slow, so it's tried just with the book open, and shut on its back cover.
+    if page == 3 or page == last - 1 { expect printed(tab) == paper }
+  }
 }
