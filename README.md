@@ -9,7 +9,7 @@ been tried only in Chromium.
 
     stet run --watch    # serves it at http://127.0.0.1:8080, and needs Node 22.15 or later
     stet test           # some of the tests need Chromium
-    stet test --scripts # also prints each size to a PDF, with `chromium` from the PATH
+    stet test --scripts # also checks the PDFs and the pointer, with `chromium` from the PATH
     stet prove
     stet release        # writes the site to site/dist
 
@@ -24,6 +24,11 @@ been tried only in Chromium.
 - **Pencil.** Switch it on to see what your ink and your folds would mean, and then ink that in.
 - **Ask.** Hint says what to do next. Show me acts on it, and is offered only while the spellbook is
   saying the hint. A double click on that button is one press, and so is a triple click.
+- **Read.** Once the book is bound, click or tap its right-hand page to turn one leaf forward, and
+  its left-hand page to turn one back. The last leaf shuts it on its back cover, and either cover
+  opens it. Each page shows a pointing hand, and a click beside the book does nothing. Previous page
+  and Next page turn a leaf too, as do the left and right arrow keys while either has the focus.
+  After a reload, the book is at its front cover.
 - **Print.** Use both sides of A4 or Letter, flipping on the long edge. Print the puzzle gives a
   sheet to hand to a friend, and Print the booklet gives a bound one's book.
 
@@ -145,6 +150,8 @@ Three things are only tested, for all of the rules below:
 | The two printed sides lie back to back. | | Chromium prints each size, solved and not, to PDFs for A4 and Letter. Each has to be two pages, with the whole sheet on the paper, and outlines that are within 1 mm of each other once it's flipped. Each is drawn just the same from a phone's window that shows the notice about saving, the keys and the list of sheets. |
 | Print the puzzle gives away nothing but the clues. | The sheet as dealt has just the clues, whatever has been written, and is never the booklet. Any other printing gets the booklet if the sheet is bound, and the player's own sheet if it isn't. | That the button asks for the sheet as dealt, opens the dialog once, and keeps to that sheet until the dialog closes. In all five sizes, the paper is the same from a new, a filled and a bound sheet. |
 | The paper has every rule. | | The heading, the aim and the five rules are read back in all five sizes, and are outside the outline. In the PDFs, the words are black and at least 9 points, the panels are at least 40 mm wide, and no printed number is missing. |
+| A click or a tap on a page of a book at rest turns that leaf, and no other. | | In Chromium, 390 and 1280 wide, every page of all five sizes is pressed at a random place, by mouse or finger. At 49 places on each page, the pointer meets that page's leaf and is a hand, and beside the book it meets none. |
+| Leafing through a book changes no work, and nothing that's printed. | | The save is the same after each of those presses. Each size's PDFs are the same with the book open as with it shut. |
 | A puzzle has one answer, from what the player can see. | The answer agrees with the clues, and no other book that the search finds does. No clue is hidden: the printed numbers, hats and seals tell them all. | That the answer can be folded, on 40 sheets of each size. Two sheets of each size are solved from what's on the screen. |
 | A numbered sheet is the same for everyone, and never changes. | | 104 sheets of each size are compared with what the first release dealt, and one of its saves is opened. |
 | Clues stay put. | Every sheet has all of its printed numbers and hats, whatever has been done to it. A new one has nothing else. | |
@@ -177,6 +184,8 @@ A save holds a sheet's number and not its clues. So a change to `deal`, or to th
 - site/src/views/ has the views, most with a style sheet beside them. How to play's rules are in
   lore.stet, and printout.stet has them in fewer words, so change both.
 - site/test/printout.mjs checks the PDFs. It's a script because a page test has no sheets of paper.
+- site/test/pointing.mjs checks that nothing covers a control or a page of the book. It's a script
+  because a page test can't see the pointer's shape.
 
 The page uses Stet's look, tabs, menus, tooltips, shortcuts, icons and undo. It leaves
 extra/data_table, because the sheet is a drawing and the list of sheets is a menu to pick from, and

@@ -2,6 +2,7 @@
 .reader { display: flex; flex: 1; flex-direction: column; gap: 0.5rem; overflow-x: clip }
 .lectern { display: grid; flex: 1; place-items: center; min-height: 17rem; container-type: size; perspective: 90rem }
 
+/* Its own box lies in front of the right-hand leaves, so it has to let clicks through to them. */
 .book {
   position: relative;
   width: min(96cqw, 132cqh);
@@ -9,6 +10,7 @@
   transform-style: preserve-3d;
   transition: translate 0.7s;
   animation: arrive 0.7s;
+  pointer-events: none;
 }
 
 .at-front { translate: -25% 0 }
@@ -22,6 +24,7 @@
   transform-origin: 0 50%;
   transform-style: preserve-3d;
   transition: transform 0.7s ease-in-out;
+  pointer-events: auto;
   cursor: pointer;
   user-select: none;
 }

@@ -70,6 +70,16 @@ test "a right-hand page turns from its outer edge, and from near the stitches" {
   expect click_through(tab, [0.03]) == ["Pages 6 and 7"]
 }
 
+test "the arrow keys turn a leaf each way while a button under the book has the focus" {
+  set_time_limit(120s)
+  tab = open_bound_quarto()
+  tab.click("Next page")
+  tab.press("right")
+  expect opening(tab) == "Pages 4 and 5"
+  tab.press("left")
+  expect opening(tab) == "Pages 2 and 3"
+}
+
 test "a finger taps through the largest book on a phone, which never scrolls sideways" {
   set_time_limit(120s)
   tab = open_blank_tab()
