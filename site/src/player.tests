@@ -1,12 +1,13 @@
 // What the page tests do at the sheet, and what they read back from it.
 import json
-import test_tabs { BrowserTab, css, open_blank_tab, role, wait }
+import test_tabs { BrowserTab, css, open_blank_tab, open_tab, role, wait }
 import ./rules/examples { filled_as }
 import ./rules/paper { Format }
 import ./rules/puzzle { deal }
 import ./rules/shelf { SheetId, Shelf, Work, marks_on }
 
 pub const save_key = "loose-sheets"
+pub const old_key = "loose-sheet"  // The first release saved under this.
 
 // Opens the page as someone finds it who last had this sheet open, with this work on it.
 pub fn open_work(format: Format, number: u32 = 1, work: Work = Work {}) -> BrowserTab {
@@ -112,4 +113,13 @@ pub fn bind_by_hints(tab: BrowserTab) {
     tab.click("Hint")
     fold(tab, ["Show me"])
   }
+}
+
+// Leaves a 4 on front A of quarto no. 1, and no. 2 open with a 5 on back B.
+pub fn begin_two_quartos() -> BrowserTab {
+  tab = open_tab("/")
+  write_on(tab, "front A", 4)
+  tab.click("Another sheet")
+  write_on(tab, "back B", 5)
+  tab
 }

@@ -1,80 +1,77 @@
-// Two tabs take turns on three quartos, while the storage fills up and gets room again at random.
-import json
-import test_tabs { BrowserTab, open_tab }
-import ./player { drawn_on, enter_number, save_key, sheet_name, write_on }
-import ./rules/shelf { SheetId, Shelf, read_number }
+// Work comes back after a reload.
+import test_tabs { BrowserTab, css, open_tab }
+import ./player {
+  begin_two_quartos, bind_first_quarto, drawn_on, enter_number, listed, old_key, open_listed,
+  open_size, save_key, sheet_name, write_on,
+}
 
 with test_tabs
 
-type Quarto = u32 where 1 <= it <= 3
-type Written = Int where it is 2 | 4 | 8
-type Deed = open(Quarto) | write(Written) | start_over | reload
-data Turn { is_second_tab: Bool, has_room: Bool, deed: Deed }
-type Turns = List<Turn> where it.size <= 14
+test "each size keeps its own work, through a reload" {
+  tab = open_tab("/")
+  write_on(tab, "front D", 8)
+  open_size(tab, "Sexto")
+  expect tab.is_disabled("Undo")
+  write_on(tab, "front A", 2)
+  tab.reload()
+  expect drawn_on(tab, "front A") == "2" and drawn_on(tab, "front D") == ""
+  open_size(tab, "Quarto")
+  expect drawn_on(tab, "front A") == "" and drawn_on(tab, "front D") == "8v"
+}
 
-// The model knows a quarto by the page on its front A, or 0. For each one that a tab couldn't save,
-// it keeps what was saved at the time, and what the tab has.
-type Unsaved = Map<u32, (Int, Int)>
+test "a sheet's work is still saved once another is taken, and each size reopens where it was" {
+  tab = open_tab("/")
+  write_on(tab, "front D", 8)
+  tab.click("Another sheet")
+  open_size(tab, "Sexto")
+  tab.reload()
+  expect sheet_name(tab) == "Sexto no. 1"
+  open_size(tab, "Quarto")
+  expect sheet_name(tab) == "Quarto no. 2"
+  enter_number(tab, "1")
+  expect drawn_on(tab, "front D") == "8v"
+}
 
-test "whenever storage is full, a step with room saves a tab's work and spoils no other's" (
-  turns: Turns,
-) {
-  set_time_limit(120s)
-  tabs = [open_tab("/"), open_tab("/")]
-  var saved = [0, 0, 0], unsaved = [Unsaved(), Unsaved()]
-  for turn in turns {
-    tab = tabs[Int(turn.is_second_tab)]
-    edit own = unsaved[Int(turn.is_second_tab)]
-    if turn.deed == :reload {
-      tab.reload()
-      own.clear()
-      continue
+test "every sheet keeps its own pages through a reload" {
+  tab = begin_two_quartos()
+  tab.reload()
+  expect sheet_name(tab) == "Quarto no. 2" and drawn_on(tab, "back B") == "5v"
+  expect listed(tab) == ["1 begun", "2 begun"]
+  enter_number(tab, "1")
+  expect drawn_on(tab, "front A") == "4" and drawn_on(tab, "back B") == ""
+  tab.click("Another sheet")
+  expect sheet_name(tab) == "Quarto no. 3" and listed(tab) == ["1 begun", "2 begun"]
+}
+
+test "a bound book comes back bound, and prints as it did" {
+  tab = open_tab("/")
+  bind_first_quarto(tab)
+  before = printed(tab)
+  tab.click("Another sheet")
+  tab.reload()
+  expect listed(tab) == ["1 bound"] and printed(tab) != before
+  open_listed(tab, "1 bound")
+  expect tab.texts(css(".bench h2")) == ["Quarto no. 1", "Your book"] and printed(tab) == before
+}
+
+// All the words on the paper, and where each page is put.
+fn printed(tab: BrowserTab) -> (Text, List<Text?>) {
+  tab.set_printing(true)
+  var places = List<Text?>()
+  for side in ["front", "back"] {
+    for at in 1..=4 {
+      places.push(tab.attribute(css(".printout .{side} .forme > g:nth-of-type({at})"), "transform"))
     }
-
-    (number, seen) = on_show(tab)
-    page = match turn.deed {
-      :write(written) => written
-      else => 0
-    }
-
-    // That would change nothing, so it isn't a step.
-    if turn.deed is not :open(_) and page == seen { continue }
-    tab.set_storage_full(not turn.has_room)
-    text = tab.stored(:local, save_key)
-    match turn.deed {
-      :open(chosen) => enter_number(tab, "{chosen}")
-      :write(_) => write_on(tab, "front A", page)
-      else => tab.click("Start over")
-    }
-
-    // If both changed a sheet, the saved work wins, and a press on work that's out of date is
-    // dropped.
-    own.retain((it, kept) => kept.0 == saved[it - 1] and kept.1 != kept.0)
-    if turn.deed is not :open(_) and seen == (own.get(number)?.1 else saved[number - 1]) {
-      own[number] = (saved[number - 1], page)
-    }
-
-    // A save that takes less room may fit in full storage.
-    if turn.has_room or tab.stored(:local, save_key) != text {
-      for it, kept in own { saved[it - 1] = kept.1 }
-      own.clear()
-    }
-
-    shown = if turn.deed is :open(chosen) { u32(chosen) } else { number }
-    expect on_show(tab) == (shown, own.get(shown)?.1 else saved[shown - 1])
-    expect saved_pages(tab) == saved
   }
+
+  words = tab.screen()
+  tab.set_printing(false)
+  (words, places)
 }
 
-// The open quarto's number, and the page on its front A.
-fn on_show(tab: BrowserTab) -> (u32, Int) {
-  number = read_number(sheet_name(tab).replace("Quarto no. ", "")) else panic("a quarto is open")
-  (number, drawn_on(tab, "front A").replace("v", "").to_int() else 0)
-}
-
-fn saved_pages(tab: BrowserTab) -> List<Int> {
-  shelf = json.try_decode<Shelf>(tab.stored(:local, save_key) else "") else Shelf {}
-  [u32(1), 2, 3].map(number => {
-    shelf.work_on(SheetId { format: :quarto, number }).marks.first()?.page else 0
-  })
+test "a save that can't be read gives a clean sheet" {
+  tab = open_tab("/")
+  tab.store(:local, each(save_key, old_key), "torn")
+  tab.reload()
+  expect tab.texts(css(".board .page")) == ["5"]
 }

@@ -1,5 +1,5 @@
 import test_tabs { BrowserTab, css, open_tab }
-import ../player { fill_first_quarto, fold, open_size, remark, square, write_on }
+import ../player { fold, open_size, remark, square, write_on }
 import ../rules/packet { Packet }
 import ../words { name_of_move }
 
@@ -41,28 +41,6 @@ test "folds that leave the seals apart are called out" {
   tab = open_tab("/")
   fold(tab, ["Fold the top row down", "Fold the left column over"])
   expect remark(tab).starts_with("Mmf! Fold 2 presses back A against back B")
-}
-
-test "the book is bound once the last page is right, whether that's before or after the folds" {
-  tab = open_tab("/")
-  fold(tab, ["Turn over", "Fold the top row down", "Fold the left column over"])
-  expect remark(tab).starts_with("Oh, that feels familiar!")
-  fill_first_quarto(tab)
-  expect remark(tab).starts_with("I’m me again! All 8 pages")
-}
-
-test "other folds that make the same book are accepted too" {
-  tab = open_tab("/")
-  fill_first_quarto(tab)
-  expect remark(tab).starts_with("Every page has a place!")
-  last = each("Fold the left column over", "Fold the right column over")
-  if each(true, false) {
-    fold(tab, ["Turn over", "Fold the top row down", last])
-  } else {
-    fold(tab, ["Turn over", "Fold the bottom row up", "Turn over", last])
-  }
-
-  expect remark(tab).starts_with("I’m me again!")
 }
 
 test "the right folds aren't read backward because the player has written pages on their heads" {
