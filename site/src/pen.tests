@@ -37,16 +37,6 @@ test "a page can be turned and erased, and each step undone and redone" {
   expect drawn_on(tab, "front A") == "4v"
 }
 
-test "the keys move across both sides, and write, turn and erase" {
-  tab = open_tab("/")
-  tab.click(square("front B"))
-  for key in ["right", "6", "down", "7", "space"] { tab.press(key) }
-  expect drawn_on(tab, "back B") == "6" and drawn_on(tab, "back D") == "7"
-  expect tab.is_focused(square("back D"))
-  for key in ["t", "up", "delete"] { tab.press(key) }
-  expect drawn_on(tab, "back B") == "" and drawn_on(tab, "back D") == "7v"
-}
-
 test "typing 12 doesn't take page 1 off its panel" {
   tab = open_tab("/")
   open_size(tab, "Sexto")

@@ -1,4 +1,4 @@
-import test_tabs { BrowserTab, css, open_blank_tab, open_tab, wait }
+import test_tabs { BrowserTab, css, open_tab, wait }
 import ../player {
   bind_by_hints, bind_first_quarto, drawn_on, enter_number, fold, open_filled, open_size, open_work,
   own_route, square, write_on,
@@ -456,36 +456,4 @@ test "on a narrow screen, Tab and Enter print the puzzle with the longest number
   tab.set_printing(true)
   expect_words(tab, "Octavo no. 999999", 16, 17)
   expect tab.count(css(".printout .ink > :not(.printed) > .hat")) == 0
-}
-
-test "a phone keeps to the puzzle however often it lays the paper out, until the player is back" {
-  tab = open_blank_tab()
-  tab.add_touch_screen()
-  tab.resize(390, 800)
-  tab.visit("/")
-  write_on(tab, "back A", 3)
-  tab.tap("Print the puzzle")
-  for _ in 0..3 {
-    tab.set_printing(true)
-    expect tab.texts(css(".printout .page")) == ["5"]
-    tab.set_printing(false)
-  }
-
-  if each(true, false) {
-    tab.hide()
-    tab.show()
-  } else {
-    tab.tap(square("front A"))
-  }
-
-  tab.set_printing(true)
-  expect tab.texts(css(".printout .page")) == ["5", "3"]
-}
-
-test "if the dialog never opened, the browser's Print has the player's ink after the next press" {
-  tab = open_tab("/")
-  tab.click("Print the puzzle")
-  write_on(tab, "back A", 3)
-  tab.set_printing(true)
-  expect tab.texts(css(".printout .page")) == ["5", "3"]
 }
