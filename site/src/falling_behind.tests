@@ -1,19 +1,25 @@
 // A tab that's frozen, or in the back/forward cache, doesn't hear what the others save.
 import json
-import test_tabs { css, open_tab, role, wait }
+import test_tabs { BrowserTab, css, open_tab, role, wait }
 import ./player {
-  drawn_on, enter_number, fold, open_size, open_work, save_key, sheet_name, write_on,
+  drawn_on, enter_number, fold, open_size, open_with_own_storage, open_work, save_key, sheet_name,
+  write_on,
 }
 import ./rules/shelf { SheetId, Shelf, Work }
 
 with test_tabs
 
+// Puts what `elsewhere` has saved in a tab's storage, without the tab hearing of it.
+fn fall_behind(tab: BrowserTab, elsewhere: BrowserTab) {
+  tab.store(:local, save_key, elsewhere.stored(:local, save_key), is_heard: false)
+}
+
 test "a tab that has missed another's work catches up, and doesn't save over it" {
-  (tab, elsewhere) = (open_tab("/"), open_tab("/", browser: "phone"))
+  (tab, elsewhere) = (open_tab("/"), open_with_own_storage())
   write_on(tab, "back A", 3)
   write_on(elsewhere, "front D", 8)
   if each(true, false) { open_size(elsewhere, "Sexto") }
-  tab.store(:local, save_key, elsewhere.stored(:local, save_key), is_heard: false)
+  fall_behind(tab, elsewhere)
   tab.click(each("Write 4", "Undo", "Start over", "Turn over"))
   expect tab.texts(css(".board .page")) == ["5", "8"] and tab.is_disabled("Undo")
   tab.reload()
@@ -21,19 +27,19 @@ test "a tab that has missed another's work catches up, and doesn't save over it"
 }
 
 test "Another sheet passes over one that was begun, even in a tab that hasn't heard of it" {
-  (tab, elsewhere) = (open_tab("/"), open_tab("/", browser: "phone"))
+  (tab, elsewhere) = (open_tab("/"), open_with_own_storage())
   elsewhere.click("Another sheet")
   write_on(elsewhere, "back B", 5)
-  tab.store(:local, save_key, elsewhere.stored(:local, save_key), is_heard: false)
+  fall_behind(tab, elsewhere)
   tab.click("Another sheet")
   expect sheet_name(tab) == "Quarto no. 3"
 }
 
 test "a tab that has fallen behind keeps what was done on other sheets, and on the one it opens" {
-  (tab, elsewhere) = (open_tab("/"), open_tab("/", browser: "phone"))
+  (tab, elsewhere) = (open_tab("/"), open_with_own_storage())
   enter_number(elsewhere, "2")
   write_on(elsewhere, "back B", 5)
-  tab.store(:local, save_key, elsewhere.stored(:local, save_key), is_heard: false)
+  fall_behind(tab, elsewhere)
   if each(true, false) {
     write_on(tab, "front A", 4)
     expect sheet_name(tab) == "Quarto no. 1" and drawn_on(tab, "front A") == "4"
@@ -45,20 +51,20 @@ test "a tab that has fallen behind keeps what was done on other sheets, and on t
 }
 
 test "a tab that has fallen behind doesn't start over newer work, though a digit was waiting" {
-  (tab, elsewhere) = (open_work(:sexto), open_tab("/", browser: "phone"))
+  (tab, elsewhere) = (open_work(:sexto), open_with_own_storage())
   open_size(elsewhere, "Sexto")
   write_on(elsewhere, "front A", 2)
-  tab.store(:local, save_key, elsewhere.stored(:local, save_key), is_heard: false)
+  fall_behind(tab, elsewhere)
   tab.press("1")
   tab.click("Start over")
   expect drawn_on(tab, "front A") == "2"
 }
 
 test "a tab that has fallen behind doesn't ink its pencil in over newer work" {
-  (tab, elsewhere) = (open_tab("/"), open_tab("/", browser: "phone"))
+  (tab, elsewhere) = (open_tab("/"), open_with_own_storage())
   for it in [tab, elsewhere] { it.click("Pencil") }
   write_on(elsewhere, "front D", 8)
-  tab.store(:local, save_key, elsewhere.stored(:local, save_key), is_heard: false)
+  fall_behind(tab, elsewhere)
   tab.click("Ink them in")
   expect tab.texts(css(".board .page")) == ["5", "8"]
   tab.click("Ink them in")
@@ -68,12 +74,11 @@ test "a tab that has fallen behind doesn't ink its pencil in over newer work" {
 // On the first sexto, a 1 waits for a second digit, and a 0 is refused at once.
 test "whatever was typed in a tab that's behind, its next press leaves the newer work alone" {
   set_time_limit(120s)
-  (tab, elsewhere) = (open_work(:sexto), open_tab("/", browser: "phone"))
+  (tab, elsewhere) = (open_work(:sexto), open_with_own_storage())
   fold(tab, ["Write 3", "Turn over", "Turn", "Undo"])
   open_size(elsewhere, "Sexto")
   fold(elsewhere, ["Write 2", "Fold the top row down"])
-  newer = elsewhere.stored(:local, save_key)
-  tab.store(:local, save_key, newer, is_heard: false)
+  fall_behind(tab, elsewhere)
   tab.press(each("1", "0"))
   button = each(
     "Write 4",
@@ -90,9 +95,9 @@ test "whatever was typed in a tab that's behind, its next press leaves the newer
 
   tab.click(role(:button, button))
   wait(2s)
-  expect works_in(tab.stored(:local, save_key)) == works_in(newer)
+  expect saved_works(tab) == saved_works(elsewhere)
 }
 
-fn works_in(save: Text?) -> Map<SheetId, Work> {
-  json.try_decode<Shelf>(save else "")?.works else panic("it was saved")
+fn saved_works(tab: BrowserTab) -> Map<SheetId, Work> {
+  json.try_decode<Shelf>(tab.stored(:local, save_key) else "")?.works else panic("it was saved")
 }

@@ -1,7 +1,7 @@
 import test_tabs { css, open_tab, wait }
 import ./player {
-  drawn_on, fill_first_quarto, fold, open_filled, open_size, open_work, own_route, remark, square,
-  write_on,
+  drawn_on, fill_first_quarto, fold, open_filled, open_size, open_with_own_storage, open_work,
+  own_route, remark, square, write_on,
 }
 import ./rules/paper { Format }
 
@@ -201,7 +201,7 @@ test "quick presses of the hint's button all count if they're separate clicks, o
 // It begins with a mistake and a wrong fold, so between them these runs meet every kind of hint.
 test "whatever the hint, a double click on its button leaves the page as a single click does" {
   set_time_limit(120s)
-  (single, double) = (open_tab("/"), open_tab("/", browser: "phone"))
+  (single, double) = (open_tab("/"), open_with_own_storage())
   shows_pencil = each(false, true)
   for tab in [single, double] {
     write_on(tab, "front C", 7)

@@ -20,9 +20,8 @@ fn pencil_first_sexto() -> BrowserTab {
 fn pencilled(tab: BrowserTab) -> List<Text> {
   Format.sexto.panels().filter_map(panel => {
     name = Format.sexto.name_of(panel)
-    mark = "#panel-{name.replace(" ", "-")} .pencil"
-    page = try tab.texts(css("{mark} text")).first()
-    is_turned = tab.attribute(css(mark), "transform") == "rotate(180 45 60)"
+    page = try tab.texts(square(name, part: ".pencil text")).first()
+    is_turned = tab.attribute(square(name, part: ".pencil"), "transform") == "rotate(180 45 60)"
     "{name} {page}{if is_turned { "v" } else { "" }}"
   })
 }
@@ -198,7 +197,7 @@ test "two folds pencil in all of the third sextodecimo, and the rest bind it onc
   expect tab.count(css(".board .pencil")) == 10
   fold(tab, ["Fold the bottom row up"])
   expect tab.count(css(".board .pencil")) == 22
-  expect tab.texts(css("#panel-front-L .pencil text")) == ["3"]
+  expect tab.texts(square("front L", part: ".pencil text")) == ["3"]
   fold(tab, ["Turn over", "Fold the left 2 columns over"])
   expect tab.count(css(".board .pencil")) == 30
   tab.click("Ink them in")

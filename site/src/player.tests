@@ -29,8 +29,13 @@ pub fn open_save(key: Str, save: Str) -> BrowserTab {
   tab
 }
 
-// A panel, by a name such as "front A".
-pub fn square(name: Str) -> Text { css("#panel-{name.replace(" ", "-")}") }
+// Opens the page in a second browser, which shares no save with the other tabs.
+pub fn open_with_own_storage() -> BrowserTab { open_tab("/", browser: "second") }
+
+// A panel of the board, by a name such as "front A", or the part of it that a selector picks.
+pub fn square(name: Str, part: Str = "") -> Text {
+  css("#panel-{name.replace(" ", "-")} {part}".trim())
+}
 
 pub fn open_size(tab: BrowserTab, title: Str) { tab.click(css("[role=tab] span", text: title)) }
 
@@ -62,13 +67,33 @@ pub fn write_on(tab: BrowserTab, name: Str, page: Int) {
 
 // The numbers that are drawn on a panel, with "v" after one that's upside down.
 pub fn drawn_on(tab: BrowserTab, name: Str) -> Text {
-  id = "#panel-{name.replace(" ", "-")}"
-  tab.texts(css("{id} .page")).join(" ") + "v".repeat(tab.count(css("{id} .upside-down")))
+  tab.texts(square(name, part: ".page")).join(" ")
+    + "v".repeat(tab.count(square(name, part: ".upside-down")))
 }
 
 // The open sheet's name, such as "Quarto no. 1".
 pub fn sheet_name(tab: BrowserTab) -> Text {
   tab.texts(css(".bench h2"))[0].words().list()[..3].join(" ")
+}
+
+// All the words on the paper, and the transform that puts each panel in its place.
+pub data Paper { words: Text, places: List<Text?> }
+
+// Prints the page, and waits for the screen to settle afterward.
+pub fn read_paper(tab: BrowserTab) -> Paper {
+  tab.set_printing(true)
+  places = ["front", "back"].flat_map(side => {
+    panels = ".printout .{side} .forme > g"
+    List.filled_by(tab.count(css(panels)), at => {
+      tab.attribute(css("{panels}:nth-of-type({at + 1})"), "transform")
+    })
+  })
+
+  expect not places.is_empty()
+  paper = Paper { words: tab.screen(), places }
+  tab.set_printing(false)
+  wait(1s)
+  paper
 }
 
 pub fn remark(tab: BrowserTab) -> Text { tab.texts(css("#remark")).join("") }

@@ -1,8 +1,8 @@
 // Work comes back after a reload.
-import test_tabs { BrowserTab, css, open_tab }
+import test_tabs { css, open_tab }
 import ./player {
   begin_two_quartos, bind_first_quarto, drawn_on, enter_number, listed, old_key, open_listed,
-  open_size, save_key, sheet_name, write_on,
+  open_size, read_paper, save_key, sheet_name, write_on,
 }
 
 with test_tabs
@@ -46,27 +46,12 @@ test "every sheet keeps its own pages through a reload" {
 test "a bound book comes back bound, and prints as it did" {
   tab = open_tab("/")
   bind_first_quarto(tab)
-  before = printed(tab)
+  before = read_paper(tab)
   tab.click("Another sheet")
   tab.reload()
-  expect listed(tab) == ["1 bound"] and printed(tab) != before
+  expect listed(tab) == ["1 bound"] and read_paper(tab) != before
   open_listed(tab, "1 bound")
-  expect tab.texts(css(".bench h2")) == ["Quarto no. 1", "Your book"] and printed(tab) == before
-}
-
-// All the words on the paper, and where each page is put.
-fn printed(tab: BrowserTab) -> (Text, List<Text?>) {
-  tab.set_printing(true)
-  var places = List<Text?>()
-  for side in ["front", "back"] {
-    for at in 1..=4 {
-      places.push(tab.attribute(css(".printout .{side} .forme > g:nth-of-type({at})"), "transform"))
-    }
-  }
-
-  words = tab.screen()
-  tab.set_printing(false)
-  (words, places)
+  expect tab.texts(css(".bench h2")) == ["Quarto no. 1", "Your book"] and read_paper(tab) == before
 }
 
 test "a save that can't be read gives a clean sheet" {

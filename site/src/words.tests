@@ -1,5 +1,8 @@
 import test_tabs { css, open_tab }
-import ./player { fold, open_filled, open_size, open_work, own_route, remark, square, write_on }
+import ./player {
+  fold, open_filled, open_size, open_with_own_storage, open_work, own_route, remark, square,
+  write_on,
+}
 import ./rules/foldings { all_books }
 import ./rules/paper { Format }
 import ./rules/puzzle { deal }
@@ -135,7 +138,7 @@ fn speaks_of_tucking(text: Str) -> Bool {
 test "in every size, the page speaks of tucking only to forbid it, before and after binding" {
   set_time_limit(120s)
   format = each(Format.all)
-  (fresh, tab) = (open_tab("/", browser: "phone"), open_filled(format))
+  (fresh, tab) = (open_with_own_storage(), open_filled(format))
   open_size(fresh, format.title)
   expect fresh.screen().contains("no tucking in") and not speaks_of_tucking(fresh.screen())
   for button in own_route(format) {

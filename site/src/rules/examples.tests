@@ -3,11 +3,18 @@ import ./book { Book, books_from }
 import ./foldings { next_packets }
 import ./packet { Move, Packet }
 import ./paper { Format, Panel }
-import ./puzzle { Puzzle }
+import ./puzzle { Puzzle, deal }
 import ./sheet { Sheet }
 
 pub fn panel_named(format: Format, name: Str) -> Panel {
   format.panels().first_where(panel => format.name_of(panel) == name) else panic("no such panel")
+}
+
+// The first sheet of a size, with each of these pages written on the panel that's named.
+pub fn first_sheet_with(format: Format, writings: [(Str, Int)]) -> Sheet {
+  var sheet = Sheet(deal(format, 1))
+  for (name, page) in writings { sheet.write(panel_named(format, name), page) }
+  sheet
 }
 
 // A puzzle's sheet, filled in to match a book wherever its print allows.

@@ -1,14 +1,12 @@
 import ./book { are_facing, books_from }
-import ./examples { panel_named }
+import ./examples { first_sheet_with, panel_named }
 import ./foldings { next_packets }
-import ./packet { folded }
 import ./paper { Format }
 import ./puzzle { deal }
 
 // The first quarto has a 5 on front B, and seals on back B and back D.
 fn fit_after(writings: [(Str, Int)], a: Str, b: Str) -> Fit {
-  var sheet = Sheet(deal(:quarto, 1))
-  for (name, page) in writings { sheet.write(panel_named(:quarto, name), page) }
+  sheet = first_sheet_with(:quarto, writings)
   fit_of(sheet, panel_named(:quarto, a), panel_named(:quarto, b))
 }
 

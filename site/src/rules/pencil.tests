@@ -1,23 +1,21 @@
 import ./book { books_from }
-import ./examples { panel_named }
+import ./examples { first_sheet_with }
 import ./foldings { next_packets }
 import ./packet { Move, folded }
 import ./paper { Format }
 import ./puzzle { deal, deal_each }
 
 // The first sexto has an 11 on front B, and seals on back D and back F.
-fn first_sexto(writings: [(Str, Int)], moves: [Move]) -> Pencil {
-  var sheet = Sheet(deal(:sexto, 1))
-  for (name, page) in writings { sheet.write(panel_named(:sexto, name), page) }
-  pencil_for(sheet, folded(:sexto, moves))
+fn pencil_after(writings: [(Str, Int)], moves: [Move]) -> Pencil {
+  pencil_for(first_sheet_with(:sexto, writings), folded(:sexto, moves))
 }
 
-expect first_sexto([], []).pages.map(it => it.page) == [12, 2, 1]
-expect first_sexto([("front A", 4)], []) == Pencil {}
-expect first_sexto([("back A", 3)], []).clash?.trouble is some(:two_pages(_, 4))
-expect first_sexto([("front E", 2)], []).clash?.trouble is some(:two_panels(_, _))
-expect first_sexto([], [:turn_over, :fold(:top, 1)]).clash?.trouble is some(:stray_seal(:moon, _))
-expect first_sexto([], [:fold(:top, 1), :fold(:left, 1)]).clash?.trouble is some(:faces_cover(_))
+expect pencil_after([], []).pages.map(it => it.page) == [12, 2, 1]
+expect pencil_after([("front A", 4)], []) == Pencil {}
+expect pencil_after([("back A", 3)], []).clash?.trouble is some(:two_pages(_, 4))
+expect pencil_after([("front E", 2)], []).clash?.trouble is some(:two_panels(_, _))
+expect pencil_after([], [:turn_over, :fold(:top, 1)]).clash?.trouble is some(:stray_seal(:moon, _))
+expect pencil_after([], [:fold(:top, 1), :fold(:left, 1)]).clash?.trouble is some(:faces_cover(_))
 
 // A slow account of the pencil, from the ticket's words. It gives every page that any steps put on
 // any panel, with the fewest steps that it takes, and only afterward looks for a clash.

@@ -1,11 +1,10 @@
-import ./examples { filled_as, panel_named }
+import ./examples { filled_as, first_sheet_with, panel_named }
 import ./paper { Format }
 import ./puzzle { deal }
 
 // The first quarto has an upright 5 on front B, and seals on back B and back D.
 fn slips_after(writings: [(Str, Int)], turned: Str? = none) -> List<Text> {
-  var sheet = Sheet(deal(:quarto, 1))
-  for (name, page) in writings { sheet.write(panel_named(:quarto, name), page) }
+  var sheet = first_sheet_with(:quarto, writings)
   if turned is some(name) { sheet.turn(panel_named(:quarto, name)) }
   slips_on(sheet).map(slip => {
     "{slip.rule.name}: {Format.quarto.name_of(slip.panel)}, {Format.quarto.name_of(slip.other)}"

@@ -5,17 +5,17 @@ with test_tabs
 
 test "the first sheet shows its clues" {
   tab = open_tab("/")
-  expect tab.name_of(css("#panel-front-B")) == "front B: page 5, printed"
-  expect tab.name_of(css("#panel-front-C")) == "front C: blank, upside down"
-  expect tab.name_of(css("#panel-back-D")) == "back D: blank, moon seal"
+  expect tab.name_of(square("front B")) == "front B: page 5, printed"
+  expect tab.name_of(square("front C")) == "front C: blank, upside down"
+  expect tab.name_of(square("back D")) == "back D: blank, moon seal"
   expect tab.texts(css(".board .page")) == ["5"]
   expect tab.texts(css(".board .letter")) == ["A", "B", "C", "D", "B", "A", "D", "C"]
 }
 
 test "the stitches run down the middle of both sides" {
   tab = open_tab("/")
-  for (panel, edge) in [("front-A", 90), ("front-B", 0), ("back-B", 90), ("back-A", 0)] {
-    expect tab.attribute(css("#panel-{panel} .stitches"), "d") == "M{edge} 9v105"
+  for (panel, edge) in [("front A", 90), ("front B", 0), ("back B", 90), ("back A", 0)] {
+    expect tab.attribute(square(panel, part: ".stitches"), "d") == "M{edge} 9v105"
   }
 }
 
@@ -23,10 +23,10 @@ test "a sheet with four columns is stitched between the first two and between th
   tab = open_tab("/")
   open_size(tab, "Octavo")
   for (panel, edge) in [
-    ("front-E", 90), ("front-F", 0), ("front-G", 90), ("front-H", 0), ("back-H", 90), ("back-G", 0),
-    ("back-F", 90), ("back-E", 0),
+    ("front E", 90), ("front F", 0), ("front G", 90), ("front H", 0), ("back H", 90), ("back G", 0),
+    ("back F", 90), ("back E", 0),
   ] {
-    expect tab.attribute(css("#panel-{panel} .stitches"), "d") == "M{edge} 9v105"
+    expect tab.attribute(square(panel, part: ".stitches"), "d") == "M{edge} 9v105"
   }
 }
 

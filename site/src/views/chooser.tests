@@ -2,7 +2,7 @@ import json
 import test_tabs { BrowserTab, css, open_tab, role, wait }
 import ../player {
   bind_first_quarto, drawn_on, enter_number, fold, listed, number_field, on_table, open_listed,
-  open_save, open_size, remark, save_key, sheet_name, square, write_on,
+  open_save, open_size, open_with_own_storage, remark, save_key, sheet_name, square, write_on,
 }
 import ../rules/paper { Format }
 import ../rules/shelf { SheetId, Shelf, Work }
@@ -182,7 +182,7 @@ test "the sheet's own keys work again once one is picked, even if that empties t
 test "a hundred listed sheets take no room from the puzzle, and the last is in reach" {
   set_time_limit(120s)
   (width, height) = each((360, 740), (740, 360), (1280, 800))
-  (tab, empty) = (open_hundred(:sextodecimo), open_tab("/", browser: "phone"))
+  (tab, empty) = (open_hundred(:sextodecimo), open_with_own_storage())
   open_size(empty, "Sextodecimo")
   for it in [tab, empty] { it.resize(width, height) }
   expect tab.bounding_box(css(".board")) == empty.bounding_box(css(".board"))

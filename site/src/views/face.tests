@@ -1,5 +1,5 @@
-import test_tabs { BrowserTab, css }
-import ../player { open_work }
+import test_tabs { BrowserTab }
+import ../player { open_work, square }
 import ../rules/book { Book }
 import ../rules/foldings { all_books }
 import ../rules/paper { Format }
@@ -11,26 +11,30 @@ with test_tabs
 data Sight { panel: Panel, page: Int?, way: Way?, seal: (Text, Text)? }
 
 fn look_at(tab: BrowserTab, format: Format, panel: Panel) -> Sight {
-  id = "#panel-{panel.side.name}-{format.letter_of(panel.leaf)}"
+  name = format.name_of(panel)
+  number = tab.texts(square(name, part: ".page")).first()
   Sight {
     panel,
-    page: tab.texts(css("{id} .page")).first().map(text => text.to_int() else panic("not a page")),
-    way: way_drawn(tab, id),
-    seal: seal_drawn(tab, id),
+    page: number.map(text => text.to_int() else panic("not a page")),
+    way: way_drawn(tab, name),
+    seal: seal_drawn(tab, name),
   }
 }
 
 // A hat is at the head of its page, so an upside-down one is in the lower half of its panel.
-fn way_drawn(tab: BrowserTab, id: Str) -> Way? {
-  if not tab.is_visible(css("{id} .hat")) { return none }
-  (paper, hat) = (tab.bounding_box(css("{id} .paper")), tab.bounding_box(css("{id} .hat")))
+fn way_drawn(tab: BrowserTab, name: Str) -> Way? {
+  if not tab.is_visible(square(name, part: ".hat")) { return none }
+  paper = tab.bounding_box(square(name, part: ".paper"))
+  hat = tab.bounding_box(square(name, part: ".hat"))
   if hat.y < paper.y + paper.height / 2.0 { :upright } else { :upside_down }
 }
 
-fn seal_drawn(tab: BrowserTab, id: Str) -> (Text, Text)? {
-  if not tab.is_visible(css("{id} .wax")) { return none }
-  color = tab.attribute(css("{id} .wax > circle"), "fill") else panic("a seal has a color")
-  picture = tab.attribute(css("{id} .wax path:first-of-type"), "d") else panic("and a picture")
+fn seal_drawn(tab: BrowserTab, name: Str) -> (Text, Text)? {
+  if not tab.is_visible(square(name, part: ".wax")) { return none }
+  color =
+    tab.attribute(square(name, part: ".wax > circle"), "fill") else panic("a seal has a color")
+  picture =
+    tab.attribute(square(name, part: ".wax path:first-of-type"), "d") else panic("and a picture")
   (color, picture)
 }
 

@@ -1,7 +1,7 @@
 import test_tabs { BrowserTab, css, open_tab, wait }
 import ../player {
-  bind_by_hints, bind_first_quarto, drawn_on, enter_number, fold, open_filled, open_size, open_work,
-  own_route, square, write_on,
+  bind_by_hints, bind_first_quarto, drawn_on, enter_number, fold, open_filled, open_size,
+  open_with_own_storage, open_work, own_route, square, write_on,
 }
 import ../rules/book { books_from }
 import ../rules/examples { filled_as, fold_together, routes_to }
@@ -19,8 +19,8 @@ test "the printout is the solved sheet, and nothing else" {
   expect tab.texts(css(".proofs .folio")) == ["4", "5", "1", "8", "6", "3", "7", "2"]
   expect tab.texts(css(".printout .folio")) == []
   tab.set_printing(true)
-  expect printed(tab, "front", 2, 2) == ["4", "5", "1v", "8v"]
-  expect printed(tab, "back", 2, 2) == ["6", "3", "7v", "2v"]
+  expect measured_pages(tab, "front", 2, 2) == ["4", "5", "1v", "8v"]
+  expect measured_pages(tab, "back", 2, 2) == ["6", "3", "7v", "2v"]
   expect tab.texts(css(".folds"))
     == ["Fold through every layer, so that page 2 meets 3, then 4 meets 5."]
   expect tab.texts(css("button")) == []
@@ -42,7 +42,8 @@ test "a large printout has what was on the board, with its sides lined up on eit
   // These are the widths of A4 and Letter inside the margins, in pixels.
   for paper_width in [718, 740] {
     tab.resize(paper_width, 2200)
-    expect printed(tab, "front", 4, 3) == fronts and printed(tab, "back", 4, 3) == backs
+    expect measured_pages(tab, "front", 4, 3) == fronts
+      and measured_pages(tab, "back", 4, 3) == backs
     [front, back] = tab.bounding_boxes(css(".printout .forme")) else panic("there are two sides")
     expect front.width == back.width and front.height == back.height
     expect (front.x + back.x + back.width - F64(paper_width)).abs() < 1.0
@@ -71,8 +72,8 @@ test "in every size, the printout has each panel where the board has it, before 
   tab.set_printing(false)
   fold(tab, own_route(format))
   tab.set_printing(true)
-  expect printed(tab, "front", format.columns, format.rows) == fronts
-  expect printed(tab, "back", format.columns, format.rows) == backs
+  expect measured_pages(tab, "front", format.columns, format.rows) == fronts
+  expect measured_pages(tab, "back", format.columns, format.rows) == backs
 }
 
 test "the printed directions fold the paper into the book, along creases that are all drawn" {
@@ -165,7 +166,7 @@ test "before the book is bound, the printout is the puzzle and gives nothing awa
 
 // Measures where each page number lands on the paper. One in the top half of its panel is at the
 // foot of a page that's upside down.
-fn printed(tab: BrowserTab, side: Str, columns: Int, rows: Int) -> List<Text> {
+fn measured_pages(tab: BrowserTab, side: Str, columns: Int, rows: Int) -> List<Text> {
   paper = tab.bounding_box(css(".printout .{side} .forme"))
   numbers = tab.texts(css(".printout .{side} .folio"))
   var found = List.filled(columns * rows, Text(""))
@@ -424,7 +425,7 @@ test "a bound sheet's puzzle has nothing of the book, which can still be printed
 test "in every size, the puzzle prints the same whether it's new, filled in or bound" {
   set_time_limit(120s)
   format = each(Format.all)
-  (fresh, tab) = (open_tab("/", browser: "phone"), open_filled(format))
+  (fresh, tab) = (open_with_own_storage(), open_filled(format))
   open_size(fresh, format.title)
   fresh.set_printing(true)
   if each(false, true) { fold(tab, own_route(format)) }

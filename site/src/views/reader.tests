@@ -1,7 +1,8 @@
 import random
 import test_tabs { BrowserTab, css, open_blank_tab, open_tab, wait }
 import ../player {
-  bind_by_hints, bind_first_quarto, enter_number, fold, open_filled, open_size, own_route, save_key,
+  bind_by_hints, bind_first_quarto, enter_number, fold, open_filled, open_size, own_route,
+  read_paper, save_key,
 }
 import ../rules/paper { Format }
 
@@ -149,21 +150,13 @@ test "a book that's clicked open prints as it did shut, and comes back bound at 
   set_time_limit(120s)
   tab = open_bound_quarto()
   tab.click("Print the booklet")
-  at_cover = printed(tab)
-  expect at_cover.contains("To Banish a Worry") and at_cover.contains("page 2 meets 3")
+  at_cover = read_paper(tab)
+  expect at_cover.words.contains("To Banish a Worry") and at_cover.words.contains("page 2 meets 3")
   expect click_through(tab, [0.0, 0.5, 0.5]).last() == "Pages 6 and 7"
   tab.click("Print the booklet")
-  expect printed(tab) == at_cover
+  expect read_paper(tab) == at_cover
   tab.reload()
   expect tab.is_visible("Your book") and opening(tab) == "Front cover"
-}
-
-fn printed(tab: BrowserTab) -> Text {
-  tab.set_printing(true)
-  paper = tab.screen()
-  tab.set_printing(false)
-  wait(1s)
-  paper
 }
 
 test "a press anywhere on any page turns that leaf alone, and changes no work or printing" {
@@ -173,7 +166,7 @@ test "a press anywhere on any page turns that leaf alone, and changes no work or
   tab.resize(width, 800)
   tab.set_reduced_motion(true)
   fold(tab, own_route(format))
-  (work, paper) = (tab.stored(:local, save_key), printed(tab))
+  (work, paper) = (tab.stored(:local, save_key), read_paper(tab))
   expect work is not none
   last = format.page_count()
   var rng = random.new(u64(width + last))
@@ -191,6 +184,6 @@ test "a press anywhere on any page turns that leaf alone, and changes no work or
     expect tab.stored(:local, save_key) == work
 
     // Printing is slow, so it's tried just with the book open, and shut on its back cover.
-    if page == 3 or page == last - 1 { expect printed(tab) == paper }
+    if page == 3 or page == last - 1 { expect read_paper(tab) == paper }
   }
 }
