@@ -2,8 +2,8 @@
 import json
 import test_tabs { BrowserTab, css, open_tab }
 import ./player {
-  bind_by_hints, bind_first_quarto, drawn_on, enter_number, fold, listed, open_size, open_work,
-  save_key, sheet_name, write_on,
+  bind_by_hints, bind_first_quarto, click_each, drawn_on, enter_number, listed, open_size,
+  open_work, save_key, sheet_name, write_on,
 }
 import ./rules/shelf { SheetId, Shelf, read_number }
 
@@ -88,10 +88,10 @@ test "a star, the switches and each size's open sheet are kept from both tabs af
   (first, second) = (open_tab("/"), open_tab("/"))
   first.set_storage_full(true)
   bind_first_quarto(first)
-  fold(first, ["Another sheet", "Pencil"])
+  click_each(first, ["Another sheet", "Pencil"])
   first.set_storage_full(false)
   open_size(second, "Sexto")
-  fold(second, ["Another sheet", "Ink soaks through"])
+  click_each(second, ["Another sheet", "Ink soaks through"])
   first.click("Turn over")
   first.reload()
   expect sheet_name(first) == "Quarto no. 2" and listed(first) == ["1 bound", "2 begun"]

@@ -2,8 +2,8 @@
 import json
 import test_tabs { BrowserTab, css, open_tab, role, wait }
 import ./player {
-  drawn_on, enter_number, fold, open_size, open_with_own_storage, open_work, save_key, sheet_name,
-  write_on,
+  click_each, drawn_on, enter_number, open_size, open_with_own_storage, open_work, save_key,
+  sheet_name, write_on,
 }
 import ./rules/shelf { SheetId, Shelf, Work }
 
@@ -75,9 +75,9 @@ test "a tab that has fallen behind doesn't ink its pencil in over newer work" {
 test "whatever was typed in a tab that's behind, its next press leaves the newer work alone" {
   set_time_limit(120s)
   (tab, elsewhere) = (open_work(:sexto), open_with_own_storage())
-  fold(tab, ["Write 3", "Turn over", "Turn", "Undo"])
+  click_each(tab, ["Write 3", "Turn over", "Turn", "Undo"])
   open_size(elsewhere, "Sexto")
-  fold(elsewhere, ["Write 2", "Fold the top row down"])
+  click_each(elsewhere, ["Write 2", "Fold the top row down"])
   fall_behind(tab, elsewhere)
   tab.press(each("1", "0"))
   button = each(

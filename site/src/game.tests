@@ -1,8 +1,8 @@
 // Starting over, taking another sheet, and binding the book.
 import test_tabs { css, open_tab }
 import ./player {
-  begin_two_quartos, bind_first_quarto, drawn_on, enter_number, fill_first_quarto, fold, listed,
-  on_table, open_listed, open_work, remark, sheet_name,
+  begin_two_quartos, bind_first_quarto, click_each, drawn_on, enter_number, fill_first_quarto,
+  listed, on_table, open_listed, open_work, remark, sheet_name,
 }
 
 with test_tabs
@@ -11,17 +11,17 @@ test "starting over keeps the puzzle, and both it and another sheet begin clean 
   tab = open_tab("/")
   tab.click("Another sheet")
   tab.click("Hint")
-  fold(tab, ["Show me", "Fold the top row down"])
+  click_each(tab, ["Show me", "Fold the top row down"])
   expect tab.texts(css(".bench h2")).has("Quarto no. 2 6 pages to place")
   (button, heading) = each(("Start over", "Quarto no. 2"), ("Another sheet", "Quarto no. 3"))
-  fold(tab, [button])
+  click_each(tab, [button])
   expect tab.texts(css(".bench h2")).has("{heading} 7 pages to place")
   expect on_table(tab) == ["A", "B", "C", "D"]
 }
 
 test "turning the sheet over twice leaves nothing to unfold" {
   tab = open_tab("/")
-  fold(tab, ["Turn over", "Turn over"])
+  click_each(tab, ["Turn over", "Turn over"])
   expect on_table(tab) == ["A", "B", "C", "D"] and tab.is_disabled("Unfold")
 }
 
@@ -53,7 +53,7 @@ test "starting a bound book over takes it off the list, and leaves its size's st
 
 test "the book is bound once the last page is right, whether that's before or after the folds" {
   tab = open_tab("/")
-  fold(tab, ["Turn over", "Fold the top row down", "Fold the left column over"])
+  click_each(tab, ["Turn over", "Fold the top row down", "Fold the left column over"])
   expect remark(tab).starts_with("Oh, that feels familiar!")
   fill_first_quarto(tab)
   expect remark(tab).starts_with("I’m me again! All 8 pages")
@@ -65,9 +65,9 @@ test "other folds that make the same book are accepted too" {
   expect remark(tab).starts_with("Every page has a place!")
   last = each("Fold the left column over", "Fold the right column over")
   if each(true, false) {
-    fold(tab, ["Turn over", "Fold the top row down", last])
+    click_each(tab, ["Turn over", "Fold the top row down", last])
   } else {
-    fold(tab, ["Turn over", "Fold the bottom row up", "Turn over", last])
+    click_each(tab, ["Turn over", "Fold the bottom row up", "Turn over", last])
   }
 
   expect remark(tab).starts_with("I’m me again!")

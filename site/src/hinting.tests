@@ -1,6 +1,6 @@
 import test_tabs { css, open_tab, wait }
 import ./player {
-  drawn_on, fill_first_quarto, fold, open_filled, open_size, open_with_own_storage, open_work,
+  click_each, drawn_on, fill_first_quarto, open_filled, open_size, open_with_own_storage, open_work,
   own_route, remark, square, write_on,
 }
 import ./rules/paper { Format }
@@ -44,19 +44,19 @@ test "a mistake that breaks no rule yet is pointed out first" {
 test "once the sheet is full, hints are about the folds" {
   tab = open_tab("/")
   fill_first_quarto(tab)
-  fold(tab, ["Fold the top row down", "Hint"])
+  click_each(tab, ["Fold the top row down", "Hint"])
   expect remark(tab).starts_with("No folds from here will make me.")
-  fold(tab, ["Show me", "Hint"])
+  click_each(tab, ["Show me", "Hint"])
   expect remark(tab) == "Page 6 and page 7 must meet next, and they’re underneath. Turn me over."
-  fold(tab, ["Show me", "Hint"])
+  click_each(tab, ["Show me", "Hint"])
   expect tab.texts(css(".tile.wanted .page")) == ["6", "7"]
 }
 
 test "folds that can't make the book are pointed out before any page is written" {
   tab = open_work(:sexto)
-  fold(tab, ["Fold the bottom row up", "Hint"])
+  click_each(tab, ["Fold the bottom row up", "Hint"])
   expect remark(tab).starts_with("No folds from here will make me.")
-  fold(tab, ["Show me"])
+  click_each(tab, ["Show me"])
   expect tab.is_disabled("Unfold")
 }
 
@@ -65,14 +65,14 @@ test "when the rules run dry a hint asks for a fold, and a page's hint names its
   for (name, page) in [("front A", 2), ("back A", 1), ("back B", 12)] { write_on(tab, name, page) }
   tab.click("Hint")
   expect remark(tab).starts_with("Page 2 and front C must meet next.")
-  fold(tab, ["Show me"])
+  click_each(tab, ["Show me"])
   expect tab.is_enabled("Unfold") and tab.texts(css("#to-go")) == ["8 pages to place"]
-  fold(tab, ["Lay flat", "Fold the top row down", square("front C"), "Hint"])
+  click_each(tab, ["Lay flat", "Fold the top row down", square("front C"), "Hint"])
   expect remark(tab).starts_with("Fold 1 presses front C against page 2.")
   tab.click("Show me")
   expect drawn_on(tab, "front C") == "3v"
   write_on(tab, "back F", 8)
-  fold(tab, [square("back D"), "Hint"])
+  click_each(tab, [square("back D"), "Hint"])
   expect remark(tab).starts_with("Back D shares a seal with page 8, the moon.")
   tab.click("Show me")
   expect drawn_on(tab, "back D") == "9v"
@@ -86,7 +86,7 @@ test "hints carry on from a route of the player's own, and no fold on it is call
     expect remark(tab).starts_with("Every page has a place!")
     tab.click("Hint")
     expect remark(tab).contains(" must meet next")
-    fold(tab, [button])
+    click_each(tab, [button])
   }
 
   expect remark(tab).starts_with("I’m me again!")
@@ -115,7 +115,7 @@ test "when Show me turns a page, that soaks through and writes nothing" {
   write_on(tab, "front D", 8)
   tab.click("Turn")
   tab.click("Ink soaks through")
-  fold(tab, ["Hint", "Show me"])
+  click_each(tab, ["Hint", "Show me"])
   expect drawn_on(tab, "front D") == "8v" and drawn_on(tab, "back D") == "v"
 }
 
@@ -205,7 +205,7 @@ test "whatever the hint, a double click on its button leaves the page as a singl
   shows_pencil = each(false, true)
   for tab in [single, double] {
     write_on(tab, "front C", 7)
-    fold(tab, ["Fold the top row down"])
+    click_each(tab, ["Fold the top row down"])
     if shows_pencil { tab.click("Pencil") }
   }
 

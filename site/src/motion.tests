@@ -1,5 +1,5 @@
 import test_tabs { css, open_tab, wait }
-import ./player { fold, on_table, open_size }
+import ./player { click_each, on_table, open_size }
 
 with test_tabs
 
@@ -26,7 +26,7 @@ test "with reduced motion, a fold is made at once" {
 
 test "a flap's underside is the bottom of its pile" {
   tab = open_tab("/")
-  fold(tab, ["Fold the top row down"])
+  click_each(tab, ["Fold the top row down"])
   tab.click("Fold the left column over")
   expect tab.texts(css(".flap .tile:not(.underside) .letter")) == ["A"]
   expect tab.texts(css(".flap .underside .letter")) == ["C"]

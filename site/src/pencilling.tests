@@ -1,7 +1,7 @@
 // The pencil, as a player meets it.
 import test_tabs { BrowserTab, css, open_tab }
 import ./player {
-  bind_by_hints, drawn_on, enter_number, fold, listed, on_table, open_size, remark, square,
+  bind_by_hints, click_each, drawn_on, enter_number, listed, on_table, open_size, remark, square,
   write_on,
 }
 import ./rules/paper { Format }
@@ -48,12 +48,12 @@ test "Pencil is off at first, and is remembered either way" {
 test "the pencil follows a fold and an unfolding, on the sheet and on the table" {
   tab = pencil_first_sexto()
   expect tab.texts(css(".still .pencil text")) == ["2"]
-  fold(tab, ["Fold the top row down"])
+  click_each(tab, ["Fold the top row down"])
   expect pencilled(tab) == all_eleven
   expect tab.texts(css(".still > .tile .pencil text")) == ["1", "12", "6", "7"]
   expect tab.texts(css(".board .pencil-gloss")) == ["3", "10", "9", "4"]
   expect tab.name_of(square("back D")) == "back D: pencilled 9, upside down, moon seal"
-  fold(tab, ["Unfold"])
+  click_each(tab, ["Unfold"])
   expect pencilled(tab) == first_three
 }
 
@@ -62,7 +62,7 @@ test "pencil places no page, lists no sheet, changes no tick and isn't printed" 
   tab.reload()
   expect tab.texts(css("#to-go")) == ["11 pages to place"] and listed(tab) == []
   expect tab.texts(css(".number-tile.placed")) == ["11"] and tab.is_disabled("Undo")
-  fold(tab, ["Fold the top row down"])
+  click_each(tab, ["Fold the top row down"])
   tab.hover("Unfold")
   expect tab.texts(css(".meetings li")) == ["front A · front C", "11 · front D"]
   tab.set_printing(true)
@@ -81,7 +81,7 @@ test "a pencilled panel is written on like a blank one, and nothing is pencilled
 
 test "choosing a pencilled panel gives the last step of a shortest way there" {
   tab = pencil_first_sexto()
-  fold(tab, ["Fold the top row down"])
+  click_each(tab, ["Fold the top row down"])
   for (name, reason) in [
     ("front D", "Fold 1 presses front D against page 11, so it would be 10."),
     ("front A", "Front A is stitched to page 11, so it would be 2."),
@@ -100,11 +100,11 @@ const cover_clash =
 
 test "the first fold that clashes is named, and the pencil from before it stays and is explained" {
   tab = pencil_first_sexto()
-  fold(tab, ["Fold the top row down", square("front D"), "Fold the left column over"])
+  click_each(tab, ["Fold the top row down", square("front D"), "Fold the left column over"])
   expect remark(tab) == cover_clash and pencilled(tab) == all_eleven
   tab.click(square("front A"))
   expect remark(tab) == "Front A is stitched to page 11, so it would be 2. But fold 2 clashes."
-  fold(tab, ["Fold the top row down"])
+  click_each(tab, ["Fold the top row down"])
   expect remark(tab) == cover_clash and pencilled(tab) == all_eleven
   tab.press("0")
   expect remark(tab).starts_with("I have no page 0.")
@@ -119,7 +119,7 @@ test "the pencil follows a wrong guess, until a fold shows it up" {
   ]
 
   expect pencilled(tab) == ten and not remark(tab).contains("clashes")
-  fold(tab, ["Fold the top row down"])
+  click_each(tab, ["Fold the top row down"])
   expect pencilled(tab) == ten
   expect remark(tab)
     == "Fold 1 clashes! It presses front C against page 2, so it would be 3, but it also has to be 7."
@@ -147,7 +147,7 @@ test "ink that clashes by itself gets no pencil, and the spellbook says how" {
 
 test "a seal that's pressed against another panel clashes, though neither has a page" {
   tab = pencil_first_sexto()
-  fold(tab, ["Turn over", "Fold the left column over"])
+  click_each(tab, ["Turn over", "Fold the left column over"])
   expect pencilled(tab) == first_three
   expect remark(tab)
     == "Fold 1 clashes! It presses the moon seal on back D against back C, and not against its twin."
@@ -157,7 +157,7 @@ test "on a phone, the clash and the folded paper are in view together" {
   set_time_limit(120s)
   tab = pencil_first_sexto()
   tab.resize(360, 640)
-  fold(tab, ["Fold the top row down", "Fold the left column over"])
+  click_each(tab, ["Fold the top row down", "Fold the left column over"])
   tab.hover(css(".stage"))  // This scrolls down to the table.
   (said, paper) = (tab.bounding_box(css("#remark")), tab.bounding_box(css(".still")))
   expect remark(tab) == cover_clash
@@ -167,7 +167,7 @@ test "on a phone, the clash and the folded paper are in view together" {
 test "Ink them in writes the pencilled pages, which are then work like any other" {
   tab = pencil_first_sexto()
   write_on(tab, "back A", 3)
-  fold(tab, ["Undo", "Ink them in"])
+  click_each(tab, ["Undo", "Ink them in"])
   expect tab.texts(css("#to-go")) == ["8 pages to place"] and listed(tab) == ["1 begun"]
   tab.reload()
   expect ["front A", "back A", "back B"].map(name => drawn_on(tab, name)) == ["2", "1", "12"]
@@ -195,14 +195,14 @@ test "two folds pencil in all of the third sextodecimo, and the rest bind it onc
   enter_number(tab, "3")
   tab.click("Pencil")
   expect tab.count(css(".board .pencil")) == 10
-  fold(tab, ["Fold the bottom row up"])
+  click_each(tab, ["Fold the bottom row up"])
   expect tab.count(css(".board .pencil")) == 22
   expect tab.texts(square("front L", part: ".pencil text")) == ["3"]
-  fold(tab, ["Turn over", "Fold the left 2 columns over"])
+  click_each(tab, ["Turn over", "Fold the left 2 columns over"])
   expect tab.count(css(".board .pencil")) == 30
   tab.click("Ink them in")
   expect tab.count(css(".board .page")) == 32 and tab.count(css(".slip")) == 0
-  fold(tab, [
+  click_each(tab, [
     "Fold the top row down",
     "Turn over",
     "Fold the top row down",
@@ -213,8 +213,8 @@ test "two folds pencil in all of the third sextodecimo, and the rest bind it onc
 
 test "pencil binds no book, but once the folds are done a hint inks it in, as one step" {
   tab = pencil_first_sexto()
-  fold(tab, ["Fold the top row down", "Fold the left column over", "Unfold"])
-  fold(tab, ["Turn over", "Fold the bottom row up", "Fold the left column over"])
+  click_each(tab, ["Fold the top row down", "Fold the left column over", "Unfold"])
+  click_each(tab, ["Turn over", "Fold the bottom row up", "Fold the left column over"])
   expect remark(tab).starts_with("Oh, that feels familiar!") and listed(tab) == ["1 begun"]
   shut = on_table(tab)
   tab.click("Hint")
@@ -228,11 +228,11 @@ test "pencil binds no book, but once the folds are done a hint inks it in, as on
 
 test "a dead end needn't clash, and a hint still points it out" {
   tab = pencil_first_sexto()
-  fold(tab, ["Fold the bottom row up"])
+  click_each(tab, ["Fold the bottom row up"])
   expect pencilled(tab) == first_three and not remark(tab).contains("clashes")
   tab.click("Hint")
   expect remark(tab).starts_with("No folds from here will make me.")
-  fold(tab, ["Show me"])
+  click_each(tab, ["Show me"])
   expect tab.is_disabled("Unfold")
 }
 
@@ -240,7 +240,7 @@ test "with Pencil on a hint goes straight to the folds, and the switch puts a hi
   tab = pencil_first_sexto()
   tab.click("Hint")
   expect remark(tab).starts_with("Front A and front C must meet next.")
-  fold(tab, ["Pencil", "Hint"])
+  click_each(tab, ["Pencil", "Hint"])
   expect remark(tab).starts_with("Front A meets page 11 at the stitches")
 }
 
@@ -248,7 +248,7 @@ test "with Pencil on, hints bind a sheet of any size from a wrong page and a wro
   set_time_limit(120s)
   tab = open_tab("/")
   open_size(tab, each(Format.all).title)
-  fold(tab, ["Pencil", "Write 7", "Fold the left column over"])
+  click_each(tab, ["Pencil", "Write 7", "Fold the left column over"])
   bind_by_hints(tab)
   expect remark(tab).starts_with("I’m me again!")
 }

@@ -98,10 +98,10 @@ pub fn read_paper(tab: BrowserTab) -> Paper {
 
 pub fn remark(tab: BrowserTab) -> Text { tab.texts(css("#remark")).join("") }
 
-// Presses each of these buttons at the folding table, and waits for the paper to settle.
-pub fn fold(tab: BrowserTab, buttons: [Str]) {
-  for button in buttons {
-    tab.click(button)
+// Clicks each of these in turn, and waits after each for as long as a fold takes to settle.
+pub fn click_each(tab: BrowserTab, targets: [Str]) {
+  for target in targets {
+    tab.click(target)
     wait(700ms)
   }
 }
@@ -121,7 +121,7 @@ pub fn fill_first_quarto(tab: BrowserTab) {
 
 pub fn bind_first_quarto(tab: BrowserTab) {
   fill_first_quarto(tab)
-  fold(tab, ["Turn over", "Fold the top row down", "Fold the left column over"])
+  click_each(tab, ["Turn over", "Fold the top row down", "Fold the left column over"])
 }
 
 // Folds that bind the first sheet of each size. They aren't the ones that hints would lead to.
@@ -136,7 +136,7 @@ pub table own_route(format: Format) -> List<Text> {
 pub fn bind_by_hints(tab: BrowserTab) {
   while tab.is_visible("Hint") {
     tab.click("Hint")
-    fold(tab, ["Show me"])
+    click_each(tab, ["Show me"])
   }
 }
 

@@ -1,7 +1,7 @@
 // Undo and Redo, which belong to each sheet.
 import test_tabs { BrowserTab, css, open_tab }
 import ./player {
-  begin_two_quartos, drawn_on, enter_number, fold, listed, open_size, sheet_name, write_on,
+  begin_two_quartos, click_each, drawn_on, enter_number, listed, open_size, sheet_name, write_on,
 }
 
 with test_tabs
@@ -113,7 +113,7 @@ test "steps from before another tab changed the sheet can't be undone, even once
 
 test "a sheet's Undo ends when another tab changes it, even if that tab then changes it back" {
   (tab, second) = (begin_two_quartos(), open_tab("/"))
-  fold(second, ["Turn over", "Undo"])
+  click_each(second, ["Turn over", "Undo"])
   expect sheet_name(tab) == "Quarto no. 2" and tab.is_disabled("Undo")
   enter_number(tab, "1")
   expect tab.is_enabled("Undo")

@@ -1,6 +1,6 @@
 import test_tabs { css, open_tab }
 import ./player {
-  fold, open_filled, open_size, open_with_own_storage, open_work, own_route, remark, square,
+  click_each, open_filled, open_size, open_with_own_storage, open_work, own_route, remark, square,
   write_on,
 }
 import ./rules/foldings { all_books }
@@ -74,12 +74,17 @@ test "a shut packet that isn't the book says why, and earns no star" {
   tab = open_tab("/")
   if each(true, false) {
     write_on(tab, "back A", 7)
-    fold(tab, ["Turn over", "Fold the top row down", "Turn over", "Fold the left column over"])
+    click_each(tab, [
+      "Turn over",
+      "Fold the top row down",
+      "Turn over",
+      "Fold the left column over",
+    ])
     expect remark(tab)
       == "I’m shut, but I’m all in a muddle. Page 1 falls on front B, which says 5."
   } else {
     open_size(tab, "Octavo")
-    fold(tab, [
+    click_each(tab, [
       "Fold the top row down",
       "Fold the left column over",
       "Fold the right column over",
@@ -120,7 +125,7 @@ test "the sexto that folds like a letter doesn't call that tucking, and How to p
     expect tab.has_text(css("#lore"), words)
   }
 
-  fold(tab, [
+  click_each(tab, [
     "Pencil",
     "Fold the bottom row up",
     "Fold the bottom row up",
@@ -142,7 +147,7 @@ test "in every size, the page speaks of tucking only to forbid it, before and af
   open_size(fresh, format.title)
   expect fresh.screen().contains("no tucking in") and not speaks_of_tucking(fresh.screen())
   for button in own_route(format) {
-    fold(tab, [button])
+    click_each(tab, [button])
     expect not speaks_of_tucking(tab.screen())
   }
 }

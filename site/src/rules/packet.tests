@@ -15,7 +15,7 @@ test "a fold at the top stands its flap on its head, and one at the side doesn't
   expect across.top_of(Cell { column: 0, row: 0 }).way == :upright
 }
 
-test "a letter fold tucks the first flap inside" {
+test "a letter fold lays the second flap over the first" {
   letter = folded(:sexto, [:fold(:bottom, 1), :fold(:top, 1)])
   pile = letter.pile(Cell { column: 0, row: 0 })
   expect pile.map(layer => Format.sexto.name_of(layer.face)) == ["back A", "back E", "front C"]

@@ -17,8 +17,8 @@ expect pencil_after([("front E", 2)], []).clash?.trouble is some(:two_panels(_, 
 expect pencil_after([], [:turn_over, :fold(:top, 1)]).clash?.trouble is some(:stray_seal(:moon, _))
 expect pencil_after([], [:fold(:top, 1), :fold(:left, 1)]).clash?.trouble is some(:faces_cover(_))
 
-// A slow account of the pencil, from the ticket's words. It gives every page that any steps put on
-// any panel, with the fewest steps that it takes, and only afterward looks for a clash.
+// A slow account of the pencil, as README.md describes it. It gives every page that any steps put
+// on any panel, with the fewest steps that it takes, and only afterward looks for a clash.
 type Reach = Map<(Panel, Int), Int>
 
 fn reach(sheet: Sheet, pressed: [(Panel, Panel)]) -> Reach {

@@ -1,5 +1,5 @@
 import test_tabs { css, open_tab }
-import ../player { bind_first_quarto, drawn_on, fold, remark }
+import ../player { bind_first_quarto, click_each, drawn_on, remark }
 
 with test_tabs
 
@@ -8,7 +8,7 @@ test "a stray key doesn't spoil a bound book, but it can be unfolded" {
   bind_first_quarto(tab)
   for key in ["3", "t", "backspace", "h"] { tab.press(key) }
   expect remark(tab).starts_with("I’m me again!")
-  fold(tab, ["Unfold"])
+  click_each(tab, ["Unfold"])
   expect drawn_on(tab, "back C") == "2v" and tab.is_visible("Folding table")
 }
 

@@ -1,8 +1,9 @@
 import json
 import test_tabs { BrowserTab, css, open_tab, role, wait }
 import ../player {
-  bind_first_quarto, drawn_on, enter_number, fold, listed, number_field, on_table, open_listed,
-  open_save, open_size, open_with_own_storage, remark, save_key, sheet_name, square, write_on,
+  bind_first_quarto, click_each, drawn_on, enter_number, listed, number_field, on_table,
+  open_listed, open_save, open_size, open_with_own_storage, remark, save_key, sheet_name, square,
+  write_on,
 }
 import ../rules/paper { Format }
 import ../rules/shelf { SheetId, Shelf, Work }
@@ -61,7 +62,7 @@ test "keys that are pressed in the field do nothing to the sheet or the table" {
   tab = open_tab("/")
   write_on(tab, "front A", 4)
   write_on(tab, "front D", 8)
-  fold(tab, ["Fold the top row down", "Fold the left column over", "Undo"])
+  click_each(tab, ["Fold the top row down", "Fold the left column over", "Undo"])
   (before, said) = (on_table(tab), remark(tab))
   for key in [
     "3", "t", "space", "backspace", "delete", "f", "u", "h", "left", "ctrl+z", "ctrl+shift+z",
@@ -111,12 +112,12 @@ test "a sheet is listed while anything is written or turned on it, or it isn't f
     ("Fold the top row down", "Lay flat"),
   )
 
-  fold(tab, ["Another sheet", "Hint", "Ink soaks through"])
+  click_each(tab, ["Another sheet", "Hint", "Ink soaks through"])
   expect listed(tab) == []
   enter_number(tab, "1")
-  fold(tab, [doing])
+  click_each(tab, [doing])
   expect listed(tab) == ["1 begun"]
-  fold(tab, [undoing])
+  click_each(tab, [undoing])
   expect listed(tab) == []
 }
 
@@ -137,7 +138,7 @@ test "the list has this size's sheets in order of number, and marks just the bou
   expect listed(tab) == ["1 bound", "9 begun", "10 begun", "100 begun"]
 
   // It's now full and shut, but isn't the book.
-  fold(tab, ["Unfold", "Turn over", "Fold the left column over"])
+  click_each(tab, ["Unfold", "Turn over", "Fold the left column over"])
   expect listed(tab)[0] == "1 begun"
 }
 
@@ -238,7 +239,7 @@ test "each sheet is found as it was left, and is listed if that isn't how it beg
     match visit {
       :write => tab.press("4")
       :turn => tab.press("t")
-      :turn_over => fold(tab, ["Turn over"])
+      :turn_over => click_each(tab, ["Turn over"])
       :undo => tab.press("ctrl+z")
       :redo => tab.press("ctrl+shift+z")
       :start_over => tab.click("Start over")

@@ -1,19 +1,19 @@
 import test_tabs { BrowserTab, css, open_tab, wait }
-import ../player { fold, on_table, open_size }
+import ../player { click_each, on_table, open_size }
 
 with test_tabs
 
 test "the table shows the top of each pile, the way up that it lies" {
   tab = open_tab("/")
   expect on_table(tab) == ["A", "B", "C", "D"]
-  fold(tab, ["Turn over"])
+  click_each(tab, ["Turn over"])
   expect on_table(tab) == ["B", "A", "D", "C"]
-  fold(tab, ["Fold the top row down"])
+  click_each(tab, ["Fold the top row down"])
   expect on_table(tab) == ["B", "A"] and tab.texts(css(".still .page")) == ["5"]
   expect tab.attribute(css(".still .tile:first-child > g"), "transform") == "rotate(180 45 60)"
-  fold(tab, ["Unfold"])
+  click_each(tab, ["Unfold"])
   expect on_table(tab) == ["B", "A", "D", "C"]
-  fold(tab, ["Lay flat"])
+  click_each(tab, ["Lay flat"])
   expect on_table(tab) == ["A", "B", "C", "D"] and tab.is_disabled("Unfold")
 }
 
@@ -21,13 +21,13 @@ test "every crease has an arrow, and a middle one has two" {
   tab = open_tab("/")
   open_size(tab, "Duodecimo")
   expect tab.count(css(".arrow")) == 6
-  fold(tab, ["Fold the left 2 columns over", "Fold the bottom row up"])
+  click_each(tab, ["Fold the left 2 columns over", "Fold the bottom row up"])
   expect on_table(tab) == ["B", "A", "K", "L"] and tab.count(css(".arrow")) == 4
 }
 
 test "a flap that's lifted to peek drops when its arrow goes" {
   tab = open_tab("/")
-  fold(tab, ["Fold the top row down", "Undo"])
+  click_each(tab, ["Fold the top row down", "Undo"])
   tab.hover("Fold the bottom row up")
   expect tab.count(css(".flap")) == 1
   tab.press("ctrl+shift+z")

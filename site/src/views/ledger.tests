@@ -1,5 +1,5 @@
 import test_tabs { BrowserTab, css, open_tab }
-import ../player { fold, open_size, remark, square, write_on }
+import ../player { click_each, open_size, remark, square, write_on }
 import ../rules/packet { Packet }
 import ../words { name_of_move }
 
@@ -11,7 +11,7 @@ test "pointing at an arrow shows what would meet, and folding shows what has" {
   tab.hover("Fold the left column over")
   expect tab.is_visible("This fold would press together")
   expect tab.texts(css(".meetings li")) == ["4 · 5 ✓", "front C · front D"]
-  fold(tab, ["Fold the top row down"])
+  click_each(tab, ["Fold the top row down"])
   expect tab.is_visible("Your last fold pressed together")
   expect tab.texts(css(".meetings li")) == ["4 · front C ✗", "5 · front D ✗"]
   expect remark(tab).starts_with("Mmf! Fold 1 presses page 4 against front C")
@@ -22,7 +22,7 @@ test "a closed book shows where each page falls, and a click goes to that panel"
   write_on(tab, "back B", 6)
   write_on(tab, "back C", 2)
   tab.click("Turn")
-  fold(tab, ["Turn over", "Fold the top row down", "Fold the left column over"])
+  click_each(tab, ["Turn over", "Fold the top row down", "Fold the left column over"])
   expect tab.texts(css(".reading small"))
     == ["front C", "back C", "back A", "front A", "front B", "back B", "back D", "front D"]
   expect tab.texts(css(".reading .right b")) == ["5", "6"]
@@ -33,13 +33,13 @@ test "a closed book shows where each page falls, and a click goes to that panel"
 
 test "a packet that's closed the wrong way isn't read as a book" {
   tab = open_tab("/")
-  fold(tab, ["Fold the left column over", "Fold the top row down"])
+  click_each(tab, ["Fold the left column over", "Fold the top row down"])
   expect remark(tab).starts_with("I’m a book, not a calendar!") and tab.count(css(".reading")) == 0
 }
 
 test "folds that leave the seals apart are called out" {
   tab = open_tab("/")
-  fold(tab, ["Fold the top row down", "Fold the left column over"])
+  click_each(tab, ["Fold the top row down", "Fold the left column over"])
   expect remark(tab).starts_with("Mmf! Fold 2 presses back A against back B")
 }
 
@@ -50,14 +50,14 @@ test "the right folds aren't read backward because the player has written pages 
     tab.click("Turn")
   }
 
-  fold(tab, ["Turn over", "Fold the top row down", "Fold the left column over"])
+  click_each(tab, ["Turn over", "Fold the top row down", "Fold the left column over"])
   expect tab.texts(css(".reading .right b")) == ["5"]
   expect tab.texts(css(".reading .wrong b")) == ["7", "8"]
 }
 
 test "the wrong folds are blamed on a printed number, and not on a hat that's only held upside down" {
   tab = open_tab("/")
-  fold(tab, ["Turn over", "Fold the top row down", "Turn over", "Fold the left column over"])
+  click_each(tab, ["Turn over", "Fold the top row down", "Turn over", "Fold the left column over"])
   expect remark(tab) == "I’m shut, but I’m all in a muddle. Page 1 falls on front B, which says 5."
 }
 

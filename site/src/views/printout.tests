@@ -1,6 +1,6 @@
 import test_tabs { BrowserTab, css, open_tab, wait }
 import ../player {
-  bind_by_hints, bind_first_quarto, drawn_on, enter_number, fold, open_filled, open_size,
+  bind_by_hints, bind_first_quarto, click_each, drawn_on, enter_number, open_filled, open_size,
   open_with_own_storage, open_work, own_route, square, write_on,
 }
 import ../rules/book { books_from }
@@ -70,7 +70,7 @@ test "in every size, the printout has each panel where the board has it, before 
   tab.set_printing(true)
   expect lettered(tab, "front") == front and lettered(tab, "back") == back
   tab.set_printing(false)
-  fold(tab, own_route(format))
+  click_each(tab, own_route(format))
   tab.set_printing(true)
   expect measured_pages(tab, "front", format.columns, format.rows) == fronts
   expect measured_pages(tab, "back", format.columns, format.rows) == backs
@@ -80,7 +80,7 @@ test "the printed directions fold the paper into the book, along creases that ar
   set_time_limit(120s)
   format = each(Format.all)
   tab = open_filled(format)
-  fold(tab, own_route(format))
+  click_each(tab, own_route(format))
   tab.set_printing(true)
   [printing, folding, _] = tab.texts(css(".printout .directions li")) else panic("three directions")
   expect printing.contains("both sides of one sheet, flipping on the long edge")
@@ -150,7 +150,6 @@ test "in every size, the longest directions fit under the booklet on A4 and Lett
     tab.set_printing(true)
     expect pairs_named(tab.texts(css(".printout .folds")).join("")).size == fold_count
     expect tab.bounding_box(css(".printout .front")).height <= 980.0
-    tab.screenshot("p{format.name}")
     return
   }
 
@@ -230,7 +229,7 @@ fn open_third_octavo() -> BrowserTab {
 }
 
 fn bind_third_octavo(tab: BrowserTab) {
-  fold(tab, [
+  click_each(tab, [
     "Pencil", "Turn over", "Fold the bottom row up", "Fold the right column over",
     "Fold the right column over", "Fold the left column over", "Ink them in",
   ])
@@ -260,7 +259,7 @@ test "the third octavo is trimmed, and then stapled at its middle, which isn't i
 
 test "duodecimo no. 21 is folded last between 18 and 19, and stapled between 12 and 13" {
   tab = open_work(:duodecimo, number: 21)
-  fold(tab, [
+  click_each(tab, [
     "Pencil", "Fold the bottom row up", "Turn over", "Fold the bottom row up",
     "Fold the left column over", "Fold the left column over", "Fold the left column over",
     "Ink them in",
@@ -274,7 +273,7 @@ test "each size's directions name its own middle pages" {
   (format, middle) =
     each((Format.quarto, "4 and 5"), (Format.sexto, "6 and 7"), (Format.sextodecimo, "16 and 17"))
   tab = open_filled(format)
-  fold(tab, own_route(format))
+  click_each(tab, own_route(format))
   expect binding_directions(tab)[1] == trim_and_staple(middle)
 }
 
@@ -428,7 +427,7 @@ test "in every size, the puzzle prints the same whether it's new, filled in or b
   (fresh, tab) = (open_with_own_storage(), open_filled(format))
   open_size(fresh, format.title)
   fresh.set_printing(true)
-  if each(false, true) { fold(tab, own_route(format)) }
+  if each(false, true) { click_each(tab, own_route(format)) }
   tab.click("Print the puzzle")
   tab.set_printing(true)
   expect marks_on_paper(tab, format) == marks_on_paper(fresh, format)

@@ -1,7 +1,7 @@
 import random
 import test_tabs { BrowserTab, css, open_blank_tab, open_tab, wait }
 import ../player {
-  bind_by_hints, bind_first_quarto, enter_number, fold, open_filled, open_size, own_route,
+  bind_by_hints, bind_first_quarto, click_each, enter_number, open_filled, open_size, own_route,
   read_paper, save_key,
 }
 import ../rules/paper { Format }
@@ -85,7 +85,12 @@ fn open_bound_quarto() -> BrowserTab {
   tab = open_tab("/")
   tab.resize(1280, 800)
   tab.click("Pencil")
-  fold(tab, ["Turn over", "Fold the top row down", "Fold the left column over", "Ink them in"])
+  click_each(tab, [
+    "Turn over",
+    "Fold the top row down",
+    "Fold the left column over",
+    "Ink them in",
+  ])
   wait(1s)
   tab
 }
@@ -103,11 +108,11 @@ test "clicks on its pages leaf through the book and back, and clicks beside it d
 test "a right-hand page turns from its outer edge, and from near the stitches" {
   set_time_limit(120s)
   tab = open_bound_quarto()
-  fold(tab, ["Next page", "Next page"])
+  click_each(tab, ["Next page", "Next page"])
   expect opening(tab) == "Pages 4 and 5"
   expect tab.texts(css(".recto[aria-hidden=false] .title")) == ["To Banish a Worry"]
   expect click_through(tab, [0.97]) == ["Pages 6 and 7"]
-  fold(tab, ["Previous page"])
+  click_each(tab, ["Previous page"])
   expect opening(tab) == "Pages 4 and 5"
   expect click_through(tab, [0.03]) == ["Pages 6 and 7"]
 }
@@ -131,7 +136,7 @@ test "a finger taps through the largest book on a phone, which never scrolls sid
   open_size(tab, "Sextodecimo")
   enter_number(tab, "3")
   tab.click("Pencil")
-  fold(tab, [
+  click_each(tab, [
     "Fold the bottom row up", "Turn over", "Fold the left 2 columns over", "Fold the top row down",
     "Turn over", "Fold the top row down", "Fold the left column over", "Ink them in",
   ])
@@ -165,7 +170,7 @@ test "a press anywhere on any page turns that leaf alone, and changes no work or
   tab = open_filled(format)
   tab.resize(width, 800)
   tab.set_reduced_motion(true)
-  fold(tab, own_route(format))
+  click_each(tab, own_route(format))
   (work, paper) = (tab.stored(:local, save_key), read_paper(tab))
   expect work is not none
   last = format.page_count()
