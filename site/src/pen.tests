@@ -1,4 +1,4 @@
-import test_tabs { css, open_tab, wait }
+import test_tabs { BrowserTab, css, open_tab, wait }
 import ./player {
   bind_first_quarto, drawn_on, enter_number, on_table, open_size, open_work, remark, square,
   write_on,
@@ -37,6 +37,19 @@ test "a page can be turned and erased, and each step undone and redone" {
   expect drawn_on(tab, "front A") == "4v"
 }
 
+// The bottom row of the sixth sexto has no printed hat, and belongs upside down.
+test "a page in a row with no hat is written upright, and the next follows it once it's turned" {
+  tab = open_work(:sexto, number: 6)
+  write_on(tab, "front F", 4)
+  expect drawn_on(tab, "front F") == "4" and tab.count(css(".slip")) == 1
+  expect remark(tab)
+    == "I feel dizzy. Each of my rows stands one way, and the next the other, so front F is the wrong way up. Turn it!"
+  tab.click("Turn")
+  write_on(tab, "front E", 9)
+  expect drawn_on(tab, "front F") == "4v" and drawn_on(tab, "front E") == "9v"
+  expect tab.count(css(".slip")) == 0
+}
+
 test "typing 12 doesn't take page 1 off its panel" {
   tab = open_tab("/")
   open_size(tab, "Sexto")
@@ -58,6 +71,24 @@ test "each large sheet's highest numbers can be typed" {
   tab.press(tens)
   tab.press(units)
   expect drawn_on(tab, "front A").starts_with("{tens}{units}")
+}
+
+test "on a sheet of 16 pages, typing 17 is refused, and typing 27 writes a 2 and then a 7" {
+  tab = open_work(:octavo, number: 3)
+  write_on(tab, "front A", 2)
+  write_on(tab, "back E", 7)
+  tab.click(square("front B"))
+  for key in ["1", "7"] { tab.press(key) }
+  expect remark(tab) == "I have no page 17. Mine go from 1 to 16."
+  expect pages_on(tab, ["front A", "front B", "back E"]) == ["2", "", "7"]
+  for key in ["2", "7"] { tab.press(key) }
+  expect pages_on(tab, ["front A", "front B", "back E"]) == ["", "7", ""]
+  for _ in 0..2 { tab.click("Undo") }
+  expect pages_on(tab, ["front A", "front B", "back E"]) == ["2", "", "7"]
+}
+
+fn pages_on(tab: BrowserTab, names: [Str]) -> List<Text> {
+  names.map(name => tab.texts(square(name, part: ".page")).join(""))
 }
 
 test "a lone first digit is written where it was typed, whatever comes next" {

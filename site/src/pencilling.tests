@@ -1,8 +1,8 @@
 // The pencil, as a player meets it.
 import test_tabs { BrowserTab, css, open_tab }
 import ./player {
-  bind_by_hints, click_each, drawn_on, enter_number, listed, on_table, open_size, remark, square,
-  write_on,
+  bind_by_hints, click_each, drawn_on, enter_number, listed, on_table, open_size, open_work, remark,
+  square, write_on,
 }
 import ./rules/paper { Format }
 
@@ -108,6 +108,16 @@ test "the first fold that clashes is named, and the pencil from before it stays 
   expect remark(tab) == cover_clash and pencilled(tab) == all_eleven
   tab.press("0")
   expect remark(tab).starts_with("I have no page 0.")
+}
+
+test "a clash calls its own fold It, and an earlier fold by its number" {
+  tab = open_work(:octavo, number: 3)
+  click_each(tab, ["Pencil", "Fold the left column over", "Turn over", "Fold the top row down"])
+  expect remark(tab)
+    == "Fold 2 clashes! Fold 1 presses front A against page 12, so it would be 13, but it also has to be 5."
+  click_each(tab, ["Lay flat", "Fold the right column over"])
+  expect remark(tab)
+    == "Fold 1 clashes! It presses front C against page 16, but my last page can’t face another."
 }
 
 test "the pencil follows a wrong guess, until a fold shows it up" {

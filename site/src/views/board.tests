@@ -55,3 +55,17 @@ test "the keys move across both sides, and write, turn and erase" {
   for key in ["t", "up", "delete"] { tab.press(key) }
   expect drawn_on(tab, "back B") == "" and drawn_on(tab, "back D") == "7v"
 }
+
+test "the arrow keys wrap round at every edge, and a digit with Alt writes nothing" {
+  tab = open_tab("/")
+  tab.click(square("front A"))
+  for (key, name) in [
+    ("left", "back A"), ("up", "back C"), ("right", "front C"), ("down", "front A"),
+  ] {
+    tab.press(key)
+    expect tab.attribute(square(name), "aria-current") == "true"
+  }
+
+  tab.press("alt+4")
+  expect drawn_on(tab, "front A") == "" and tab.is_disabled("Undo")
+}

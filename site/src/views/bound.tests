@@ -1,5 +1,5 @@
 import test_tabs { css, open_tab }
-import ../player { bind_first_quarto, click_each, drawn_on, remark }
+import ../player { bind_by_hints, bind_first_quarto, click_each, drawn_on, open_work, remark }
 
 with test_tabs
 
@@ -17,4 +17,12 @@ test "a bound book leads on to the next size" {
   bind_first_quarto(tab)
   tab.click("On to the sexto")
   expect tab.count(css(".square")) == 12
+}
+
+test "the largest book can be printed, and leads on to no other size" {
+  set_time_limit(120s)
+  tab = open_work(:sextodecimo, number: 3)
+  tab.click("Pencil")
+  bind_by_hints(tab)
+  expect tab.texts(css(".actions button")) == ["Print the booklet"]
 }
