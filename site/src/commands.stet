@@ -1,14 +1,14 @@
-// Everything that the player can do. The buttons and the keys all come through `run`, so that a
-// half-typed number is always dealt with before anything else happens.
+// What the player can do. Every button and key that changes the game or prints it comes through
+// `run`, so that a half-typed number is always dealt with first.
 import widgets/shortcuts { Command }
 import ./game
 import ./hinting
 import ./motion
 import ./pen
 import ./printing
-import ./rules/packet { Move }
+import ./rules/packet { Move, Packet }
 import ./rules/paper { Format, Panel }
-import ./rules/shelf { read_number }
+import ./rules/shelf { SheetId, read_number }
 
 pub type Order =
   | choose_format(Format)
@@ -32,6 +32,7 @@ pub type Order =
   | open_sheet(number: u32)
   | enter_number(Text)
   | print_puzzle
+  | print_booklet
 
 pub const keys: List<Command<Order>> = [
   Command { id: :turn, label: "Turn the page round", keys: "t" },
@@ -45,37 +46,73 @@ pub const keys: List<Command<Order>> = [
   Command { id: :redo, label: "Redo", keys: "mod+shift+z" },
 ]
 
-pub var has_just_chosen = false
+// Whether the latest press chose a panel. The spellbook then explains that panel's pencil ahead of
+// any news of the folds, which it goes back to at the next press.
+pub var has_just_chosen_panel = false
 
 pub fn run(order: Order) {
-  @has_just_chosen = order is :choose_panel(_)
+  // The booklet is only a copy of the book, so printing it leaves all that's on the screen alone.
+  if order == :print_booklet { return carry_out(order) }
+
+  // Any other press counts as playing on, even if it goes no further than this.
+  @has_just_chosen_panel = order is :choose_panel(_)
   printing.forget_dialog()
+
+  // A bound book takes no ink, so a stray key is turned away before it can disturb the pen.
   if game.book is not none and order is :write(_) | :digit(_) | :turn | :erase { return }
-  pen.forget_refusal()
-  if order == :erase and pen.first_digit is not none { return pen.drop_typing() }
-  dropped = game.dropped_steps
-  if order is not :digit(_) { pen.finish_typing() }
+  if not settle_pen(order) { return }
 
-  // If that brought in another tab's work, the player hasn't seen what this order would act on.
-  if game.dropped_steps != dropped { return }
-
-  // If that digit was refused, saying so would talk over the hint.
-  if order is :hint | :follow_hint { pen.forget_refusal() }
-  (opened, before) = (game.sheet_id, game.packet)
+  // This comes after the pen is settled, since that may bring in another tab's work.
+  (opened, packet) = (game.sheet_id, game.packet)
   carry_out(order)
+  show_change(order, opened, packet)
+}
+
+// Deals with what the last press left: a refusal, or a first digit that's waiting for its second.
+// Returns whether the order is still to be carried out.
+fn settle_pen(order: Order) -> Bool {
+  pen.forget_refusal()
+  match order {
+    // It may be that second digit.
+    :digit(_) => true
+
+    // Erase takes the digit back, and spares the page that's under it.
+    :erase if pen.first_digit is not none => {
+      pen.drop_typing()
+      false
+    }
+
+    // Anything else writes the digit first.
+    else => match pen.finish_typing() {
+      :done => true
+
+      // Saying why would talk over a hint.
+      :refused => {
+        if order is :hint | :follow_hint { pen.forget_refusal() }
+        true
+      }
+
+      // The tab now has newer work, so the player hasn't seen what the order would act on.
+      :dropped => false
+    }
+  }
+}
+
+// Brings the chosen panel and the folding table into line, given what was there before the order.
+fn show_change(order: Order, opened: SheetId, packet: Packet) {
   is_same_sheet = game.sheet_id == opened
   if order == :start_over or not is_same_sheet { pen.choose(none) }
-  if is_same_sheet { motion.follow(before, game.packet) } else { motion.stop() }
+  if is_same_sheet { motion.follow(packet, game.packet) } else { motion.stop() }
 }
 
 fn carry_out(order: Order) {
   match order {
     :choose_format(format) => game.choose_format(format)
     :choose_panel(panel) => pen.choose(panel)
-    :write(page) => pen.write(page)
+    :write(page) => pen.make(:write(page))
     :digit(digit) => pen.type_digit(digit)
-    :turn => pen.turn()
-    :erase => pen.erase()
+    :turn => pen.make(:turn)
+    :erase => pen.make(:erase)
     :set_soaking(is_on) => game.set_soaking(is_on)
     :switch_pencil => game.set_pencil(not game.shows_pencil)
     :ink_in => game.ink_pencil_in()
@@ -94,7 +131,8 @@ fn carry_out(order: Order) {
     } else {
       pen.refuse(:no_such_sheet)
     }
-    :print_puzzle => printing.open_dialog(true)
+    :print_puzzle => printing.print_puzzle()
+    :print_booklet => printing.print_booklet()
   }
 }
 

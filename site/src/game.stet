@@ -25,9 +25,6 @@ pub fn forget_overtaken() {
   @histories.retain((id, kept) => kept.1 == saving.current.work_on(id))
 }
 
-// A step is dropped if this tab had fallen behind, and the tab then has the newer work.
-pub var dropped_steps = 0
-
 pub live sheet_id = saving.current.open_sheet()
 pub live format = @sheet_id.format
 pub live number = @sheet_id.number
@@ -52,7 +49,10 @@ pub fn choose_format(chosen: Format) { saving.change(it => it.format = chosen) }
 pub fn set_soaking(is_on: Bool) { saving.change(it => it.soaks_through = is_on) }
 pub fn set_pencil(is_on: Bool) { saving.change(it => it.shows_pencil = is_on) }
 
-pub fn set_sheet(next: Sheet) { take_step(Work { ..@work, marks: marks_on(next) }) }
+// Returns false if the step was dropped.
+pub fn set_sheet(next: Sheet) -> ignorable Bool {
+  take_step(Work { ..@work, marks: marks_on(next) })
+}
 
 pub fn ink_pencil_in() {
   if not @shows_pencil { return }
@@ -93,11 +93,10 @@ pub fn redo_step() {
   if next_history.redo(edit next) { save(next, next_history) }
 }
 
-fn take_step(next: Work) {
+fn take_step(next: Work) -> ignorable Bool {
   if next == @work {
     // Writing the same page again is a way to try a failed save again.
-    if saving.has_failed { save(next, @history) }
-    return
+    return if saving.has_failed { save(next, @history) } else { true }
   }
 
   var next_history = copy @history
@@ -105,15 +104,15 @@ fn take_step(next: Work) {
   save(next, next_history)
 }
 
-fn save(next: Work, next_history: undo.History<Work>) {
+// If this tab had fallen behind, the step is dropped, the tab gets the newer work, and this returns
+// false.
+fn save(next: Work, next_history: undo.History<Work>) -> ignorable Bool {
   (open, seen) = (copy @sheet_id, copy @work)
-  if saving.change(it => it.save_step(open, seen, next)) {
-    @histories[open] = (next_history, next)
-  } else {
-    @dropped_steps += 1
-  }
-
+  is_taken = saving.change(it => it.save_step(open, seen, next))
+  if is_taken { @histories[open] = (next_history, next) }
   if @book is not none and not @ever_bound.has(open.format) {
     saving.change(it => it.ever_bound.push(open.format))
   }
+
+  is_taken
 }

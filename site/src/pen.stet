@@ -13,6 +13,9 @@ pub type Refusal =
   | no_such_page(page: Int)
   | no_such_sheet
 
+// What came of a stroke. It's dropped if this tab had fallen behind on the sheet.
+pub type Outcome = done | refused | dropped
+
 var chosen: Panel? = none
 
 // These are kept with the sheet that they were about, so that they go as soon as that changes,
@@ -49,41 +52,36 @@ pub fn choose(panel: Panel?) { @chosen = panel }
 pub fn forget_refusal() { @refused = none }
 pub fn refuse(reason: Refusal) { @refused = (@situation, reason) }
 
-pub fn write(page: Int) {
-  if make(:write(page)) { return }
-  if game.sheet.is_printed(@cursor) {
-    refuse(:printed_page)
-  } else if game.sheet.panel_of(page) is not none {
-    refuse(:printed_elsewhere(page))
-  } else {
-    refuse(:no_such_page(page))
-  }
-}
-
-pub fn turn() {
-  if not make(:turn) { refuse(:printed_way) }
-}
-
-pub fn erase() {
-  if not make(:erase) { refuse(:printed_page) }
-}
-
-fn make(stroke: Stroke) -> Bool {
+// Makes a stroke on the chosen panel.
+pub fn make(stroke: Stroke) -> ignorable Outcome {
   var sheet = copy game.sheet
-  if not make_stroke(edit sheet, stroke, @cursor, game.soaks_through) { return false }
-  game.set_sheet(sheet)
-  true
+  if not make_stroke(edit sheet, stroke, @cursor, game.soaks_through) {
+    refuse(refusal_of(stroke))
+    return :refused
+  }
+
+  if game.set_sheet(sheet) { :done } else { :dropped }
+}
+
+fn refusal_of(stroke: Stroke) -> Refusal {
+  match stroke {
+    :write(_) if game.sheet.is_printed(@cursor) => :printed_page
+    :write(page) if game.sheet.panel_of(page) is not none => :printed_elsewhere(page)
+    :write(page) => :no_such_page(page)
+    :turn => :printed_way
+    :erase => :printed_page
+  }
 }
 
 pub fn type_digit(digit: Int) {
   if @first_digit is some(tens) {
     drop_typing()
-    write(10 * tens + digit)
+    make(:write(10 * tens + digit))
   } else if 1 <= digit <= game.format.page_count() / 10 and not game.sheet.is_printed(@cursor) {
     @typed = (@situation, digit)
     wait_for_second_digit()
   } else {
-    write(digit)
+    make(:write(digit))
   }
 }
 
@@ -94,9 +92,11 @@ action wait_for_second_digit() {
   finish_typing()
 }
 
-pub fn finish_typing() {
-  if @first_digit is some(digit) { write(digit) }
+// Writes any first digit as a page by itself.
+pub fn finish_typing() -> ignorable Outcome {
+  outcome = if @first_digit is some(digit) { make(:write(digit)) } else { Outcome.done }
   drop_typing()
+  outcome
 }
 
 pub fn drop_typing() { @typed = none }

@@ -4,10 +4,19 @@
 // has closed.
 pub var is_as_dealt = false
 
-pub action open_dialog(as_dealt: Bool) {
+pub fn print_puzzle() {
+  @is_as_dealt = true
+  open_dialog()
+}
+
+pub fn print_booklet() {
+  @is_as_dealt = false
+  open_dialog()
+}
+
+action open_dialog() {
   restart if running
 
-  @is_as_dealt = as_dealt
   await next_draw()
 
   // On a computer, the dialog may have come and gone by the time that `print` returns.

@@ -2,7 +2,6 @@
 import icons { Icon }
 import ../commands { run }
 import ../game
-import ../printing
 import ../rules/paper { Format }
 import ./reader { Reader }
 
@@ -14,7 +13,7 @@ pub view BookBench() {
     </header>
     <Reader/>
     <div class="row actions">
-      <button class="primary" on.click={printing.open_dialog(false)}>
+      <button class="primary" on.click={run(:print_booklet)}>
         <Icon name={icons.printer}/>"Print the booklet"
       </button>
       if Format.all.get(Int(game.format) + 1) is some(next) {

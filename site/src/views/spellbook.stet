@@ -20,7 +20,7 @@ fn choose_remark() -> Remark {
 
   // A pencilled panel is explained when it's chosen, and afterward if there's no news of the folds.
   reason = game.pencil.on(pen.cursor).map(it => words.about_pencilled(sheet, it, game.pencil.clash))
-  if commands.has_just_chosen and reason is some(said) { return said }
+  if commands.has_just_chosen_panel and reason is some(said) { return said }
   if game.pencil.clash is some(clash) { return words.about_clash(sheet, clash) }
   if flaw_in(game.packet) is some(flaw) and words.about_flaw(flaw) is some(said) { return said }
   if words.about_folds(sheet, game.steps) is some(said) { return said }
