@@ -4,21 +4,21 @@ import ./pen
 import ./rules/hints { Hint, hint_for, put_right }
 import ./rules/paper { Panel }
 import ./rules/shelf { SheetId, Work }
+import ./stamped { Stamped }
 
-// A hint is kept with the situation that it was about, so that it goes as soon as that changes.
-var asked: ((SheetId, Work, Panel, Bool), Hint)? = none
-live situation = (game.sheet_id, game.work, pen.cursor, game.shows_pencil)
+// A hint is about a sheet and its work, the chosen panel, and whether Pencil is on.
+type Situation = (SheetId, Work, Panel, Bool)
+
+live situation: Situation = (game.sheet_id, game.work, pen.cursor, game.shows_pencil)
+var asked: Stamped<Situation, Hint>? = none
 
 // While the spellbook speaks of a refusal, there's no hint for Show me to act on.
-pub live hint: Hint? = match @asked {
-  some((then, given)) if then == @situation and pen.refusal is none => some(given)
-  else => none
-}
+pub live hint: Hint? = if pen.refusal is none { @asked?.as_of(@situation) } else { none }
 
 pub fn ask() {
   given = hint_for(game.sheet, game.packet, pen.cursor, shows_pencil: game.shows_pencil) else return
   if given is :mistake(panel) | :page(_, _, panel) { pen.choose(panel) }
-  @asked = (@situation, given)
+  @asked = Stamped { situation: @situation, value: given }
 }
 
 // Does what the hint suggests.

@@ -4,6 +4,7 @@ import ./rules/paper { Panel }
 import ./rules/sheet { Sheet }
 import ./rules/shelf { SheetId, Work }
 import ./rules/strokes { Stroke, make_stroke }
+import ./stamped { Stamped }
 
 // Why the last thing that was tried wasn't done.
 pub type Refusal =
@@ -18,23 +19,18 @@ pub type Outcome = done | refused | dropped
 
 var chosen: Panel? = none
 
-// These are kept with the sheet that they were about, so that they go as soon as that changes,
-// whichever tab changes it.
-var typed: ((SheetId, Work), Int)? = none
-var refused: ((SheetId, Work), Refusal)? = none
-live situation = (game.sheet_id, game.work)
+// A digit or a refusal is about one sheet, with the work that it had.
+type Situation = (SheetId, Work)
+
+live situation: Situation = (game.sheet_id, game.work)
+var typed: Stamped<Situation, Int>? = none
+var refused: Stamped<Situation, Refusal>? = none
 
 // A digit that may be the start of a longer number. It isn't written yet, since that would take
 // page 1 off its panel on the way to writing 12.
-pub live first_digit: Int? = match @typed {
-  some((then, digit)) if then == @situation => some(digit)
-  else => none
-}
+pub live first_digit: Int? = @typed?.as_of(@situation)
 
-pub live refusal: Refusal? = match @refused {
-  some((then, reason)) if then == @situation => some(reason)
-  else => none
-}
+pub live refusal: Refusal? = @refused?.as_of(@situation)
 
 pub live cursor = match @chosen {
   some(panel) if game.format.has(panel.leaf) => panel
@@ -50,7 +46,7 @@ fn starting_panel(sheet: Sheet) -> Panel {
 
 pub fn choose(panel: Panel?) { @chosen = panel }
 pub fn forget_refusal() { @refused = none }
-pub fn refuse(reason: Refusal) { @refused = (@situation, reason) }
+pub fn refuse(reason: Refusal) { @refused = Stamped { situation: @situation, value: reason } }
 
 // Makes a stroke on the chosen panel.
 pub fn make(stroke: Stroke) -> ignorable Outcome {
@@ -78,7 +74,7 @@ pub fn type_digit(digit: Int) {
     drop_typing()
     make(:write(10 * tens + digit))
   } else if 1 <= digit <= game.format.page_count() / 10 and not game.sheet.is_printed(@cursor) {
-    @typed = (@situation, digit)
+    @typed = Stamped { situation: @situation, value: digit }
     wait_for_second_digit()
   } else {
     make(:write(digit))
