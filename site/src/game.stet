@@ -1,5 +1,4 @@
 // Which sheet is open, and the work on it, which is saved as it's done and can be undone.
-import extra/undo
 import ./rules/meetings { steps_to }
 import ./rules/packet { Move, folded }
 import ./rules/paper { Format }
@@ -10,20 +9,7 @@ import ./rules/shelf { SheetId, Work, marked, marks_on }
 import ./rules/slips { slips_on }
 import ./rules/verdict { best_reading, bound_book }
 import ./saving
-
-// Each sheet has its own steps, which are kept with the work that they led to.
-var histories = Map<SheetId, (undo.History<Work>, Work)>()
-
-// If the work is no longer that, another tab has changed it, and Undo would wipe out the change.
-live history = match @histories.get(@sheet_id) {
-  some((kept, latest)) if latest == @work => kept
-  else => undo.History<Work>.new()
-}
-
-// Otherwise those steps would return if the other tab put the work back as it was.
-pub fn forget_overtaken() {
-  @histories.retain((id, kept) => kept.1 == saving.current.work_on(id))
-}
+import ./undoing { History }
 
 pub live sheet_id = saving.current.open_sheet()
 pub live format = @sheet_id.format
@@ -42,6 +28,7 @@ pub live slips = slips_on(@sheet)
 pub live pencil = if @shows_pencil { pencil_for(@sheet, @packet) } else { Pencil {} }
 pub live has_listed = not saving.current.numbers_with_work(@format).is_empty()
 pub live listing = saving.current.listing(@format)
+live history = undoing.history_of(@sheet_id, @work)
 pub live can_undo = @history.can_undo()
 pub live can_redo = @history.can_redo()
 
@@ -106,10 +93,10 @@ fn take_step(next: Work) -> ignorable Bool {
 
 // If this tab had fallen behind, the step is dropped, the tab gets the newer work, and this returns
 // false.
-fn save(next: Work, next_history: undo.History<Work>) -> ignorable Bool {
+fn save(next: Work, next_history: History) -> ignorable Bool {
   (open, seen) = (copy @sheet_id, copy @work)
   is_taken = saving.change(it => it.save_step(open, seen, next))
-  if is_taken { @histories[open] = (next_history, next) }
+  if is_taken { undoing.remember(open, next, next_history) }
   if @book is not none and not @ever_bound.has(open.format) {
     saving.change(it => it.ever_bound.push(open.format))
   }

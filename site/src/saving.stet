@@ -1,18 +1,20 @@
 // Keeps the shelf in the browser, and holds on to whatever there's no room for.
 import json
 import storage
-import ./game
 import ./rules/shelf { Shelf }
+import ./undoing
 
 const slot_key = "loose-sheets"
 
 // The first release's save stands in until there's a new one. That has another key, since a tab
 // which still has the first release would save over every sheet that it doesn't know of.
 live old_save = storage.slot("loose-sheet", Shelf {})
-live slot = storage.slot(slot_key, @old_save.value, on.outside_change: game.forget_overtaken())
+
+live slot =
+  storage.slot(slot_key, @old_save.value, on.outside_change: undoing.forget_overtaken(@current))
 
 // This includes any work that couldn't be saved.
-pub live current = @slot.value
+pub live current: Shelf = @slot.value
 pub live has_failed = @slot.has_failed
 
 // What the browser had when the latest save failed. Whatever differs from it is unsaved work.
@@ -33,7 +35,7 @@ pub fn change<R: Owned>(make_change: pure fn(edit Shelf) -> R) -> R {
   outcome = make_change(edit next)
   @slot.set(next)
   @base = newest
-  game.forget_overtaken()
+  undoing.forget_overtaken(@current)
   outcome
 }
 
