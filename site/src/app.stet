@@ -48,10 +48,10 @@ view Workshop() {
           <Icon name={icons.printer}/>"Print the puzzle"
         </button>
       </div>
-      <Shelf/>
+      <SizeTabs/>
     </header>
     <main>
-      <tabs.Panel id="shelf" class="desk" class.bound={@shown_book is not none}>
+      <tabs.Panel id="sizes" class="desk" class.bound={@shown_book is not none}>
         <Spellbook/>
         <SheetBench/>
         if @shown_book is none { <FoldingBench/> } else { <BookBench key={game.sheet_id}/> }
@@ -62,9 +62,9 @@ view Workshop() {
   </div>
 }
 
-view Shelf() {
+view SizeTabs() {
   <tabs.Tabs
-    id="shelf"
+    id="sizes"
     aria-label="Size of sheet"
     items={Format.all}
     selected={game.format}

@@ -8,7 +8,7 @@ import ./pen
 import ./printing
 import ./rules/packet { Move, Packet }
 import ./rules/paper { Format, Panel }
-import ./rules/shelf { SheetId, read_number }
+import ./rules/sheet_id { SheetId, read_number }
 
 pub type Order =
   | choose_format(Format)

@@ -5,7 +5,8 @@ import ./player {
   bind_by_hints, bind_first_quarto, click_each, drawn_on, enter_number, listed, open_size,
   open_work, save_key, sheet_name, write_on,
 }
-import ./rules/shelf { SheetId, Shelf, read_number }
+import ./rules/sheet_id { SheetId, read_number }
+import ./rules/shelf { Shelf }
 
 with test_tabs
 

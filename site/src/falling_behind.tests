@@ -5,7 +5,8 @@ import ./player {
   click_each, drawn_on, enter_number, open_size, open_with_own_storage, open_work, save_key,
   sheet_name, write_on,
 }
-import ./rules/shelf { SheetId, Shelf, Work }
+import ./rules/sheet_id { SheetId }
+import ./rules/shelf { Shelf, Work }
 
 with test_tabs
 

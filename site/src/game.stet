@@ -1,11 +1,13 @@
 // Which sheet is open, and the work on it, which is saved as it's done and can be undone.
+import ./rules/marks { marked, marks_on }
 import ./rules/meetings { steps_to }
 import ./rules/packet { Move, folded }
 import ./rules/paper { Format }
 import ./rules/pencil { Pencil, ink_in, pencil_for }
 import ./rules/puzzle { deal }
 import ./rules/sheet { Sheet }
-import ./rules/shelf { SheetId, Work, marked, marks_on }
+import ./rules/sheet_id { SheetId }
+import ./rules/shelf { Work }
 import ./rules/slips { slips_on }
 import ./rules/verdict { best_reading, bound_book }
 import ./saving

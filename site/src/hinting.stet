@@ -3,7 +3,8 @@ import ./game
 import ./pen
 import ./rules/hints { Hint, hint_for, put_right }
 import ./rules/paper { Panel }
-import ./rules/shelf { SheetId, Work }
+import ./rules/sheet_id { SheetId }
+import ./rules/shelf { Work }
 import ./stamped { Stamped }
 
 // A hint is about a sheet and its work, the chosen panel, and whether Pencil is on.

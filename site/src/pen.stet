@@ -2,7 +2,8 @@
 import ./game
 import ./rules/paper { Panel }
 import ./rules/sheet { Sheet }
-import ./rules/shelf { SheetId, Work }
+import ./rules/sheet_id { SheetId }
+import ./rules/shelf { Work }
 import ./rules/strokes { Stroke, make_stroke }
 import ./stamped { Stamped }
 

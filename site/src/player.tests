@@ -2,9 +2,11 @@
 import json
 import test_tabs { BrowserTab, css, open_blank_tab, open_tab, role, wait }
 import ./rules/examples { filled_as }
+import ./rules/marks { marks_on }
 import ./rules/paper { Format }
 import ./rules/puzzle { deal }
-import ./rules/shelf { SheetId, Shelf, Work, marks_on }
+import ./rules/sheet_id { SheetId }
+import ./rules/shelf { Shelf, Work }
 
 pub const save_key = "loose-sheets"
 pub const old_key = "loose-sheet"  // The first release saved under this.

@@ -1,6 +1,7 @@
 // Keeps the shelf in the browser, and holds on to whatever there's no room for.
 import json
 import storage
+import ./rules/merging { merged }
 import ./rules/shelf { Shelf }
 import ./undoing
 
@@ -31,7 +32,7 @@ pub fn change<R: Owned>(make_change: pure fn(edit Shelf) -> R) -> R {
   // A slot that has failed stops hearing other tabs, and its `change` won't save again if one of
   // them has. If the save has been wiped to make room, there's no other work to give way to.
   newest = stored() else copy @base
-  var next = newest.merged(@base, @current)
+  var next = merged(newest, @base, @current)
   outcome = make_change(edit next)
   @slot.set(next)
   @base = newest

@@ -1,6 +1,7 @@
 // Each sheet's steps, for Undo and Redo. They aren't saved.
 import extra/undo
-import ./rules/shelf { SheetId, Shelf, Work }
+import ./rules/sheet_id { SheetId }
+import ./rules/shelf { Shelf, Work }
 import ./stamped { Stamped }
 
 pub type History = undo.History<Work>

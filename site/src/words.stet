@@ -8,7 +8,7 @@ import ./rules/paper { Panel }
 import ./rules/pencil { Clash, Inference }
 import ./rules/puzzle { fits }
 import ./rules/sheet { Sheet }
-import ./rules/shelf { last_number }
+import ./rules/sheet_id { last_number }
 import ./rules/slips { Slip }
 
 pub type Mood = fretful | alarmed | hopeful | delighted

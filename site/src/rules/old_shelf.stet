@@ -1,8 +1,10 @@
 // What the first release saved, which was one sheet of each size.
 import json { Json }
+import ./marks { Mark }
 import ./packet { Move }
 import ./paper { Format }
-import ./shelf { Mark, SheetId, Shelf, Work }
+import ./sheet_id { SheetId }
+import ./shelf { Shelf, Work }
 
 pub data OldWork { number: u32 = 1, marks: List<Mark> = [], moves: List<Move> = [] }
 

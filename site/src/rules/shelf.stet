@@ -1,31 +1,13 @@
 // What's saved between visits. It's plain data, which is played back through the rules when it's
 // read, so nothing that's been tampered with can get round them.
 import json { Json }
+import ./marks { Mark, marked }
 import ./old_shelf { OldShelf }
 import ./packet { Move, folded }
-import ./paper { Format, Panel, Way }
+import ./paper { Format }
 import ./puzzle { Puzzle, deal, deal_each }
-import ./sheet { Sheet }
+import ./sheet_id { SheetId, last_number }
 import ./verdict { bound_book }
-
-pub data Mark { panel: Panel, page: Int?, way: Way? }
-
-// The sheets of each size are numbered from 1 to this.
-pub const last_number = 999_999
-
-// The sheet's number that a player has entered, if it's one.
-pub fn read_number(entered: Str) -> u32? {
-  claim every number: u32 {
-    (result == number)
-      == (entered.trim().parse_digits(10) == Int(number) and 1 <= number <= 999_999)
-  }
-
-  number = try entered.trim().parse_digits(10)
-  if 1 <= number <= last_number { u32(number) } else { none }
-}
-
-// Which puzzle a sheet is.
-pub data SheetId { format: Format, number: u32 }
 
 // What the player has done on one sheet. One that's clean, flat and face up has `Work {}`.
 pub data Work { marks: List<Mark> = [], moves: List<Move> = [] }
@@ -161,118 +143,7 @@ pub fn Shelf.save_step(edit self, id: SheetId, seen: Work, next: Work) -> ignora
   is_newest
 }
 
-fn Shelf.set_work(edit self, id: SheetId, work: Work) {
+// Only a sheet that has work takes any room in the save.
+pub fn Shelf.set_work(edit self, id: SheetId, work: Work) {
   if work == Work {} { _ = @works.swap_remove(id) } else { @works[id] = work }
-}
-
-// The newest save, with what a tab has done since `base` and couldn't save. `own` is that tab's
-// shelf. Where both have changed the same thing, the save wins.
-pub fn Shelf.merged(self, base: Shelf, own: Shelf) -> Shelf {
-  // Nothing that another tab saved is spoiled, and no other work of this tab's is lost.
-  claim every id: SheetId {
-    result.work_on(id)
-      == if @work_on(id) != base.work_on(id) { @work_on(id) } else { own.work_on(id) }
-  }
-
-  claim every size: Format {
-    result.ever_bound.has(size) == (@ever_bound.has(size) or own.ever_bound.has(size))
-  }
-
-  // The player stays on the sheet that they're looking at.
-  claim result.open_sheet() == own.open_sheet()
-
-  var shelf = Shelf {
-    ..self,
-    ever_bound: @ever_bound + own.ever_bound.filter(size => not @ever_bound.has(size)),
-    soaks_through: newer(@soaks_through, base.soaks_through, own.soaks_through),
-    shows_pencil: newer(@shows_pencil, base.shows_pencil, own.shows_pencil),
-  }
-
-  for size, number in own.last_open {
-    if @open_in(size) == base.open_in(size) { shelf.last_open[size] = number }
-  }
-
-  // A sheet that the tab started over is in `base` alone.
-  begun = base.works.keys() + own.works.keys()
-  for at, id in begun {
-    invariant every it: SheetId {
-      shelf.work_on(it)
-        == if begun[..at].has(it) and @work_on(it) == base.work_on(it) {
-          own.work_on(it)
-        } else {
-          @work_on(it)
-        }
-    }
-
-    if @work_on(id) == base.work_on(id) { shelf.set_work(id, own.work_on(id)) }
-  }
-
-  shelf.open(own.open_sheet())
-  shelf
-}
-
-fn newer<T: Equal + Copy>(saved: T, base: T, own: T) -> T {
-  if saved == base { own } else { saved }
-}
-
-pub fn marks_on(sheet: Sheet) -> List<Mark> {
-  claim records(result, sheet)
-
-  clean = Sheet(sheet.puzzle)
-  sheet.format()
-    .panels()
-    .filter(panel => mark_on(sheet, panel) != mark_on(clean, panel))
-    .map(panel => mark_on(sheet, panel))
-}
-
-fn mark_on(sheet: Sheet, panel: Panel) -> Mark {
-  Mark { panel, page: sheet.page_on(panel), way: sheet.way_of(panel) }
-}
-
-pub fn marked(puzzle: Puzzle, marks: [Mark]) -> Sheet {
-  claim result.puzzle == puzzle
-  claim every saved: Sheet {
-    if saved.puzzle == puzzle and records(marks, saved) {
-      every panel: Panel { mark_on(result, panel) == mark_on(saved, panel) }
-    }
-  }
-
-  var sheet = Sheet(puzzle)
-  for at, mark in marks {
-    invariant sheet.puzzle == puzzle
-    invariant every saved: Sheet {
-      if saved.puzzle == puzzle and records(marks, saved) {
-        every panel: Panel {
-          mark_on(sheet, panel)
-            == if marks[..at].any(it => it.panel == panel) {
-              mark_on(saved, panel)
-            } else {
-              print_on(puzzle, panel)
-            }
-        }
-      }
-    }
-
-    if mark.way is some(way) { sheet.set_way(mark.panel, way) }
-    if mark.page is some(page) { sheet.write(mark.panel, page) }
-  }
-
-  sheet
-}
-
-spec fn print_on(puzzle: Puzzle, panel: Panel) -> Mark {
-  Mark { panel, page: puzzle.printed_page(panel), way: puzzle.printed_way(panel) }
-}
-
-// Each mark is on the sheet, and each panel that the player has changed has its mark.
-spec fn records(marks: [Mark], sheet: Sheet) -> Bool {
-  (every mark in marks { mark == mark_on(sheet, mark.panel) }) and every panel: Panel {
-    mark_on(sheet, panel) == print_on(sheet.puzzle, panel) or marks.any(it => it.panel == panel)
-  }
-}
-
-// Every change is saved and read back before it's drawn, and that alters no panel.
-pub proof fn a_sheet_comes_back_as_it_was(sheet: Sheet, panel: Panel) {
-  spec back = marked(sheet.puzzle, marks_on(sheet))
-  claim back.page_on(panel) == sheet.page_on(panel) and back.way_of(panel) == sheet.way_of(panel)
 }

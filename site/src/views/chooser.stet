@@ -3,7 +3,7 @@ import icons { Icon }
 import widgets/menus
 import ../commands { run }
 import ../game
-import ../rules/shelf { last_number, read_number }
+import ../rules/sheet_id { last_number, read_number }
 import ./board { focus_sheet }
 
 // A phone's number pad may have no Enter key, so there's a button too.

@@ -6,7 +6,8 @@ import ../player {
   write_on,
 }
 import ../rules/paper { Format }
-import ../rules/shelf { SheetId, Shelf, Work }
+import ../rules/sheet_id { SheetId }
+import ../rules/shelf { Shelf, Work }
 
 with test_tabs
 

@@ -5,11 +5,12 @@ import ../player {
 }
 import ../rules/book { books_from }
 import ../rules/examples { filled_as, fold_together, routes_to }
+import ../rules/marks { marks_on }
 import ../rules/packet { Packet }
-import ../rules/puzzle { deal }
 import ../rules/paper { Format }
 import ../rules/paper_model { flat_model }
-import ../rules/shelf { Work, marks_on }
+import ../rules/puzzle { deal }
+import ../rules/shelf { Work }
 
 with test_tabs
 
