@@ -5,6 +5,7 @@ import ./rules/hints { Hint, hint_for, put_right }
 import ./rules/paper { Panel }
 import ./rules/sheet_id { SheetId }
 import ./rules/shelf { Work }
+import ./rules/ties { Tie }
 import ./stamped { Stamped }
 
 // A hint is about a sheet and its work, the chosen panel, and whether Pencil is on.
@@ -18,14 +19,14 @@ pub live hint: Hint? = if pen.refusal is none { @asked?.as_of(@situation) } else
 
 pub fn ask() {
   given = hint_for(game.sheet, game.packet, pen.cursor, shows_pencil: game.shows_pencil) else return
-  if given is :mistake(panel) | :page(_, _, panel) { pen.choose(panel) }
+  if given is :mistake(panel) | :page(Tie { to: panel, .. }) { pen.choose(panel) }
   @asked = Stamped { situation: @situation, value: given }
 }
 
 // Does what the hint suggests.
 pub fn follow() {
   match @hint else return {
-    :mistake(panel) | :page(_, _, panel) => {
+    :mistake(panel) | :page(Tie { to: panel, .. }) => {
       var sheet = copy game.sheet
       put_right(edit sheet, panel, game.soaks_through)
       game.set_sheet(sheet)

@@ -42,14 +42,14 @@ pub fn about_slip(sheet: Sheet, slip: Slip) -> Remark {
 pub fn about_hint(sheet: Sheet, hint: Hint) -> Remark {
   text = match hint {
     :mistake(panel) => "Something on {name(sheet, panel)} isn’t how I remember it."
-    :page(link, known, blank) => {
-      (here, there) = (upper_first(name(sheet, blank)), called(sheet, known))
-      match link {
+    :page(tie) => {
+      (here, there) = (upper_first(name(sheet, tie.to)), called(sheet, tie.from))
+      match tie.link {
         :back_to_back =>
           "{here} meets {there} back to back. They’re one leaf, as 1 and 2 are, or 3 and 4."
         :stitched => "{here} meets {there} at the stitches, so the two add up to {sheet.format().page_count() + 1}."
         :sealed(seal) => "{here} shares a seal with {there}, the {seal.name}. They face each other, as 2 and 3 do, or 4 and 5."
-        :pressed(fold) => "Fold {fold} presses {name(sheet, blank)} against {there}. They face each other, as 2 and 3 do, or 4 and 5."
+        :pressed(fold) => "Fold {fold} presses {name(sheet, tie.to)} against {there}. They face each other, as 2 and 3 do, or 4 and 5."
       }
     }
     :fold(next, a, b) => {

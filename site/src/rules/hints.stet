@@ -4,18 +4,18 @@ import ./foldings { next_packets }
 import ./packet { Move, Packet }
 import ./paper { Panel }
 import ./sheet { Sheet }
-import ./ties { Link, Tie, all_ties }
+import ./ties { Tie, all_ties }
 
-pub type Hint =
-  | mistake(Panel)
-  | page(link: Link, known: Panel, blank: Panel)
-  | fold(next: Move, a: Panel, b: Panel)
-  | unfold
-  | ink_in
+// A page hint is a tie from a filled panel to a blank one.
+pub type Hint = mistake(Panel) | page(Tie) | fold(next: Move, a: Panel, b: Panel) | unfold | ink_in
 
 // The two panels that a hint is about, if it's about two.
 pub fn Hint.pair(self) -> (Panel, Panel)? {
-  if self is :page(_, a, b) | :fold(_, a, b) { (a, b) } else { none }
+  match self {
+    :page(tie) => (tie.from, tie.to)
+    :fold(_, a, b) => (a, b)
+    else => none
+  }
 }
 
 // What's wrong comes before what to do next, and a page before a fold. The pencil already shows
@@ -23,23 +23,21 @@ pub fn Hint.pair(self) -> (Panel, Panel)? {
 pub fn hint_for(sheet: Sheet, packet: Packet, chosen: Panel, shows_pencil: Bool = false) -> Hint? {
   claim if result is some(:mistake(panel)) { sheet.contradicts(sheet.puzzle.answer, panel) }
   claim (result is some(:mistake(_))) == not sheet.is_right_so_far()
-  claim if result is some(:page(link, known, blank)) {
-    meet_in(sheet.puzzle.answer, link, known, blank)
-      and sheet.page_on(known) == sheet.puzzle.answer.page_on(known)
-      and sheet.page_on(blank) is none
+  claim if result is some(:page(tie)) {
+    meets_in(sheet.puzzle.answer, tie)
+      and sheet.page_on(tie.from) == sheet.puzzle.answer.page_on(tie.from)
+      and sheet.page_on(tie.to) is none
   }
 
   claim if result == :unfold { is_dead_end(packet, sheet.puzzle.answer) }
 
   // A page's reason is one that the player can see, and no fold is asked for while there is one.
-  claim if result is some(:page(link, from, to)) {
-    not shows_pencil and is_next_step(sheet, packet, Tie { link, from, to })
-  }
+  claim if result is some(:page(tie)) { not shows_pencil and is_next_step(sheet, packet, tie) }
 
   claim every tie: Tie {
     if not shows_pencil and is_next_step(sheet, packet, tie) {
       result is some(:mistake(_) | :unfold)
-        or (result is some(:page(_, _, blank)) and (blank == chosen or tie.to != chosen))
+        or (result is some(:page(given)) and (given.to == chosen or tie.to != chosen))
     }
   }
 
@@ -55,8 +53,9 @@ pub fn hint_for(sheet: Sheet, packet: Packet, chosen: Panel, shows_pencil: Bool 
   if folding is none and sheet.blank_count() > 0 { :ink_in } else { folding }
 }
 
-spec fn meet_in(book: Book, link: Link, a: Panel, b: Panel) -> Bool {
-  book.format.has(a.leaf) and book.format.has(b.leaf) and match link {
+spec fn meets_in(book: Book, tie: Tie) -> Bool {
+  (a, b) = (tie.from, tie.to)
+  book.format.has(a.leaf) and book.format.has(b.leaf) and match tie.link {
     :back_to_back => a.leaf == b.leaf and a.side != b.side
     :stitched => a == b.stitched_to()
     :sealed(_) | :pressed(_) => are_facing(book.page_on(a), book.page_on(b))
@@ -72,13 +71,13 @@ spec fn is_next_step(sheet: Sheet, packet: Packet, tie: Tie) -> Bool {
 // A blank that's one step from a filled panel, by the easiest link. The chosen panel comes first.
 fn page_hint(sheet: Sheet, packet: Packet, chosen: Panel) -> Hint? {
   claim result is none
-    or (result is some(:page(link, known, blank))
-      and meet_in(sheet.puzzle.answer, link, known, blank)
-      and is_next_step(sheet, packet, Tie { link, from: known, to: blank }))
+    or (result is some(:page(given))
+      and meets_in(sheet.puzzle.answer, given)
+      and is_next_step(sheet, packet, given))
 
   claim every tie: Tie {
     if is_next_step(sheet, packet, tie) {
-      result is some(:page(_, _, blank)) and (blank == chosen or tie.to != chosen)
+      result is some(:page(given)) and (given.to == chosen or tie.to != chosen)
     }
   }
 
@@ -91,7 +90,7 @@ fn page_hint(sheet: Sheet, packet: Packet, chosen: Panel) -> Hint? {
     panic("folds that can make the book only press its facing pages together")
   }
 
-  :page(tie.link, tie.from, tie.to)
+  :page(tie)
 }
 
 // It carries on from the player's own folds if there's any way to, and is none once they're done.

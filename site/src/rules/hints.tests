@@ -11,9 +11,9 @@ fn at(name: Str) -> Panel { panel_named(:quarto, name) }
 test "the easiest link comes first, unless the chosen panel has one" {
   sheet = Sheet(deal(:quarto, 1))
   expect hint_for(sheet, Packet(:quarto), at("front D"))
-    == :page(:back_to_back, at("front B"), at("back B"))
+    == :page(Tie { link: :back_to_back, from: at("front B"), to: at("back B") })
   expect hint_for(sheet, Packet(:quarto), at("front A"))
-    == :page(:stitched, at("front B"), at("front A"))
+    == :page(Tie { link: :stitched, from: at("front B"), to: at("front A") })
 }
 
 test "a fold that can't lead to the book has to be unfolded" {
@@ -49,10 +49,10 @@ test "following the hints binds the book, from any mess" (
   for _ in 0..2 * panels.size + moves.size + 13 {
     match hint_for(sheet, packet, panels[0], shows_pencil: shows_pencil) else break {
       :mistake(panel) => put_right(edit sheet, panel, soaks_through)
-      :page(link, known, blank) => {
-        reasoned = sheet.page_on(known).map(page => link.page_across(format, page))
-        put_right(edit sheet, blank, soaks_through)
-        expect sheet.page_on(blank) == reasoned and not shows_pencil
+      :page(tie) => {
+        reasoned = sheet.page_on(tie.from).map(page => tie.link.page_across(format, page))
+        put_right(edit sheet, tie.to, soaks_through)
+        expect sheet.page_on(tie.to) == reasoned and not shows_pencil
       }
       :ink_in => {
         ink_in(edit sheet, packet)
