@@ -1,6 +1,5 @@
 // Which sheet is open, and the work on it, which is saved as it's done and can be undone.
 import ./rules/marks { marked, marks_on }
-import ./rules/meetings { steps_to }
 import ./rules/packet { Move, folded }
 import ./rules/paper { Format }
 import ./rules/pencil { Pencil, ink_in, pencil_for }
@@ -23,7 +22,7 @@ pub live work = saving.current.work_on(@sheet_id)
 live puzzle = deal(@format, @number)
 pub live sheet = marked(@puzzle, @work.marks)
 pub live packet = folded(@format, @work.moves)
-pub live steps = steps_to(@sheet, @packet)
+pub live folds_made = @packet.folds_made()
 pub live reading = best_reading(@puzzle, @packet)
 pub live book = bound_book(@sheet, @packet)
 pub live slips = slips_on(@sheet)

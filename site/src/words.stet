@@ -2,10 +2,10 @@
 import ./pen { Refusal }
 import ./rules/book { Book, Flaw }
 import ./rules/hints { Hint }
-import ./rules/meetings { Step }
-import ./rules/packet { Move }
+import ./rules/meetings { meetings_of }
+import ./rules/packet { Fold, Move }
 import ./rules/paper { Panel }
-import ./rules/pencil { Clash, Inference }
+import ./rules/pencil { Clash, Culprit, Inference }
 import ./rules/puzzle { fits }
 import ./rules/sheet { Sheet }
 import ./rules/sheet_id { last_number }
@@ -67,37 +67,42 @@ pub fn about_hint(sheet: Sheet, hint: Hint) -> Remark {
   Remark { mood: :hopeful, text }
 }
 
+// Nothing is pencilled while the ink clashes, so any clash here is a fold's.
 pub fn about_pencilled(sheet: Sheet, last: Inference, clash: Clash?) -> Remark {
-  warning = if clash is some(it) { " But fold {it.fold} clashes." } else { "" }
-  Remark {
-    mood: if clash is none { :hopeful } else { :fretful },
-    text: "{reasoning(sheet, last)}.{warning}",
+  reason = reasoning(sheet, last, none)
+  if clash?.culprit is some(:fold(number)) {
+    Remark { mood: :fretful, text: "{reason}. But fold {number} clashes." }
+  } else {
+    Remark { mood: :hopeful, text: "{reason}." }
   }
 }
 
 pub fn about_clash(sheet: Sheet, clash: Clash) -> Remark {
+  blamed = clash.culprit
   how = match clash.trouble {
-    :two_pages(last, other) => "{reasoning(sheet, last)}, but it also has to be {other}"
+    :two_pages(last, other) => "{reasoning(sheet, last, blamed)}, but it also has to be {other}"
     :two_panels(last, other) =>
-      "{reasoning(sheet, last)}, but that has to be on {name(sheet, other)}"
-    :faces_cover(last) => "{premise(sheet, last)}, but my {if last.known == 1 { "first" } else { "last" }} page can’t face another"
+      "{reasoning(sheet, last, blamed)}, but that has to be on {name(sheet, other)}"
+    :faces_cover(last) => "{premise(sheet, last, blamed)}, but my {if last.known == 1 { "first" } else { "last" }} page can’t face another"
     :stray_seal(seal, tie) => "It presses the {seal.name} seal on {name(sheet, tie.from)} against {name(sheet, tie.to)}, and not against its twin"
   }
 
-  culprit = if clash.fold == 0 { "The ink" } else { "Fold {clash.fold}" }
-  Remark { mood: :alarmed, text: "{culprit} clashes! {how.replace(culprit, "It")}." }
+  culprit = if blamed is :fold(number) { "Fold {number}" } else { "The ink" }
+  Remark { mood: :alarmed, text: "{culprit} clashes! {how}." }
 }
 
-fn reasoning(sheet: Sheet, last: Inference) -> Text {
-  "{premise(sheet, last)}, so it would be {last.page}"
+fn reasoning(sheet: Sheet, last: Inference, blamed: Culprit?) -> Text {
+  "{premise(sheet, last, blamed)}, so it would be {last.page}"
 }
 
-fn premise(sheet: Sheet, last: Inference) -> Text {
+// A fold that has just been blamed for a clash is called "It".
+fn premise(sheet: Sheet, last: Inference, blamed: Culprit?) -> Text {
   (here, there) = (name(sheet, last.tie.to), "page {last.known}")
   match last.tie.link {
     :back_to_back => "{upper_first(here)} is back to back with {there}"
     :stitched => "{upper_first(here)} is stitched to {there}"
     :sealed(seal) => "{upper_first(here)} shares the {seal.name} seal with {there}"
+    :pressed(fold) if blamed == :fold(fold) => "It presses {here} against {there}"
     :pressed(fold) => "Fold {fold} presses {here} against {there}"
   }
 }
@@ -114,10 +119,10 @@ pub fn about_flaw(flaw: Flaw) -> Remark? {
 }
 
 // About the first fold that presses together panels that don't belong together.
-pub fn about_folds(sheet: Sheet, steps: [Step]) -> Remark? {
-  for at, step in steps.filter(it => it.move != :turn_over) {
-    meeting = step.meetings.first_where(it => it.fit == :wrong) else continue
-    text = "Mmf! Fold {at + 1} presses {called(sheet, meeting.a)} against {called(sheet, meeting.b)}, and those can’t be facing pages."
+pub fn about_folds(sheet: Sheet, folds: [Fold]) -> Remark? {
+  for fold in folds {
+    meeting = meetings_of(sheet, fold.pairs).first_where(it => it.fit == :wrong) else continue
+    text = "Mmf! Fold {fold.number} presses {called(sheet, meeting.a)} against {called(sheet, meeting.b)}, and those can’t be facing pages."
     return Remark { mood: :alarmed, text }
   }
 

@@ -1,6 +1,5 @@
 // What each fold presses together, and whether the player's own sheet says that it should.
 import ./book { are_facing, page_facing }
-import ./packet { Move, Packet }
 import ./paper { Panel }
 import ./sheet { Sheet }
 
@@ -10,24 +9,8 @@ pub type Fit = right | wrong | unknown
 // pages in the book.
 pub data Meeting { a: Panel, b: Panel, fit: Fit }
 
-pub data Step { move: Move, meetings: List<Meeting> }
-
-pub fn step_from(sheet: Sheet, packet: Packet, move: Move) -> Step {
-  Step {
-    move,
-    meetings: packet.meetings(move).map(((a, b)) => Meeting { a, b, fit: fit_of(sheet, a, b) }),
-  }
-}
-
-// Each move that made this packet.
-pub fn steps_to(sheet: Sheet, packet: Packet) -> List<Step> {
-  var steps = List<Step>(), so_far = Packet(packet.format)
-  for move in packet.moves {
-    steps.push(step_from(sheet, so_far, move))
-    so_far = so_far.after(move)
-  }
-
-  steps
+pub fn meetings_of(sheet: Sheet, pairs: [(Panel, Panel)]) -> List<Meeting> {
+  pairs.map(((a, b)) => Meeting { a, b, fit: fit_of(sheet, a, b) })
 }
 
 fn fit_of(sheet: Sheet, a: Panel, b: Panel) -> Fit {

@@ -1,6 +1,7 @@
 import ./book { are_facing, books_from }
 import ./examples { first_sheet_with, panel_named }
 import ./foldings { next_packets }
+import ./packet { Packet }
 import ./paper { Format }
 import ./puzzle { deal }
 
@@ -29,7 +30,8 @@ test "between them, a book's folds bring together each of its facing pairs" (
     if not nexts.is_empty() { packet = nexts[choice % nexts.size] }
   }
 
-  meetings = steps_to(Sheet(deal(:quarto, 1)), packet).flat_map(step => step.meetings)
+  pairs = packet.folds_made().flat_map(fold => fold.pairs)
+  meetings = meetings_of(Sheet(deal(:quarto, 1)), pairs)
   expect meetings.size == format.leaf_count() - 1
   for book in books_from(packet) {
     expect meetings.all(it => are_facing(book.page_on(it.a), book.page_on(it.b)))

@@ -121,6 +121,23 @@ pub fn Packet.meetings(self, move: Move) -> List<(Panel, Panel)> {
     .map(cell => (@top_of(cell).face, @top_of(@mirrored(move, cell)).face))
 }
 
+// A fold that has been made, and the pairs of panels that it pressed together. Folds are numbered
+// from 1, and turning over isn't one.
+pub data Fold { number: Int, pairs: List<(Panel, Panel)> }
+
+pub fn Packet.folds_made(self) -> List<Fold> {
+  var folds = List<Fold>(), so_far = Packet(@format)
+  for move in @moves {
+    if move != :turn_over {
+      folds.push(Fold { number: folds.size + 1, pairs: so_far.meetings(move) })
+    }
+
+    so_far = so_far.after(move)
+  }
+
+  folds
+}
+
 fn Packet.length_from(self, edge: Edge) -> Int {
   if edge.is_side() { @columns } else { @rows }
 }

@@ -17,8 +17,10 @@ pub type Trouble =
   | faces_cover(Inference)
   | stray_seal(Seal, Tie)
 
-// `fold` is 0 if the ink clashes before any fold.
-pub data Clash { fold: Int, trouble: Trouble }
+// The ink is to blame if it clashes before any fold.
+pub type Culprit = ink | fold(number: Int)
+
+pub data Clash { culprit: Culprit, trouble: Trouble }
 
 // Each pencilled page is given by the last step of a shortest way to it.
 pub data Pencil { pages: List<Inference> = [], clash: Clash? = none }
@@ -27,12 +29,14 @@ pub fn Pencil.on(self, panel: Panel) -> Inference? { @pages.first_where(it => it
 
 pub fn pencil_for(sheet: Sheet, packet: Packet) -> Pencil {
   claim has_no_page_twice(sheet, result.pages)
-  claim if result.clash?.fold == 0 { result.pages.is_empty() }
+  claim if result.clash?.culprit == :ink { result.pages.is_empty() }
   claim if not slips_on(sheet).is_empty() { result == Pencil {} }
 
   claim if slips_on(sheet).is_empty() and result.clash is none {
     takes_every_step(sheet, result.pages, flat_ties(sheet.puzzle))
-      and every ties in fold_ties(packet) { takes_every_step(sheet, result.pages, ties) }
+      and every fold in packet.folds_made() {
+        takes_every_step(sheet, result.pages, fold_ties(fold))
+      }
   }
 
   // It's right about any book that the ink and the folds allow, and so gives none of them away.
@@ -43,11 +47,22 @@ pub fn pencil_for(sheet: Sheet, packet: Packet) -> Pencil {
   }
 
   if not slips_on(sheet).is_empty() { return Pencil {} }
-  var pages = List<Inference>(), ties = List<Tie>()
-  stages = [flat_ties(sheet.puzzle)] + fold_ties(packet)
-  for fold, added in stages {
-    invariant every done in stages[..fold] {
-      every tie in done { ties.has(tie) }
+  prove every book: Book {
+    if is_written_as(sheet, book) { all_hold(flat_ties(sheet.puzzle), book) }
+  } by {
+    flat_ties_hold(sheet, book)
+  }
+
+  var ties = flat_ties(sheet.puzzle)
+  var pages = follow_further(sheet, [], ties) catch trouble {
+    return Pencil { clash: Clash { culprit: :ink, trouble } }
+  }
+
+  folds = packet.folds_made()
+  for at, fold in folds {
+    invariant every tie in flat_ties(sheet.puzzle) { ties.has(tie) }
+    invariant every done in folds[..at] {
+      every tie in fold_ties(done) { ties.has(tie) }
     }
 
     invariant takes_every_step(sheet, pages, ties)
@@ -57,15 +72,9 @@ pub fn pencil_for(sheet: Sheet, packet: Packet) -> Pencil {
       }
     }
 
-    prove every book: Book {
-      if is_written_as(sheet, book) and is_folded_as(packet, book) { all_hold(added, book) }
-    } by {
-      flat_ties_hold(sheet, book)
-    }
-
-    ties += added
+    ties += fold_ties(fold)
     pages = follow_further(sheet, pages, ties) catch trouble {
-      return Pencil { pages, clash: Clash { fold, trouble } }
+      return Pencil { pages, clash: Clash { culprit: :fold(fold.number), trouble } }
     }
   }
 
@@ -222,7 +231,7 @@ spec fn is_written_as(sheet: Sheet, book: Book) -> Bool {
 
 // The panels that the folds have pressed together all face each other in the book.
 spec fn is_folded_as(packet: Packet, book: Book) -> Bool {
-  every ties in fold_ties(packet) { all_hold(ties, book) }
+  every fold in packet.folds_made() { all_hold(fold_ties(fold), book) }
 }
 
 spec fn all_hold(ties: [Tie], book: Book) -> Bool {

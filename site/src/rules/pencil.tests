@@ -52,15 +52,15 @@ fn clashes(sheet: Sheet, pressed: [(Panel, Panel)]) -> Bool {
     or pressed.any(((a, b)) => sheet.puzzle.seal_on(a) != sheet.puzzle.seal_on(b))
 }
 
-// What's reached before the first clash, and which fold that is.
-fn model(sheet: Sheet, moves: [Move]) -> (Reach, Int?) {
+// What's reached before the first clash, and what clashes.
+fn model(sheet: Sheet, moves: [Move]) -> (Reach, Culprit?) {
   if not slips_on(sheet).is_empty() { return (Reach(), none) }
-  if clashes(sheet, []) { return (Reach(), 0) }
+  if clashes(sheet, []) { return (Reach(), :ink) }
   var pressed = List<(Panel, Panel)>()
   for at, move in moves {
     more = pressed + folded(sheet.format(), moves[..at]).meetings(move)
     if clashes(sheet, more) {
-      return (reach(sheet, pressed), moves[..at + 1].count(it => it != :turn_over))
+      return (reach(sheet, pressed), :fold(moves[..at + 1].count(it => it != :turn_over)))
     }
 
     pressed = more
@@ -96,8 +96,8 @@ test "the pencil matches a slow model, whatever is guessed and folded" (
 }
 
 fn check_against_model(sheet: Sheet, packet: Packet) {
-  (pencil, (reached, fold)) = (pencil_for(sheet, packet), model(sheet, packet.moves))
-  expect pencil.clash?.fold == fold
+  (pencil, (reached, culprit)) = (pencil_for(sheet, packet), model(sheet, packet.moves))
+  expect pencil.clash?.culprit == culprit
   expect pencil.pages.size == reached.count((_, steps) => steps > 0)
   for place, steps in reached {
     if steps == 0 { continue }

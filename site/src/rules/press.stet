@@ -1,8 +1,7 @@
 // Chooses what to print, lays a bound book out for printing, and works out how to fold and staple
 // it.
 import ./book { Book, are_facing, books_from }
-import ./meetings { Step }
-import ./packet { Packet }
+import ./packet { Fold, Packet }
 import ./paper { Format, Leaf, Panel, Side, Way }
 import ./sheet { Sheet }
 import ./verdict { bound_book }
@@ -51,9 +50,9 @@ fn impression_of(book: Book, panel: Panel) -> Impression {
 
 // For each fold, two pages that it brings together. That says which crease to fold and which way,
 // however the paper is being held.
-pub fn folding_guide(book: Book, steps: [Step]) -> List<(Int, Int)> {
-  steps.filter_map(step => {
-    evens = step.meetings.map(it => min(book.page_on(it.a), book.page_on(it.b)))
+pub fn folding_guide(book: Book, folds: [Fold]) -> List<(Int, Int)> {
+  folds.filter_map(fold => {
+    evens = fold.pairs.map(((a, b)) => min(book.page_on(a), book.page_on(b)))
     evens.min().map(even => (even, even + 1))
   })
 }

@@ -1,17 +1,15 @@
 import ./book { books_from }
 import ./examples { fold_together }
 import ./foldings { next_packets }
-import ./meetings { steps_to }
 import ./paper { Format }
 import ./paper_model { flat_model }
-import ./puzzle { deal }
 
 // Goes on with every run of folds that might make a book, and returns how many books were made.
-fn check_guides_from(sheet: Sheet, packet: Packet) -> Int {
+fn check_guides_from(packet: Packet) -> Int {
   books = books_from(packet)
   for book in books {
     var printout = Packet(packet.format)
-    for pages in folding_guide(book, steps_to(sheet, packet)) {
+    for pages in folding_guide(book, packet.folds_made()) {
       printout = fold_together(printout, book, pages)
     }
 
@@ -23,11 +21,11 @@ fn check_guides_from(sheet: Sheet, packet: Packet) -> Int {
     expect paper.leaves_stapled(between, true) == packet.format.leaf_count()
   }
 
-  books.size + next_packets(packet).sum(next => check_guides_from(sheet, next))
+  books.size + next_packets(packet).sum(check_guides_from)
 }
 
 test "the folding guide makes the same book, with every leaf stapled, whichever folds it came from" {
   set_time_limit(120s)
   format = each(Format.all)
-  expect check_guides_from(Sheet(deal(format, 1)), Packet(format)) > 0
+  expect check_guides_from(Packet(format)) > 0
 }

@@ -1,11 +1,11 @@
 // The steps by which one panel's page gives away another's. They come from the print and the folds,
 // and never from the answer.
 import ./book { Book, are_facing, page_behind, page_facing }
-import ./packet { Packet }
+import ./packet { Fold, Packet }
 import ./paper { Format, Panel }
 import ./puzzle { Puzzle, Seal }
 
-// The ways in which two panels meet. Folds are counted from 1, and turning over isn't one.
+// The ways in which two panels meet. Two that are pressed together have the number of that fold.
 pub type Link = back_to_back | stitched | sealed(Seal) | pressed(fold: Int)
 
 // Two panels that meet have a tie each way.
@@ -44,12 +44,12 @@ pub fn Link.page_across(self, format: Format, page: Int) -> Int {
 pub fn all_ties(puzzle: Puzzle, packet: Packet) -> List<Tie> {
   claim every tie: Tie {
     result.has(tie)
-      == (tie.is_printed_on(puzzle) or any ties in fold_ties(packet) { ties.has(tie) })
+      == (tie.is_printed_on(puzzle) or any fold in packet.folds_made() { fold_ties(fold).has(tie) })
   }
 
   claim every tie in result { tie.link is :pressed(_) or tie.is_printed_on(puzzle) }
 
-  flat_ties(puzzle) + fold_ties(packet).flat_map(it => it)
+  flat_ties(puzzle) + packet.folds_made().flat_map(fold => fold_ties(fold))
 }
 
 // The ties that need no fold, from the easiest to see.
@@ -70,25 +70,11 @@ fn seal_tie(puzzle: Puzzle, to: Panel) -> Tie? {
   Tie { link: :sealed(try puzzle.seal_on(to)), from: try puzzle.facing_partner(to), to }
 }
 
-// The ties that each of a packet's folds has made, in order.
-pub fn fold_ties(packet: Packet) -> List<List<Tie>> {
-  claim every ties in result {
-    every tie in ties { tie.link is :pressed(_) }
-  }
+// The ties that a fold has made.
+pub fn fold_ties(fold: Fold) -> List<Tie> {
+  claim every tie in result { tie.link is :pressed(_) }
 
-  var folds = List<List<Tie>>(), so_far = Packet(packet.format)
-  for move in packet.moves {
-    if move != :turn_over {
-      folds.push(both_ways(:pressed(folds.size + 1), so_far.meetings(move)))
-    }
-
-    so_far = so_far.after(move)
-  }
-
-  folds
-}
-
-fn both_ways(link: Link, pairs: [(Panel, Panel)]) -> List<Tie> {
-  pairs.map(((from, to)) => Tie { link, from, to })
-    + pairs.map(((to, from)) => Tie { link, from, to })
+  link = Link.pressed(fold.number)
+  fold.pairs.map(((from, to)) => Tie { link, from, to })
+    + fold.pairs.map(((to, from)) => Tie { link, from, to })
 }

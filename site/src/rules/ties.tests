@@ -15,8 +15,8 @@ test "a flat sheet ties each panel to its back, its stitches and any seal, as th
 }
 
 test "turning over isn't counted as a fold" {
-  folds = fold_ties(folded(:quarto, [:turn_over, :fold(:top, 1), :turn_over, :fold(:left, 1)]))
-  expect folds.map(ties => (ties[0].link, ties.size))
+  packet = folded(:quarto, [:turn_over, :fold(:top, 1), :turn_over, :fold(:left, 1)])
+  expect packet.folds_made().map(fold_ties).map(ties => (ties[0].link, ties.size))
     == [(Link.pressed(1), 4), (Link.pressed(2), 2)]
 }
 
@@ -24,7 +24,7 @@ test "turning over isn't counted as a fold" {
 fn check_ties_from(packet: Packet) -> Int {
   books = books_from(packet)
   for book in books {
-    expect fold_ties(packet).all(ties => are_true_of(book, ties))
+    expect packet.folds_made().all(fold => are_true_of(book, fold_ties(fold)))
   }
 
   books.size + next_packets(packet).sum(check_ties_from)

@@ -2,7 +2,7 @@
 import ../commands { run }
 import ../game
 import ../rules/book { Book }
-import ../rules/meetings { Step, step_from }
+import ../rules/meetings { meetings_of }
 import ../rules/packet { Move }
 import ../rules/paper { Panel }
 import ../words
@@ -13,12 +13,9 @@ pub view Ledger(eyed: Move?) {
     if game.reading is some(book) {
       <Reading book={book}/>
     } else if eyed is some(fold) {
-      <Meetings
-        title="This fold would press together"
-        step={step_from(game.sheet, game.packet, fold)}
-      />
-    } else if game.steps.last_where(step => step.move != :turn_over) is some(step) {
-      <Meetings title="Your last fold pressed together" step={step}/>
+      <Meetings title="This fold would press together" pairs={game.packet.meetings(fold)}/>
+    } else if game.folds_made.last() is some(fold) {
+      <Meetings title="Your last fold pressed together" pairs={fold.pairs}/>
     } else {
       <p>
         "Each arrow lifts the part that it shows in gold. Try any, at any time, to see which panels meet."
@@ -27,10 +24,10 @@ pub view Ledger(eyed: Move?) {
   </div>
 }
 
-view Meetings(title: Str, step: Step) {
+view Meetings(title: Str, pairs: [(Panel, Panel)]) {
   <p>{title}</p>
   <ul class="meetings">
-    for at, meeting in step.meetings key at {
+    for at, meeting in meetings_of(game.sheet, pairs) key at {
       <li class={meeting.fit.name}>
         "{short_name(meeting.a)} · {short_name(meeting.b)}"
         match meeting.fit {

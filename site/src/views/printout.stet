@@ -84,7 +84,7 @@ fn placement(column: Int, row: Int) -> Text {
 }
 
 view Directions(book: Book) {
-  folds = folding_guide(book, game.steps).map(((even, odd)) => "{even} meets {odd}")
+  folds = folding_guide(book, game.folds_made).map(((even, odd)) => "{even} meets {odd}")
   middle = middle_pages(book.format)
 
   <ol class="directions">

@@ -9,6 +9,9 @@ import ../words { Mood, Remark }
 
 live remark = choose_remark()
 
+// This is kept apart so that choosing another panel doesn't work it out again.
+live fold_remark = words.about_folds(game.sheet, game.folds_made)
+
 // It speaks of whatever is most pressing.
 fn choose_remark() -> Remark {
   sheet = game.sheet
@@ -23,7 +26,7 @@ fn choose_remark() -> Remark {
   if commands.has_just_chosen_panel and reason is some(said) { return said }
   if game.pencil.clash is some(clash) { return words.about_clash(sheet, clash) }
   if flaw_in(game.packet) is some(flaw) and words.about_flaw(flaw) is some(said) { return said }
-  if words.about_folds(sheet, game.steps) is some(said) { return said }
+  if @fold_remark is some(said) { return said }
   if game.reading is some(book) { return words.about_reading(sheet, book) }
   reason else words.about_progress(sheet, game.work.marks.is_empty())
 }
