@@ -207,11 +207,22 @@ pub fn Puzzle.printed_way(self, panel: Panel) -> Way? {
   none
 }
 
+pub data PrintedHat { panel: Panel, way: Way }
+
 // Each row stands the other way from the last, so one printed hat tells them all.
+pub fn PrintedHat.way_for(self, panel: Panel) -> Way {
+  if @panel.leaf.row % 2 == panel.leaf.row % 2 { @way } else { @way.turned() }
+}
+
+pub fn Puzzle.first_hat(self) -> PrintedHat? {
+  panel = try @format().panels().first_where(it => @printed_way(it) is not none)
+  PrintedHat { panel, way: try @printed_way(panel) }
+}
+
+// The way up that a panel has to be.
 pub fn Puzzle.way_by_hats(self, panel: Panel) -> Way {
-  (hatted, _) = @first_printed()
-  way = @printed_way(hatted) else panic("a printed number has a hat")
-  if hatted.leaf.row % 2 == panel.leaf.row % 2 { way } else { way.turned() }
+  hat = @first_hat() else panic("every puzzle has a printed hat")
+  hat.way_for(panel)
 }
 
 // Whether a book agrees with what the player can see: each printed number, hat and seal.

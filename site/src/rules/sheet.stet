@@ -104,8 +104,7 @@ pub spec fn Sheet.is_right_so_far(self) -> Bool {
   }
 }
 
-// Writes a page on a panel, and takes it off wherever it was. It's written the same way up as the
-// rest of its row, to save the player from turning each one.
+// Writes a page on a panel, and takes it off wherever it was. A panel with no hat is given one.
 pub fn Sheet.write(edit self, panel: Panel, page: Int) -> ignorable Bool {
   spec is_free = (old @format()).has(panel.leaf) and not old @is_printed(panel)
   claim result == (is_free and old @is_loose(page))
@@ -115,7 +114,7 @@ pub fn Sheet.write(edit self, panel: Panel, page: Int) -> ignorable Bool {
   claim keeps_print(old self, self)
 
   if not @format().has(panel.leaf) or @is_printed(panel) or not @is_loose(page) { return false }
-  if @way_of(panel) is none { @ways[panel] = @way_of_row(panel.leaf.row) else :upright }
+  if @way_of(panel) is none { @ways[panel] = @way_to_write(panel.leaf.row) }
   @pages.retain((_, other) => other != page)
   @pages[panel] = page
   true
@@ -220,8 +219,10 @@ spec fn keeps_print(before: Sheet, after: Sheet) -> Bool {
   }
 }
 
-fn Sheet.way_of_row(self, row: Int) -> Way? {
+// A new page copies a hat in its own row, to save the player from turning each one. Unlike
+// `way_by_hats`, this may be wrong: how a row with no hat stands is for the player to work out.
+fn Sheet.way_to_write(self, row: Int) -> Way {
   in_row = @format().panels().filter(panel => panel.leaf.row == row)
   printed = in_row.filter_map(panel => @puzzle.printed_way(panel))
-  (printed + in_row.filter_map(panel => @way_of(panel))).first()
+  (printed + in_row.filter_map(panel => @way_of(panel))).first() else :upright
 }

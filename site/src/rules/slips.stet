@@ -1,7 +1,7 @@
 // The places where a sheet breaks a rule that holds in every book. None of this looks at the
 // answer, so a sheet with no slips may still be wrong.
 import ./book { are_facing, page_behind }
-import ./paper { Panel, Way }
+import ./paper { Panel }
 import ./sheet { Sheet }
 
 pub type Rule = heads | leaf | stitches | odd_on_right | seals
@@ -68,13 +68,9 @@ fn is_right_hand(sheet: Sheet, panel: Panel) -> Bool {
   (sheet.format().column_of(panel) % 2 == 1) == (sheet.way_of(panel) == :upright)
 }
 
-// The nearest printed hat, if it shows that this panel is the wrong way up.
+// The printed hat that `way_by_hats` goes by, if it shows that this panel is the wrong way up.
 fn contrary_hat(sheet: Sheet, panel: Panel) -> Panel? {
   way = try sheet.way_of(panel)
-  hats = sheet.format().panels().filter(other => sheet.puzzle.printed_way(other) is not none)
-  nearest = try hats.min_by(other => (rows_apart(panel, other), other.side != panel.side))
-  is_alike = sheet.way_of(nearest) == way
-  if is_alike == (rows_apart(panel, nearest) % 2 == 0) { none } else { nearest }
+  hat = try sheet.puzzle.first_hat()
+  if way == hat.way_for(panel) { none } else { hat.panel }
 }
-
-fn rows_apart(a: Panel, b: Panel) -> Int { (a.leaf.row - b.leaf.row).abs() }
