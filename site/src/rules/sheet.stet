@@ -13,7 +13,7 @@ pub type Sheet { pub readonly puzzle: Puzzle, pages: Map<Panel, Int>, ways: Map<
   // Nothing is off the paper, and every page stands one way or the other, so it can be drawn.
   claim every panel, _ in @ways { @puzzle.format().has(panel.leaf) }
   claim every panel, _ in @pages { @ways.has(panel) }
-  // Whatever has been done to it, every printed number and hat is there.
+  // Every printed number and hat is there. So a method that keeps the puzzle keeps its print.
   claim every panel: Panel {
     if @puzzle.printed_page(panel) is some(page) { @pages.get(panel) == page }
   }
@@ -111,7 +111,7 @@ pub fn Sheet.write(edit self, panel: Panel, page: Int) -> ignorable Bool {
   claim if result { @page_on(panel) == page } else { identical(self, old self) }
   claim if (old self).way_of(panel) is some(way) { @way_of(panel) == way }
   claim if result { moves_only(old self, self, panel, page) }
-  claim keeps_print(old self, self)
+  claim @puzzle == old @puzzle
 
   if not @format().has(panel.leaf) or @is_printed(panel) or not @is_loose(page) { return false }
   if @way_of(panel) is none { @ways[panel] = @way_to_write(panel.leaf.row) }
@@ -124,7 +124,7 @@ pub fn Sheet.set_way(edit self, panel: Panel, way: Way) -> ignorable Bool {
   claim result == can_turn(old self, panel)
   claim if result { @way_of(panel) == way } else { identical(self, old self) }
   claim @page_on(panel) == old @page_on(panel) and changes_only(old self, self, panel)
-  claim keeps_print(old self, self)
+  claim @puzzle == old @puzzle
 
   if not @format().has(panel.leaf) or @puzzle.printed_way(panel) is not none { return false }
   @ways[panel] = way
@@ -137,7 +137,7 @@ pub fn Sheet.turn(edit self, panel: Panel) -> ignorable Bool {
   claim result == can_turn(old self, panel)
   claim if result { @way_of(panel) == way } else { identical(self, old self) }
   claim @page_on(panel) == old @page_on(panel) and changes_only(old self, self, panel)
-  claim keeps_print(old self, self)
+  claim @puzzle == old @puzzle
 
   @set_way(panel, (@way_of(panel) else :upright).turned())
 }
@@ -149,7 +149,7 @@ pub fn Sheet.erase(edit self, panel: Panel) -> ignorable Bool {
   claim @page_on(panel) == @puzzle.printed_page(panel)
   claim @way_of(panel) == @puzzle.printed_way(panel)
   claim changes_only(old self, self, panel)
-  claim keeps_print(old self, self)
+  claim @puzzle == old @puzzle
 
   if @is_printed(panel) { return false }
   _ = @pages.swap_remove(panel)
@@ -175,7 +175,7 @@ pub fn Sheet.soak_through(edit self, panel: Panel) {
       old @way_of(back)
     }
 
-  claim keeps_print(old self, self)
+  claim @puzzle == old @puzzle
 
   if @page_on(panel) is some(page) { @write(panel.behind(), page_behind(page)) }
   @soak_hat_through(panel)
@@ -206,16 +206,6 @@ spec fn moves_only(before: Sheet, after: Sheet, panel: Panel, page: Int) -> Bool
           == (if before.page_on(other) == page { none } else { before.page_on(other) })
         and after.way_of(other) == before.way_of(other)
     }
-  }
-}
-
-// Nothing that the player does can change a printed number or a printed mark.
-spec fn keeps_print(before: Sheet, after: Sheet) -> Bool {
-  after.puzzle == before.puzzle and every panel: Panel {
-    (not before.is_printed(panel) or after.page_on(panel) == before.page_on(panel))
-      and (before.puzzle.printed_way(panel) is none
-        or before.way_of(panel) is none
-        or after.way_of(panel) == before.way_of(panel))
   }
 }
 
