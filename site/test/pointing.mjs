@@ -3,9 +3,8 @@
 // Nothing that's there to be pressed may lie behind something else, even something that can't be
 // seen. A page test can't tell whether the pointer is a hand.
 import assert from "node:assert/strict";
-import { pressUntil, withSite } from "./support/chromium.mjs";
-
-const leafCounts = { Quarto: 4, Sexto: 6, Octavo: 8, Duodecimo: 12, Sextodecimo: 16 };
+import { withSite } from "./support/chromium.mjs";
+import { bindByHints, openSize, sizes } from "./support/game.mjs";
 
 // This runs in the page. It skips to where the book comes to rest.
 async function settle() {
@@ -69,13 +68,13 @@ async function checkOpenings(tab, name, leafCount) {
 async function checkEverySize(openTab, width) {
   const tab = await openTab();
   await tab.resize(width, 800);
-  for (const [title, leafCount] of Object.entries(leafCounts)) {
-    const name = `${title}, ${width} wide`;
-    await tab.run(pressUntil, [title], `${title} no.`);
+  for (const size of sizes) {
+    const name = `${size.title}, ${width} wide`;
+    await openSize(tab, size);
     await checkControls(tab, `${name}, as dealt`);
-    await tab.run(pressUntil, ["Hint", "Show me"], "Your book");
+    await bindByHints(tab);
     await checkControls(tab, `${name}, bound`);
-    await checkOpenings(tab, name, leafCount);
+    await checkOpenings(tab, name, size.leafCount);
   }
 }
 

@@ -7,6 +7,10 @@ import { createServer } from "node:http";
 import { tmpdir } from "node:os";
 import { extname, join } from "node:path";
 
+// The papers that a tab can print on, in millimeters.
+export const a4 = { name: "A4", width: 210, height: 297 };
+export const letter = { name: "Letter", width: 215.9, height: 279.4 };
+
 // Calls `check` with a function that opens the site in a new tab, in a browser that has nothing saved.
 export async function withSite(check) {
   const server = await serve(process.env.SITE);
@@ -74,7 +78,7 @@ async function openTab(chromium, url) {
     resize: (width, height) =>
       send("Emulation.setDeviceMetricsOverride", { width, height, deviceScaleFactor: 1, mobile: false }),
     // Motion is reduced so that folds are quick, but that would hide an animation that spoils the paper.
-    async print([width, height]) {
+    async print({ width, height }) {
       await send("Emulation.setEmulatedMedia", { features: [{ name: "prefers-reduced-motion", value: "no-preference" }] });
       const { data } = await send("Page.printToPDF",
         { paperWidth: width / 25.4, paperHeight: height / 25.4, preferCSSPageSize: true });
@@ -82,16 +86,4 @@ async function openTab(chromium, url) {
       return Buffer.from(data, "base64");
     },
   };
-}
-
-// This runs in the page. It presses the button that has a label until a heading shows.
-export async function pressUntil(labels, heading) {
-  const find = (selector, test) => [...document.querySelectorAll(selector)].find(it => test(it.textContent));
-  for (let tries = 0; tries < 2000; tries++) {
-    if (find("h2", text => text.startsWith(heading))) return;
-    find("button, [role=tab] span", text => labels.includes(text))?.click();
-    await new Promise(resolve => setTimeout(resolve, 10));
-  }
-
-  throw new Error(`"${heading}" never showed`);
 }
