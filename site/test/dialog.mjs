@@ -4,7 +4,8 @@
 import assert from "node:assert/strict";
 import { a4, withSite } from "./support/chromium.mjs";
 import {
-  bindByHints, clutterScreen, countNumbersOnBoard, fillStorage, openSize, pressToPrint, sizeNamed, sizes,
+  bindByHints, clutterScreen, countNumbersOnBoard, enterNumber, fillStorage, openSize, pressToPrint, remark,
+  sizeNamed, sizes,
 } from "./support/game.mjs";
 
 // Binds each size in turn, and stops with it open.
@@ -29,11 +30,18 @@ async function checkDialog(tab, { clueCount, pageCount }) {
   assert.deepEqual(await pressToPrint(tab, "Print the booklet", { closesAtOnce: true }), [pageCount]);
 }
 
+async function checkDuringRefusal(tab, { pageCount }) {
+  await enterNumber(tab, "0");
+  assert.deepEqual(await pressToPrint(tab, "Print the booklet", { closesAtOnce: true }), [pageCount]);
+  assert.match(await remark(tab), /^I have no such sheet/);
+}
+
 await withSite(async openTab => {
   const tab = await openTab();
   for await (const book of everyBook(tab)) {
     console.log(book.title);
     await checkDialog(tab, book);
+    await checkDuringRefusal(tab, book);
   }
 
   await fillStorage(tab);

@@ -77,6 +77,12 @@ async function openTab(chromium, url) {
     },
     resize: (width, height) =>
       send("Emulation.setDeviceMetricsOverride", { width, height, deviceScaleFactor: 1, mobile: false }),
+    // One of a quick run of clicks, of which this is number `clickCount`.
+    async click({ x, y }, clickCount) {
+      for (const type of ["mousePressed", "mouseReleased"]) {
+        await send("Input.dispatchMouseEvent", { type, x, y, button: "left", clickCount });
+      }
+    },
     // Motion is reduced so that folds are quick, but that would hide an animation that spoils the paper.
     async print({ width, height }) {
       await send("Emulation.setEmulatedMedia", { features: [{ name: "prefers-reduced-motion", value: "no-preference" }] });

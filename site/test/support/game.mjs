@@ -14,6 +14,18 @@ export const sizeNamed = title => sizes.find(size => size.title === title);
 export const openSize = (tab, { title }) => tab.run(pressUntil, [title], `${title} no.`);
 export const bindByHints = tab => tab.run(pressUntil, ["Hint", "Show me"], "Your book");
 
+export const remark = tab => tab.run(() => document.querySelector("#remark").textContent);
+
+export function enterNumber(tab, entered) {
+  return tab.run(async entered => {
+    const field = document.querySelector(".number-field input");
+    field.value = entered;
+    field.dispatchEvent(new Event("input", { bubbles: true }));
+    field.form.requestSubmit();
+    await new Promise(resolve => setTimeout(resolve, 20));
+  }, entered);
+}
+
 // On a new sheet, these are its printed numbers.
 export const countNumbersOnBoard = tab => tab.run(() => document.querySelectorAll(".board .page").length);
 
