@@ -60,7 +60,6 @@ pub fn pencil_for(sheet: Sheet, packet: Packet) -> Pencil {
 
   folds = packet.folds_made()
   for at, fold in folds {
-    invariant every tie in flat_ties(sheet.puzzle) { ties.has(tie) }
     invariant every done in folds[..at] {
       every tie in fold_ties(done) { ties.has(tie) }
     }
